@@ -1,0 +1,56 @@
+// Chooses where to break text that's too wide for one caption.
+import unicode
+import ./terms { Width }
+
+const clause_marks: List<Text> = [",", ";", ":", ".", "!", "?", "—", "–", " -"]
+const closing_marks = "\"')]’”»"
+
+// Returns the size in bytes of the first row of some text, whose words have one space between them.
+pub fn first_row_size(text: Str, width: Width) -> Size {
+  claim unicode.display_width(text[..result]) <= width
+
+  if fits(text, width) { return text.size }
+
+  var best: Size? = none, best_merit = 0
+  for at, byte in text.bytes {
+    if byte != ' ' { continue }
+    if not fits(text[..at], width) { break }
+    merit = merit_of_break(text[..at], text[at + 1..], width)
+    if merit >= best_merit {
+      best = at
+      best_merit = merit
+    }
+  }
+
+  best else size_of_word_part(text, width)
+}
+
+// Returns a word without the quotes and brackets that may follow its punctuation.
+pub fn without_closing_marks(word: Str) -> Str {
+  unicode.split_suffix_where(word, c => closing_marks.chars.any(mark => mark == c)).0
+}
+
+fn fits(text: Str, width: Width) -> Bool { unicode.display_width(text) <= width }
+
+// The end of a clause is the best place to break, and next is any place that leaves no stub.
+fn merit_of_break(row: Str, rest: Str, width: Width) -> Int {
+  if is_stub(row, width) { return 0 }
+  if clause_marks.any(mark => without_closing_marks(row).ends_with(mark)) { return 2 }
+  if is_stub(rest, width) { 0 } else { 1 }
+}
+
+fn is_stub(text: Str, width: Width) -> Bool { unicode.display_width(text) < width / 3 }
+
+// Returns how much of an overlong word fits. A letter keeps its accents, and an emoji its parts,
+// unless that one grapheme is itself too wide.
+fn size_of_word_part(text: Str, width: Width) -> Size {
+  var whole_graphemes: Size? = none, whole_chars: Size? = none
+  for at in 1..text.size {
+    if not text.is_boundary(at) { continue }
+    if not fits(text[..at], width) { break }
+    whole_chars = at
+    if unicode.grapheme_start(text, at) == at { whole_graphemes = at }
+  }
+
+  whole_graphemes else whole_chars else panic("no one character is wider than a row")
+}
