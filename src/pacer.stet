@@ -1,0 +1,57 @@
+// Releases a passage a row at a time, leaving time to read each. Every caption is made here.
+import unicode
+import ./rows
+import ./terms { Speed, Terms }
+
+const min_reading_time = 1.5s
+
+pub type Caption {
+  pub readonly number: Int,
+  pub readonly at: Duration,  // when to show it, on the keystrokes' clock
+  pub readonly text: Text,
+}
+
+pub type Pacer {
+  pub readonly terms: Terms,
+  pub readonly unsent: Text = "",  // what's left of the passage
+  pub readonly released_count: Int = 0,
+  pub readonly free_at: Duration = 0s,  // when the latest caption will have been read
+}
+
+pub fn Pacer.new(terms: Terms) -> Pacer { Pacer { terms } }
+
+pub fn Pacer.is_empty(self) -> Bool { @unsent.is_empty() }
+
+pub fn Pacer.load(edit self, take passage: Text) {
+  proved require @unsent.is_empty()
+
+  @unsent = passage
+}
+
+// Returns the passage's next row, unless the reader is still on the last one.
+pub fn Pacer.release(edit self, now: Duration) -> Caption? {
+  claim (result is not none) == (not (old @unsent).is_empty() and now >= old @free_at)
+  claim if result is none { identical(self, old self) }
+  claim if result is some(caption) {
+    // It fits the width.
+    unicode.display_width(caption.text) <= @terms.width
+      // Nothing is lost from the passage but the space between two rows.
+      and (old @unsent == caption.text + @unsent or old @unsent == caption.text + " " + @unsent)
+      // It follows the one before, and doesn't replace it.
+      and caption.number == old @released_count + 1
+      and @released_count == caption.number
+  }
+
+  if @is_empty() or now < @free_at { return none }
+
+  size = rows.first_row_size(@unsent, @terms.width)
+  text = copy @unsent[..size]
+  @unsent = copy @unsent[size..].trim_prefix(" ")
+  @released_count += 1
+  @free_at = now + reading_time(text, @terms.speed)
+  Caption { number: @released_count, at: now, text }
+}
+
+fn reading_time(text: Str, speed: Speed) -> Duration {
+  max(min_reading_time, Duration.from_ms((unicode.display_width(text) * 1000).ceil_div(speed)))
+}
