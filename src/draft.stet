@@ -1,0 +1,94 @@
+// The typist's text as it stands, in words, and how much of it has been captioned.
+
+// A silence this long between keys is a pause in the speech.
+pub const pause = 1.5s
+
+// A longer run without a space goes on as a new word, so that the start of it can be captioned.
+const max_word_size = 200
+
+pub type Key = character(Char) | enter | backspace
+
+// The network may hold a key up, so it has two times, both on the keystrokes' clock. Pauses and
+// delays go by when it was typed. The wait for a correction starts when it's received.
+pub data KeyTime { typed: Duration, received: Duration }
+
+pub data Word {
+  text: Text = "",
+  gap: Text = "",        // the spaces and newlines after it, which each take a backspace
+  typed_at: Duration,    // its first key
+  changed_at: Duration,  // when the latest key that changed it was received
+  is_before_pause: Bool = false,
+}
+
+pub type Draft {
+  pub readonly words: List<Word> = [],
+  pub readonly captioned: Size = 0,  // how many of the words, from the first
+  pub readonly last_key: KeyTime = KeyTime { typed: 0s, received: 0s },
+  pub readonly last_backspace_at: Duration? = none,
+} where captioned <= words.size
+
+pub fn Draft.new() -> Draft { Draft {} }
+
+pub fn Draft.waiting(self) -> [Word] { @words[@captioned..] }
+
+pub fn Draft.mark_captioned(edit self, count: Size) {
+  proved require count <= @waiting().size
+
+  @captioned += count
+}
+
+pub fn Draft.press(edit self, key: Key, time: KeyTime) {
+  // No key passes a word off as captioned. One that's changed afterward is waiting again.
+  claim @captioned <= old @captioned
+  claim every index in 0..@captioned { @words[index].text == (old @words)[index].text }
+
+  if time.typed - @last_key.typed >= pause and edit @words.last() is some(word) {
+    word.is_before_pause = true
+  }
+
+  @last_key = time
+  match key {
+    :enter => @add_gap('\n')
+    :character(c) if c.is_space() or c.is_unsafe_to_print() => @add_gap(' ')
+    :character(c) => @add_character(c, time)
+    :backspace => @erase(time.received)
+  }
+}
+
+fn Draft.add_gap(edit self, byte: Ascii) {
+  if edit @words.last() is some(word) { word.gap.push(byte) }
+}
+
+fn Draft.add_character(edit self, c: Char, time: KeyTime) {
+  if not (@words.last() is some(last) and last.gap.is_empty() and last.text.size < max_word_size) {
+    @words.push(Word { typed_at: time.typed, changed_at: time.received })
+  }
+
+  index = @reopen_last_word(time.received)
+  @words[index].text.push_char(c)
+}
+
+fn Draft.erase(edit self, now: Duration) {
+  @last_backspace_at = now
+  edit last = @words.last() else return
+  if last.gap.pop() is not none {
+    // The typist has come back to this word, and may be about to change it.
+    if last.gap.is_empty() { last.changed_at = now }
+    return
+  }
+
+  index = @reopen_last_word(now)
+  _ = @words[index].text.pop()
+  if @words[index].text.is_empty() { @words.truncate(index) }
+}
+
+// Gets the last word ready to be changed, and returns its index.
+fn Draft.reopen_last_word(edit self, now: Duration) -> Size {
+  require not @words.is_empty()
+
+  index = @words.size - 1
+  @captioned = min(@captioned, index)
+  @words[index].changed_at = now
+  @words[index].is_before_pause = false
+  index
+}
