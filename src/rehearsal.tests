@@ -1,0 +1,38 @@
+// Plays keystrokes to a Captioner, and collects its captions.
+import ./captioner { Captioner }
+import ./draft { KeyTime }
+import ./keyboard { key_for }
+import ./pacer { Caption }
+import ./terms { Terms }
+
+pub data Rehearsal { captioner: Captioner, now: Duration = 0s, captions: List<Caption> = [] }
+
+pub fn Rehearsal.new(terms: Terms = Terms {}) -> Rehearsal {
+  Rehearsal { captioner: Captioner(terms) }
+}
+
+pub fn Rehearsal.wait(edit self, time: Duration) {
+  @now += time
+  while @captioner.next_caption(@now) is some(caption) { @captions.push(caption) }
+}
+
+// Types at 60 words a minute by default. `<` is a backspace, and `|` is a silence of five seconds.
+pub fn Rehearsal.write(edit self, keys: Str, interval: Duration = 200ms) {
+  for c in keys.chars {
+    if c == '|' {
+      @wait(5s)
+      continue
+    }
+
+    @wait(interval)
+    @captioner.press(key_for(c), KeyTime { typed: @now, received: @now })
+  }
+}
+
+pub fn Rehearsal.shown(self) -> List<Text> { @captions.map(caption => caption.text) }
+
+// Waits for the rest of the captions, and returns the text of them all.
+pub fn Rehearsal.finish(edit self) -> List<Text> {
+  @wait(24h)
+  @shown()
+}

@@ -1,0 +1,87 @@
+// Judges the waiting words at one moment: which have settled, and where their phrases end.
+import unicode
+import ./draft { Draft, Word, pause }
+import ./rows
+import ./terms { Terms }
+
+const unfinished_wait = 2s    // The extra wait for typing that seems to have stopped partway.
+const backspace_wait = 500ms  // After a backspace, another may be coming for an earlier word.
+const max_fill_time = 6s      // How long a settled word waits for others to fill its row.
+
+const sentence_marks: List<Text> = [".", "!", "?", "…"]
+const abbreviations: List<Text> = ["mr.", "mrs.", "ms.", "dr.", "st.", "rev.", "fr.", "sr.", "v."]
+
+// Its methods take an index into the waiting words.
+pub data Typing { draft: read Draft, terms: Terms, now: Duration }
+
+pub fn Typing.words(self) -> [Word] { @draft.waiting() }
+
+// Whether a word has been left alone for long enough to be captioned.
+pub fn Typing.is_settled(self, index: Size) -> Bool {
+  claim if result { @now - @words()[index].changed_at >= @terms.wait }
+
+  if @is_abandoned(index) { return true }
+  is_erasing = @draft.last_backspace_at is some(at) and @now - at < backspace_wait
+  @age(index) >= @terms.wait and @is_finished(index) and not is_erasing
+}
+
+// Whether a word has been left for so long that there's no use waiting for more.
+pub fn Typing.is_abandoned(self, index: Size) -> Bool {
+  @age(index) >= @terms.wait + unfinished_wait
+}
+
+pub fn Typing.ends_phrase(self, index: Size) -> Bool {
+  is_pausing = index == @words().size - 1 and @now - @draft.last_key.received >= pause
+  is_pausing or is_phrase_end(@words()[index])
+}
+
+// Returns how many words make the next row of typed text, or 0 if it's better to wait.
+pub fn Typing.next_row_count(self) -> Size {
+  claim result <= @words().size
+  claim every index in 0..result { @is_settled(index) }
+
+  if @words().is_empty() { return 0 }
+  is_overdue = @age(0) >= @terms.wait + max_fill_time
+  (phrase, is_complete) = @first_phrase()
+  if not is_complete and not is_overdue { return 0 }
+
+  row = phrase[..rows.first_row_size(phrase, @terms.width)]
+  count = row.count(" ") + 1
+  for index in 0..count {
+    if not @is_settled(index) {
+      return if is_overdue { index } else { 0 }
+    }
+  }
+
+  count
+}
+
+// Returns the start of the waiting text, and whether there's enough of it to choose a break. That
+// takes a whole phrase, or a third more than a row, which shows whether a break would leave a stub.
+fn Typing.first_phrase(self) -> (Text, Bool) {
+  var phrase = ""
+  for index, word in @words() {
+    if index > 0 { phrase.add(" ") }
+    phrase.add(word.text)
+    is_long = unicode.display_width(phrase) > @terms.width + @terms.width / 3
+    if is_long or @ends_phrase(index) { return (phrase, true) }
+  }
+
+  (phrase, false)
+}
+
+fn Typing.age(self, index: Size) -> Duration { @now - @words()[index].changed_at }
+
+fn Typing.is_finished(self, index: Size) -> Bool {
+  word = @words()[index]
+  index < @words().size - 1 or not word.gap.is_empty() or ends_sentence(word.text)
+}
+
+pub fn is_phrase_end(word: Word) -> Bool {
+  word.gap.has('\n') or word.is_before_pause or ends_sentence(word.text)
+}
+
+fn ends_sentence(word: Str) -> Bool {
+  bare = rows.without_closing_marks(word)
+  sentence_marks.any(mark => bare.ends_with(mark)) and not abbreviations.has(bare.lower_ascii())
+}
