@@ -1,5 +1,6 @@
 // These tests run the real main on a simulated network and clock.
-import server/scenarios { write_bytes }
+import tasks
+import server/scenarios { checkpoint, send_sigterm, wait, write_bytes, write_bytes_until }
 
 fn with_server(scenario: fn()) {
   scenarios.run(main, settings: ["--listen", "127.0.0.1:8090"], scenario)
@@ -8,6 +9,17 @@ fn with_server(scenario: fn()) {
 // Sends text on the named connection, which stays open, and returns what arrives within a second.
 fn send(connection: Str, text: Str) -> Text {
   write_bytes(connection, text, 1s).bytes().utf8_lossy()
+}
+
+// Sends text, and returns all that arrives until the server closes the connection.
+fn send_last(connection: Str, text: Str) -> Text {
+  reply = write_bytes_until(connection, text, 1m, _ => false)
+  expect reply.is_closed()
+  reply.bytes().utf8_lossy()
+}
+
+fn begin(connection: Str, settings: Str = "") {
+  expect send(connection, "START {settings}\n").starts_with("READY ")
 }
 
 test "each connection agrees on its own terms" with scenarios {
@@ -23,5 +35,73 @@ test "a connection that doesn't begin with good terms is closed" with scenarios 
     expect reply.bytes() == "ERR bad-setting\n" and reply.is_closed()
     expect send("b", "TYPE 0 Hello\n") == "ERR expected-start\n"
     expect send("c", "START {"x".repeat(5000)}\n") == "ERR too-long\n"
+  })
+}
+
+test "a caption comes by itself, after the wait for corrections" with scenarios {
+  with_server(() => {
+    begin("a")
+    expect send("a", "TYPE 1000 Welcmoe\nBACK 1200 3\nTYPE 1400 ome.\n") == ""
+    expect send("a", "") == "CAPTION 1 2900 Welcome.\n"
+  })
+}
+
+test "half a line doesn't hold up a caption" with scenarios {
+  with_server(() => {
+    begin("a", "wait=500")
+    expect send("a", "TYPE 0 Amen.\nTYPE 90") == "CAPTION 1 500 Amen.\n"
+    expect send_last("a", "00  Go.\nEND\n") == "CAPTION 2 9500 Go.\nDONE\n"
+  })
+}
+
+test "after END, the last captions still come at the reader's pace" with scenarios {
+  with_server(() => {
+    begin("a", "speed=5 wait=500")
+    expect send("a", "TYPE 0 Go in peace. Amen.\nEND\n") == "CAPTION 1 500 Go in peace.\n"
+    expect send("a", "") == ""
+    expect send_last("a", "") == "CAPTION 2 2900 Amen.\nDONE\n"
+  })
+}
+
+test "what was typed is sent before any error" with scenarios {
+  (ending, error) =
+    each(("SING\n", "bad-line"), ("END\nTYPE 1 x\n", "after-end"), ("x".repeat(5000), "too-long"))
+  with_server(() => {
+    begin("a")
+    expect send_last("a", "TYPE 0 Go in peace. Amen.\n{ending}")
+      == "CAPTION 1 1500 Go in peace.\nCAPTION 2 3000 Amen.\nERR {error}\n"
+  })
+}
+
+test "a shutdown sends the backlog at once" with scenarios {
+  with_server(() => {
+    begin("a", "speed=1")
+    expect send("a", "TYPE 0 Go in peace. Amen.\n") == ""
+    since = checkpoint()
+    send_sigterm()
+    expect since.exit_codes() == [0] and checkpoint().at - since.at < 1000
+    expect send_last("a", "")
+      == "CAPTION 1 1500 Go in peace.\nCAPTION 2 13500 Amen.\nERR shutting-down\n"
+  })
+}
+
+test "a service may be silent for hours, but not forever" with scenarios {
+  with_server(() => {
+    begin("a", "wait=0")
+    wait(3h)
+    expect send("a", "TYPE 0 Amen.\n") == "CAPTION 1 100 Amen.\n"
+    wait(4h)
+    expect send_last("a", "") == "ERR idle\n"
+  })
+}
+
+test "services that run at once don't mix" with scenarios {
+  with_server(() => {
+    replies = simulate(only: [], () => tasks.map_index(3, i => {
+      begin("church-{i}")
+      send_last("church-{i}", "TYPE 0 Hymn {i}.\nEND\n")
+    }))
+
+    for i, reply in replies { expect reply == "CAPTION 1 1500 Hymn {i}.\nDONE\n" }
   })
 }

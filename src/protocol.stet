@@ -1,12 +1,20 @@
 // The lines that go each way. README.md describes them.
+import ./draft { Key }
+import ./pacer { Caption }
 import ./terms { Speed, Terms, Wait, Width }
 
 pub const max_line_size = 4096
+const max_stamp_ms = 10_000_000_000_000  // This leaves room for Unix times.
+
+pub type Command = keys(stamp: Duration, keys: List<Key>) | end
 
 // Why the server ends a connection early.
 pub table Problem | word: Str {
   expected_start  | "expected-start"
   bad_setting     | "bad-setting"
+  bad_line        | "bad-line"
+  after_end       | "after-end"
+  over_quota      | "over-quota"
   too_long        | "too-long"
   idle            | "idle"
   busy            | "busy"
@@ -36,6 +44,33 @@ fn with_setting(terms: Terms, setting: Str) -> Terms? {
     else => none
   }
 }
+
+// Reads any later line.
+pub fn parse_command(line: Str) -> Command? {
+  (name, rest) = line.cut(' ')
+  if name == "END" and rest is none { return :end }
+
+  (digits, argument) = (try rest).cut(' ')
+  stamp = Duration.from_ms(try parse_number(digits, max_stamp_ms))
+  match name {
+    "TYPE" => :keys(stamp, (try argument).char_list().map(c => Key.character(c)))
+    "BACK" =>
+      :keys(stamp, List.filled(try parse_number(argument else "1", max_line_size), Key.backspace))
+    "ENTER" if argument is none => :keys(stamp, [:enter])
+    else => none
+  }
+}
+
+fn parse_number(digits: Str, limit: Int) -> Int? {
+  number = try digits.parse_digits(10)
+  if number <= limit { Int(number) } else { none }
+}
+
+pub fn caption_lines(caption: Caption) -> Text {
+  "CAPTION {caption.number} {caption.at.ms()} {caption.text}\n"
+}
+
+pub const done_line = "DONE\n"
 
 pub fn ready_line(terms: Terms) -> Text {
   "READY width={terms.width} speed={terms.speed} wait={terms.wait.ms()}\n"

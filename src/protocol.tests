@@ -6,3 +6,23 @@ test "a setting that's unknown or out of range is refused" {
   setting = each("width=9", "width=201", "speed=0", "wait=10001", "wait=-1", "width", "color=1")
   expect parse_start("START {setting}") fails :bad_setting
 }
+
+expect parse_command("TYPE 5  é") == :keys(5ms, [:character(' '), :character('é')])
+expect parse_command("BACK 5") == :keys(5ms, [:backspace])
+expect parse_command("BACK 5 2") == :keys(5ms, [:backspace, :backspace])
+expect parse_command("ENTER 1799366400000") == :keys(1_799_366_400s, [:enter])
+expect parse_command("END") == :end
+
+test "a line that isn't a command is refused" {
+  line = each(
+    "",
+    "START",
+    "TYPE 5",
+    "TYPE -1 a",
+    "TYPE 10000000000001 a",
+    "BACK 5 4097",
+    "ENTER 5 a",
+    "END 5",
+  )
+  expect parse_command(line) is none
+}

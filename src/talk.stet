@@ -1,24 +1,104 @@
 // Handles one connection, which carries one service. Connections share nothing.
 import net
-import server/listener
-import ./protocol { Problem }
+import tasks
+import server/listener { Connection, EndReason }
+import ./captioner { Captioner }
+import ./protocol { Command, Problem }
+import ./service_clock { ServiceClock }
+
+const max_keystrokes = 500_000  // That's over thirteen hours at 120 words a minute.
+const max_silence = 4h          // The program may connect long before the service begins.
+const never_woken = tasks.Notify.new()
 
 pub const options: listener.Options = listener.Options {
   shutdown_timeout: 4s,
   files_per_connection: 0,
 }
 
-pub fn handle_connection(edit connection: listener.Connection) {
+type Service {
+  captioner: Captioner,
+  clock: ServiceClock = ServiceClock(),
+  keystroke_count: Int = 0,
+  has_ended: Bool = false,
+}
+
+pub fn handle_connection(edit connection: Connection) {
   connection.mark_idle()
-  first_line = connection.read_line(protocol.max_line_size).utf8_lossy()
-  terms = protocol.parse_start(first_line) catch problem {
+  terms = protocol.parse_start(read_line(edit connection)) catch Problem(problem) {
     return connection.send(protocol.error_line(problem))
   }
 
   connection.send(protocol.ready_line(terms))
+  var service = Service { captioner: Captioner(terms) }
+  service.run(edit connection) catch e {
+    if e is EndReason(:aborted) { fail EndReason.aborted }
+
+    // However the service is cut short, what was typed is sent. It can't wait for the reader now,
+    // but each caption still says when to show it.
+    service.send_captions(edit connection, until: forever)
+    match e {
+      Problem(problem) => return connection.send(protocol.error_line(problem))
+      EndReason(reason) => if reason is not :closed { fail reason }
+    }
+  }
+
+  connection.send(protocol.done_line)
 }
 
-pub fn send_goodbye(socket: net.Conn, reason: listener.EndReason) {
+// Returns once the typist has ended the service and the last caption has been sent.
+fn Service.run(edit self, edit connection: Connection) {
+  var heard_at = Clock.monotonic()
+  loop {
+    @send_captions(edit connection, until: @clock.time(Clock.monotonic()))
+    if @has_ended and @captioner.next_look is none { return }
+
+    connection.mark_idle()
+    if connection.buffered().has('\n') or connection.buffered_size() > protocol.max_line_size + 1 {
+      command = protocol.parse_command(read_line(edit connection)) else fail Problem.bad_line
+      @obey(edit connection, command)
+      heard_at = Clock.monotonic()
+    } else {
+      @wait_for_input(edit connection, give_up_at: heard_at + max_silence)
+    }
+  }
+}
+
+// Stops waiting when a caption may be due, even if part of a line has arrived.
+fn Service.wait_for_input(self, edit connection: Connection, give_up_at: MonotonicTime) {
+  now = Clock.monotonic()
+  timeout = if @captioner.next_look is some(at) { at - @clock.time(now) } else { give_up_at - now }
+  event = connection.wait_for_more_input_or(never_woken, timeout, () => false)
+  if event is :timed_out and @captioner.next_look is none { fail EndReason.idle }
+}
+
+fn Service.obey(edit self, edit connection: Connection, command: Command) {
+  if @has_ended { fail Problem.after_end }
+  match command {
+    :keys(stamp, keys) => {
+      @keystroke_count += keys.size
+      if @keystroke_count > max_keystrokes { fail Problem.over_quota }
+      time = @clock.receive(stamp, Clock.monotonic())
+      @send_captions(edit connection, until: time.received)
+      for key in keys { @captioner.press(key, time) }
+    }
+    :end => @has_ended = true
+  }
+}
+
+fn Service.send_captions(edit self, edit connection: Connection, until: Duration) {
+  while @captioner.next_caption(until) is some(caption) {
+    connection.send(protocol.caption_lines(caption))
+    connection.mark_idle()
+    _ = tasks.yield_now()  // A long backlog mustn't hold up other services.
+  }
+}
+
+// A byte that isn't UTF-8 becomes U+FFFD, so that the words around it are kept.
+fn read_line(edit connection: Connection) -> Text {
+  connection.read_line(protocol.max_line_size).utf8_lossy()
+}
+
+pub fn send_goodbye(socket: net.Conn, reason: EndReason) {
   problem: Problem = match reason {
     :full => :busy
     :idle => :idle
