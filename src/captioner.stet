@@ -13,6 +13,7 @@ const look_interval = 100ms
 pub type Captioner {
   draft: Draft,
   pacer: Pacer,
+  passage_delay: Duration = 0s,  // how long the passage in the pacer waited to get there
   pub readonly next_look: Duration? = none,  // none if everything has been captioned
 }
 
@@ -30,12 +31,17 @@ pub fn Captioner.press(edit self, key: Key, time: KeyTime) {
 pub fn Captioner.next_caption(edit self, now: Duration) -> Caption? {
   while @next_look is some(at) and at <= now {
     if @pacer.is_empty() { @load_passage(at) }
-    caption = @pacer.release(at)
+    caption = @pacer.release(at, max(@passage_delay, @longest_wait(at)))
     @plan_look(at)
     if caption is not none { return caption }
   }
 
   none
+}
+
+// How long ago the oldest word that's still waiting was begun.
+fn Captioner.longest_wait(self, now: Duration) -> Duration {
+  if @draft.waiting().first() is some(word) { now - word.typed_at } else { 0s }
 }
 
 fn Captioner.plan_look(edit self, now: Duration) {
@@ -47,6 +53,7 @@ fn Captioner.load_passage(edit self, now: Duration) {
   proved require @pacer.is_empty()
 
   count = Typing { draft: @draft, terms: @pacer.terms, now }.next_row_count()
+  @passage_delay = @longest_wait(now)
   @pacer.load(@draft.waiting()[..count].map(word => word.text).join(" "))
   @draft.mark_captioned(count)
 }

@@ -67,3 +67,13 @@ test "a word that's wider than the captions is spread over several" {
   service.write("O Mahershalalhashbaz, go")
   expect service.finish() == ["O", "Mahershala", "lhashbaz,", "go"]
 }
+
+test "steady typing isn't called a delay" {
+  var service = Rehearsal()
+  service.write(
+    "and it came to pass in those days that there went out a decree ".repeat(9),
+    each(120ms, 200ms, 500ms),
+  )
+  _ = service.finish()
+  expect service.captions.all(caption => caption.lag is :on_time)
+}

@@ -81,7 +81,32 @@ test "a shutdown sends the backlog at once" with scenarios {
     send_sigterm()
     expect since.exit_codes() == [0] and checkpoint().at - since.at < 1000
     expect send_last("a", "")
-      == "CAPTION 1 1500 Go in peace.\nCAPTION 2 13500 Amen.\nERR shutting-down\n"
+      == "CAPTION 1 1500 Go in peace.\nBEHIND 13500\nCAPTION 2 13500 Amen.\nERR shutting-down\n"
+  })
+}
+
+test "a backlog is reported and kept, until the captions catch up" with scenarios {
+  with_server(() => {
+    begin("a", "speed=1")
+    expect send_last("a", "TYPE 0 Go in peace. Amen. Amen.\nTYPE 60000  Bye.\nEND\n").lines() == [
+      "CAPTION 1 1500 Go in peace.",
+      "BEHIND 13500",
+      "CAPTION 2 13500 Amen.",
+      "BEHIND 18500",
+      "CAPTION 3 18500 Amen.",
+      "CAUGHT-UP",
+      "CAPTION 4 61500 Bye.",
+      "DONE",
+    ]
+  })
+}
+
+test "a key that the network held up counts as a delay, and can still be corrected" with scenarios {
+  with_server(() => {
+    begin("a", "wait=500")
+    expect send("a", "TYPE 30000 Amen.\n") == "CAPTION 1 30500 Amen.\n"
+    reply = send_last("a", "TYPE 5000  No.\nBACK 5100 3\nTYPE 5200 Yes.\nEND\n")
+    expect reply == "BEHIND 26800\nCAPTION 2 32000 Yes.\nDONE\n"
   })
 }
 

@@ -5,10 +5,16 @@ import ./terms { Speed, Terms }
 
 const min_reading_time = 1.5s
 
+// Beyond the wait for corrections, it takes this long to type a row and to read the one before.
+const usual_delay = 10s
+
+pub type Lag = on_time | behind(Duration) | caught_up
+
 pub type Caption {
   pub readonly number: Int,
   pub readonly at: Duration,  // when to show it, on the keystrokes' clock
   pub readonly text: Text,
+  pub readonly lag: Lag,
 }
 
 pub type Pacer {
@@ -16,6 +22,7 @@ pub type Pacer {
   pub readonly unsent: Text = "",  // what's left of the passage
   pub readonly released_count: Int = 0,
   pub readonly free_at: Duration = 0s,  // when the latest caption will have been read
+  is_behind: Bool = false,
 }
 
 pub fn Pacer.new(terms: Terms) -> Pacer { Pacer { terms } }
@@ -28,8 +35,9 @@ pub fn Pacer.load(edit self, take passage: Text) {
   @unsent = passage
 }
 
-// Returns the passage's next row, unless the reader is still on the last one.
-pub fn Pacer.release(edit self, now: Duration) -> Caption? {
+// Returns the passage's next row, unless the reader is still on the last one. `delay` is how long
+// the typing has been kept waiting.
+pub fn Pacer.release(edit self, now: Duration, delay: Duration) -> Caption? {
   claim (result is not none) == (not (old @unsent).is_empty() and now >= old @free_at)
   claim if result is none { identical(self, old self) }
   claim if result is some(caption) {
@@ -42,6 +50,15 @@ pub fn Pacer.release(edit self, now: Duration) -> Caption? {
       and @released_count == caption.number
   }
 
+  // A long delay is always reported, and a short one never is.
+  claim if result is some(caption) {
+    if delay > @terms.wait + 10s {
+      caption.lag == :behind(delay)
+    } else {
+      caption.lag is not :behind(_)
+    }
+  }
+
   if @is_empty() or now < @free_at { return none }
 
   size = rows.first_row_size(@unsent, @terms.width)
@@ -49,7 +66,9 @@ pub fn Pacer.release(edit self, now: Duration) -> Caption? {
   @unsent = copy @unsent[size..].trim_prefix(" ")
   @released_count += 1
   @free_at = now + reading_time(text, @terms.speed)
-  Caption { number: @released_count, at: now, text }
+  was_behind = replace(edit @is_behind, delay > @terms.wait + usual_delay)
+  lag: Lag = if @is_behind { :behind(delay) } else if was_behind { :caught_up } else { :on_time }
+  Caption { number: @released_count, at: now, text, lag }
 }
 
 fn reading_time(text: Str, speed: Speed) -> Duration {

@@ -67,7 +67,13 @@ fn parse_number(digits: Str, limit: Int) -> Int? {
 }
 
 pub fn caption_lines(caption: Caption) -> Text {
-  "CAPTION {caption.number} {caption.at.ms()} {caption.text}\n"
+  report = match caption.lag {
+    :on_time => ""
+    :behind(delay) => "BEHIND {delay.ms()}\n"
+    :caught_up => "CAUGHT-UP\n"
+  }
+
+  "{report}CAPTION {caption.number} {caption.at.ms()} {caption.text}\n"
 }
 
 pub const done_line = "DONE\n"
