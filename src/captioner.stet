@@ -1,6 +1,8 @@
 // One service: keys go in, and captions come out. It's given the time, and never reads a clock.
+import ./book { Book, Place }
 import ./draft { Draft, Key, KeyTime }
 import ./pacer { Caption, Pacer }
+import ./recognizer { Verdict }
 import ./terms { Terms }
 import ./typing { Typing }
 
@@ -11,6 +13,8 @@ const look_interval = 100ms
 // Words stay in the draft until the reader is ready for them. So a backlog can still be corrected,
 // and the pacer never holds more than one passage.
 pub type Captioner {
+  pub book: Book = Book(),
+  last_place: Place? = none,  // the latest prepared line to be captioned
   draft: Draft,
   pacer: Pacer,
   passage_delay: Duration = 0s,  // how long the passage in the pacer waited to get there
@@ -49,11 +53,34 @@ fn Captioner.plan_look(edit self, now: Duration) {
   @next_look = if is_idle { none } else { max(now + look_interval, @pacer.free_at) }
 }
 
+// Gives the pacer a prepared line or a row of typed words, if either is ready.
 fn Captioner.load_passage(edit self, now: Duration) {
   proved require @pacer.is_empty()
 
-  count = Typing { draft: @draft, terms: @pacer.terms, now }.next_row_count()
   @passage_delay = @longest_wait(now)
-  @pacer.load(@draft.waiting()[..count].map(word => word.text).join(" "))
-  @draft.mark_captioned(count)
+  match @recognize(now) {
+    :matched(found) => {
+      line = @book.lines[found.line_index]
+      @pacer.load(line.text, line.place)
+      @last_place = line.place
+      @draft.mark_captioned(found.word_count)
+    }
+    :no_match => {
+      count = @typing(now).next_row_count()
+      @pacer.load(@draft.waiting()[..count].map(word => word.text).join(" "))
+      @draft.mark_captioned(count)
+    }
+    :undecided => {}
+  }
+}
+
+// A line is only looked for where a phrase begins, so that a sermon can quote one in passing.
+fn Captioner.recognize(self, now: Duration) -> Verdict {
+  typing = @typing(now)
+  if not typing.begins_phrase() { return :no_match }
+  recognizer.recognize(@book, typing, @last_place)
+}
+
+fn Captioner.typing(self, now: Duration) -> Typing {
+  Typing { draft: @draft, terms: @pacer.terms, now }
 }

@@ -20,6 +20,8 @@ pub data Word {
   is_before_pause: Bool = false,
 }
 
+pub fn Word.has_enter(self) -> Bool { @gap.has('\n') }
+
 pub type Draft {
   pub readonly words: List<Word> = [],
   pub readonly captioned: Size = 0,  // how many of the words, from the first

@@ -42,34 +42,53 @@ test "a caption comes by itself, after the wait for corrections" with scenarios 
   with_server(() => {
     begin("a")
     expect send("a", "TYPE 1000 Welcmoe\nBACK 1200 3\nTYPE 1400 ome.\n") == ""
-    expect send("a", "") == "CAPTION 1 2900 Welcome.\n"
+    expect send("a", "") == "CAPTION 1 2900 typed Welcome.\n"
+  })
+}
+
+test "the start of a prepared line brings all of it, with its place" with scenarios {
+  with_server(() => {
+    begin("a")
+    expect send(
+      "a",
+      "HYMN\nLINE Amen\nREADING Psalm 23\nLINE\nLINE The Lord is my shepherd; I shall not want.\n",
+    ) == ""
+    expect send_last("a", "TYPE 0 the lord is my \nEND\n").lines() == [
+      "CAPTION 1 1500 2.2 The Lord is my shepherd;",
+      "CAPTION 2 3500 2.2 I shall not want.",
+      "DONE",
+    ]
   })
 }
 
 test "half a line doesn't hold up a caption" with scenarios {
   with_server(() => {
     begin("a", "wait=500")
-    expect send("a", "TYPE 0 Amen.\nTYPE 90") == "CAPTION 1 500 Amen.\n"
-    expect send_last("a", "00  Go.\nEND\n") == "CAPTION 2 9500 Go.\nDONE\n"
+    expect send("a", "TYPE 0 Amen.\nTYPE 90") == "CAPTION 1 500 typed Amen.\n"
+    expect send_last("a", "00  Go.\nEND\n") == "CAPTION 2 9500 typed Go.\nDONE\n"
   })
 }
 
 test "after END, the last captions still come at the reader's pace" with scenarios {
   with_server(() => {
     begin("a", "speed=5 wait=500")
-    expect send("a", "TYPE 0 Go in peace. Amen.\nEND\n") == "CAPTION 1 500 Go in peace.\n"
+    expect send("a", "TYPE 0 Go in peace. Amen.\nEND\n") == "CAPTION 1 500 typed Go in peace.\n"
     expect send("a", "") == ""
-    expect send_last("a", "") == "CAPTION 2 2900 Amen.\nDONE\n"
+    expect send_last("a", "") == "CAPTION 2 2900 typed Amen.\nDONE\n"
   })
 }
 
 test "what was typed is sent before any error" with scenarios {
-  (ending, error) =
-    each(("SING\n", "bad-line"), ("END\nTYPE 1 x\n", "after-end"), ("x".repeat(5000), "too-long"))
+  (ending, error) = each(
+    ("LINE Amen\n", "no-piece"),
+    ("SING\n", "bad-line"),
+    ("END\nTYPE 1 x\n", "after-end"),
+    ("x".repeat(5000), "too-long"),
+  )
   with_server(() => {
     begin("a")
     expect send_last("a", "TYPE 0 Go in peace. Amen.\n{ending}")
-      == "CAPTION 1 1500 Go in peace.\nCAPTION 2 3000 Amen.\nERR {error}\n"
+      == "CAPTION 1 1500 typed Go in peace.\nCAPTION 2 3000 typed Amen.\nERR {error}\n"
   })
 }
 
@@ -81,7 +100,7 @@ test "a shutdown sends the backlog at once" with scenarios {
     send_sigterm()
     expect since.exit_codes() == [0] and checkpoint().at - since.at < 1000
     expect send_last("a", "")
-      == "CAPTION 1 1500 Go in peace.\nBEHIND 13500\nCAPTION 2 13500 Amen.\nERR shutting-down\n"
+      == "CAPTION 1 1500 typed Go in peace.\nBEHIND 13500\nCAPTION 2 13500 typed Amen.\nERR shutting-down\n"
   })
 }
 
@@ -89,13 +108,13 @@ test "a backlog is reported and kept, until the captions catch up" with scenario
   with_server(() => {
     begin("a", "speed=1")
     expect send_last("a", "TYPE 0 Go in peace. Amen. Amen.\nTYPE 60000  Bye.\nEND\n").lines() == [
-      "CAPTION 1 1500 Go in peace.",
+      "CAPTION 1 1500 typed Go in peace.",
       "BEHIND 13500",
-      "CAPTION 2 13500 Amen.",
+      "CAPTION 2 13500 typed Amen.",
       "BEHIND 18500",
-      "CAPTION 3 18500 Amen.",
+      "CAPTION 3 18500 typed Amen.",
       "CAUGHT-UP",
-      "CAPTION 4 61500 Bye.",
+      "CAPTION 4 61500 typed Bye.",
       "DONE",
     ]
   })
@@ -104,9 +123,9 @@ test "a backlog is reported and kept, until the captions catch up" with scenario
 test "a key that the network held up counts as a delay, and can still be corrected" with scenarios {
   with_server(() => {
     begin("a", "wait=500")
-    expect send("a", "TYPE 30000 Amen.\n") == "CAPTION 1 30500 Amen.\n"
+    expect send("a", "TYPE 30000 Amen.\n") == "CAPTION 1 30500 typed Amen.\n"
     reply = send_last("a", "TYPE 5000  No.\nBACK 5100 3\nTYPE 5200 Yes.\nEND\n")
-    expect reply == "BEHIND 26800\nCAPTION 2 32000 Yes.\nDONE\n"
+    expect reply == "BEHIND 26800\nCAPTION 2 32000 typed Yes.\nDONE\n"
   })
 }
 
@@ -114,7 +133,7 @@ test "a service may be silent for hours, but not forever" with scenarios {
   with_server(() => {
     begin("a", "wait=0")
     wait(3h)
-    expect send("a", "TYPE 0 Amen.\n") == "CAPTION 1 100 Amen.\n"
+    expect send("a", "TYPE 0 Amen.\n") == "CAPTION 1 100 typed Amen.\n"
     wait(4h)
     expect send_last("a", "") == "ERR idle\n"
   })
@@ -127,6 +146,6 @@ test "services that run at once don't mix" with scenarios {
       send_last("church-{i}", "TYPE 0 Hymn {i}.\nEND\n")
     }))
 
-    for i, reply in replies { expect reply == "CAPTION 1 1500 Hymn {i}.\nDONE\n" }
+    for i, reply in replies { expect reply == "CAPTION 1 1500 typed Hymn {i}.\nDONE\n" }
   })
 }

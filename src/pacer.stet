@@ -1,5 +1,6 @@
 // Releases a passage a row at a time, leaving time to read each. Every caption is made here.
 import unicode
+import ./book { Place }
 import ./rows
 import ./terms { Speed, Terms }
 
@@ -14,12 +15,14 @@ pub type Caption {
   pub readonly number: Int,
   pub readonly at: Duration,  // when to show it, on the keystrokes' clock
   pub readonly text: Text,
+  pub readonly place: Place?,  // the prepared line that it's from, or none if it's as typed
   pub readonly lag: Lag,
 }
 
 pub type Pacer {
   pub readonly terms: Terms,
   pub readonly unsent: Text = "",  // what's left of the passage
+  place: Place? = none,
   pub readonly released_count: Int = 0,
   pub readonly free_at: Duration = 0s,  // when the latest caption will have been read
   is_behind: Bool = false,
@@ -29,10 +32,11 @@ pub fn Pacer.new(terms: Terms) -> Pacer { Pacer { terms } }
 
 pub fn Pacer.is_empty(self) -> Bool { @unsent.is_empty() }
 
-pub fn Pacer.load(edit self, take passage: Text) {
+pub fn Pacer.load(edit self, take passage: Text, place: Place? = none) {
   proved require @unsent.is_empty()
 
   @unsent = passage
+  @place = place
 }
 
 // Returns the passage's next row, unless the reader is still on the last one. `delay` is how long
@@ -68,7 +72,7 @@ pub fn Pacer.release(edit self, now: Duration, delay: Duration) -> Caption? {
   @free_at = now + reading_time(text, @terms.speed)
   was_behind = replace(edit @is_behind, delay > @terms.wait + usual_delay)
   lag: Lag = if @is_behind { :behind(delay) } else if was_behind { :caught_up } else { :on_time }
-  Caption { number: @released_count, at: now, text, lag }
+  Caption { number: @released_count, at: now, text, place: @place, lag }
 }
 
 fn reading_time(text: Str, speed: Speed) -> Duration {

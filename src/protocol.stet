@@ -6,13 +6,14 @@ import ./terms { Speed, Terms, Wait, Width }
 pub const max_line_size = 4096
 const max_stamp_ms = 10_000_000_000_000  // This leaves room for Unix times.
 
-pub type Command = keys(stamp: Duration, keys: List<Key>) | end
+pub type Command = piece | line(Text) | keys(stamp: Duration, keys: List<Key>) | end
 
 // Why the server ends a connection early.
 pub table Problem | word: Str {
   expected_start  | "expected-start"
   bad_setting     | "bad-setting"
   bad_line        | "bad-line"
+  no_piece        | "no-piece"
   after_end       | "after-end"
   over_quota      | "over-quota"
   too_long        | "too-long"
@@ -48,6 +49,8 @@ fn with_setting(terms: Terms, setting: Str) -> Terms? {
 // Reads any later line.
 pub fn parse_command(line: Str) -> Command? {
   (name, rest) = line.cut(' ')
+  if name == "HYMN" or name == "READING" { return :piece }  // The title is only for people.
+  if name == "LINE" { return :line(rest else "") }
   if name == "END" and rest is none { return :end }
 
   (digits, argument) = (try rest).cut(' ')
@@ -73,7 +76,8 @@ pub fn caption_lines(caption: Caption) -> Text {
     :caught_up => "CAUGHT-UP\n"
   }
 
-  "{report}CAPTION {caption.number} {caption.at.ms()} {caption.text}\n"
+  source = if caption.place is some(place) { "{place.piece}.{place.line}" } else { "typed" }
+  "{report}CAPTION {caption.number} {caption.at.ms()} {source} {caption.text}\n"
 }
 
 pub const done_line = "DONE\n"

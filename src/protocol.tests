@@ -11,6 +11,8 @@ expect parse_command("TYPE 5  Ã©") == :keys(5ms, [:character(' '), :character('Ã
 expect parse_command("BACK 5") == :keys(5ms, [:backspace])
 expect parse_command("BACK 5 2") == :keys(5ms, [:backspace, :backspace])
 expect parse_command("ENTER 1799366400000") == :keys(1_799_366_400s, [:enter])
+expect parse_command(each("HYMN", "READING Psalm 23")) == :piece
+expect parse_command("LINE O come") == :line("O come")
 expect parse_command("END") == :end
 
 test "a line that isn't a command is refused" {

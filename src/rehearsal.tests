@@ -11,6 +11,11 @@ pub fn Rehearsal.new(terms: Terms = Terms {}) -> Rehearsal {
   Rehearsal { captioner: Captioner(terms) }
 }
 
+pub fn Rehearsal.prepare(edit self, piece: Str) {
+  @captioner.book.begin_piece()
+  for line in piece.lines() { expect @captioner.book.add_line(line) }
+}
+
 pub fn Rehearsal.wait(edit self, time: Duration) {
   @now += time
   while @captioner.next_caption(@now) is some(caption) { @captions.push(caption) }

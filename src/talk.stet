@@ -7,7 +7,9 @@ import ./protocol { Command, Problem }
 import ./service_clock { ServiceClock }
 
 const max_keystrokes = 500_000  // That's over thirteen hours at 120 words a minute.
-const max_silence = 4h          // The program may connect long before the service begins.
+const max_prepared_lines = 5000
+const max_prepared_size = 500_000  // in bytes
+const max_silence = 4h             // The program may connect long before the service begins.
 const never_woken = tasks.Notify.new()
 
 pub const options: listener.Options = listener.Options {
@@ -19,6 +21,7 @@ type Service {
   captioner: Captioner,
   clock: ServiceClock = ServiceClock(),
   keystroke_count: Int = 0,
+  prepared_size: Int = 0,
   has_ended: Bool = false,
 }
 
@@ -74,6 +77,14 @@ fn Service.wait_for_input(self, edit connection: Connection, give_up_at: Monoton
 fn Service.obey(edit self, edit connection: Connection, command: Command) {
   if @has_ended { fail Problem.after_end }
   match command {
+    :piece => @captioner.book.begin_piece()
+    :line(text) => {
+      @prepared_size += text.size
+      is_full =
+        @captioner.book.lines.size >= max_prepared_lines or @prepared_size > max_prepared_size
+      if is_full { fail Problem.over_quota }
+      if not @captioner.book.add_line(text) { fail Problem.no_piece }
+    }
     :keys(stamp, keys) => {
       @keystroke_count += keys.size
       if @keystroke_count > max_keystrokes { fail Problem.over_quota }

@@ -30,6 +30,10 @@ pub fn Typing.is_abandoned(self, index: Size) -> Bool {
   @age(index) >= @terms.wait + unfinished_wait
 }
 
+pub fn Typing.begins_phrase(self) -> Bool {
+  @draft.captioned == 0 or is_phrase_end(@draft.words[@draft.captioned - 1])
+}
+
 pub fn Typing.ends_phrase(self, index: Size) -> Bool {
   is_pausing = index == @words().size - 1 and @now - @draft.last_key.received >= pause
   is_pausing or is_phrase_end(@words()[index])
@@ -77,8 +81,8 @@ fn Typing.is_finished(self, index: Size) -> Bool {
   index < @words().size - 1 or not word.gap.is_empty() or ends_sentence(word.text)
 }
 
-pub fn is_phrase_end(word: Word) -> Bool {
-  word.gap.has('\n') or word.is_before_pause or ends_sentence(word.text)
+fn is_phrase_end(word: Word) -> Bool {
+  word.has_enter() or word.is_before_pause or ends_sentence(word.text)
 }
 
 fn ends_sentence(word: Str) -> Bool {

@@ -1,0 +1,81 @@
+import ./rehearsal { Rehearsal }
+import ./terms { Terms }
+
+const hymn = """
+  Amazing grace, how sweet the sound
+  That saved a wretch like me!
+  The Lord has promised good to me,
+  His word my hope secures;
+  Through many dangers, toils and snares,
+  Amen.
+  """
+
+const reading = """
+  The Lord is my shepherd; I shall not want.
+  The Lord is my light and my salvation.
+  That saved us from our enemies.
+  """
+
+fn prepared_service() -> Rehearsal {
+  var service = Rehearsal(Terms { width: 60 })
+  service.prepare(hymn)
+  service.prepare(reading)
+  service
+}
+
+fn captions_for(keys: Str) -> List<Text> {
+  var service = prepared_service()
+  service.write(keys)
+  service.finish()
+}
+
+test "four words bring a whole line, as it was printed" {
+  keys = each("amazing grace how sweet", "AMAZING grace, how sweet\n", "amazing grace — how sweet ")
+  expect captions_for(keys) == ["Amazing grace, how sweet the sound"]
+}
+
+test "fewer words are shown as they were typed" {
+  expect captions_for("amazing grace how\n") == ["amazing grace how"]
+  expect captions_for("amazing grace how swe\n") == ["amazing grace how swe"]
+}
+
+test "a short line needs all of its words, and nothing straight after them" {
+  expect captions_for("amen\n") == ["Amen."]
+  expect captions_for("amen I say to you\n") == ["amen I say to you"]
+}
+
+test "typing that starts two lines is left alone until it starts only one" {
+  expect captions_for("the lord is my\n") == ["the lord is my"]
+  expect captions_for("the lord is my light\n") == ["The Lord is my light and my salvation."]
+}
+
+test "a short hesitation doesn't lose the line" {
+  var service = prepared_service()
+  service.write("the lord is my ")
+  service.wait(3s)
+  service.write("shepherd\n")
+  expect service.finish() == ["The Lord is my shepherd; I shall not want."]
+}
+
+test "typing that turns away from a line is shown as it was typed" {
+  expect captions_for("The Lord has promised rain.") == ["The Lord has promised rain."]
+  expect captions_for("The Lord has promised go on\n") == ["The Lord has promised go on"]
+}
+
+test "a slip that's corrected doesn't lose the line" {
+  expect captions_for("through many dnagers <<<<<<<angers toils\n")
+    == ["Through many dangers, toils and snares,"]
+}
+
+test "a line that's quoted within a sentence isn't substituted" {
+  expect captions_for("He sang amazing grace how sweet\n") == ["He sang amazing grace how sweet"]
+  expect captions_for("Sing. amazing grace how sweet\n")
+    == ["Sing.", "Amazing grace, how sweet the sound"]
+}
+
+test "punctuation alone matches nothing" {
+  var service = Rehearsal()
+  service.prepare("* * *")
+  service.write("- - -\n")
+  expect service.finish() == ["- - -"]
+}
