@@ -10,11 +10,15 @@ import ./typing { Typing }
 // times, and not on when they're asked for.
 const look_interval = 100ms
 
+// A substituted line, which stands for the draft's captioned words from `first_word` on.
+data Substitution { line_index: Size, first_word: Size }
+
 // Words stay in the draft until the reader is ready for them. So a backlog can still be corrected,
 // and the pacer never holds more than one passage.
 pub type Captioner {
   pub book: Book = Book(),
-  last_place: Place? = none,  // the latest prepared line to be captioned
+  last_place: Place? = none,      // the latest prepared line to be captioned
+  current: Substitution? = none,  // none if the latest captioned words were shown as typed
   draft: Draft,
   pacer: Pacer,
   passage_delay: Duration = 0s,  // how long the passage in the pacer waited to get there
@@ -28,13 +32,15 @@ pub fn Captioner.new(terms: Terms) -> Captioner {
 // Take the captions that are due by `time.received` first.
 pub fn Captioner.press(edit self, key: Key, time: KeyTime) {
   @draft.press(key, time)
+  if @current is some(current) and @draft.captioned <= current.first_word { @current = none }
   if @next_look is none { @plan_look(time.received) }
 }
 
 // Returns the next caption, if it's due by `now`.
 pub fn Captioner.next_caption(edit self, now: Duration) -> Caption? {
   while @next_look is some(at) and at <= now {
-    if @pacer.is_empty() { @load_passage(at) }
+    is_clear = @skip_rest_of_line(at)
+    if is_clear and @pacer.is_empty() { @load_passage(at) }
     caption = @pacer.release(at, max(@passage_delay, @longest_wait(at)))
     @plan_look(at)
     if caption is not none { return caption }
@@ -53,6 +59,20 @@ fn Captioner.plan_look(edit self, now: Duration) {
   @next_look = if is_idle { none } else { max(now + look_interval, @pacer.free_at) }
 }
 
+// Passes over the words that the current line has already said. Returns false if it's too soon to
+// tell whether the first waiting word is another.
+fn Captioner.skip_rest_of_line(edit self, now: Duration) -> Bool {
+  current = @current else return true
+  loop {
+    covered = @draft.words[current.first_word..@draft.captioned]
+    match recognizer.recognize_rest(@book, current.line_index, covered, @typing(now)) {
+      :matched(found) => @draft.mark_captioned(found.word_count)
+      :undecided => return false
+      :no_match => return true
+    }
+  }
+}
+
 // Gives the pacer a prepared line or a row of typed words, if either is ready.
 fn Captioner.load_passage(edit self, now: Duration) {
   proved require @pacer.is_empty()
@@ -63,10 +83,13 @@ fn Captioner.load_passage(edit self, now: Duration) {
       line = @book.lines[found.line_index]
       @pacer.load(line.text, line.place)
       @last_place = line.place
+      @current = Substitution { line_index: found.line_index, first_word: @draft.captioned }
       @draft.mark_captioned(found.word_count)
     }
     :no_match => {
       count = @typing(now).next_row_count()
+      if count == 0 { return }
+      @current = none
       @pacer.load(@draft.waiting()[..count].map(word => word.text).join(" "))
       @draft.mark_captioned(count)
     }
@@ -77,7 +100,7 @@ fn Captioner.load_passage(edit self, now: Duration) {
 // A line is only looked for where a phrase begins, so that a sermon can quote one in passing.
 fn Captioner.recognize(self, now: Duration) -> Verdict {
   typing = @typing(now)
-  if not typing.begins_phrase() { return :no_match }
+  if @current is none and not typing.begins_phrase() { return :no_match }
   recognizer.recognize(@book, typing, @last_place)
 }
 

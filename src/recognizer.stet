@@ -1,4 +1,4 @@
-// Decides whether the waiting words clearly begin a prepared line.
+// Decides whether the waiting words clearly begin a prepared line, or go on with one.
 import ./book { Book, Line, Place }
 import ./draft { Word }
 import ./typing { Typing }
@@ -41,6 +41,44 @@ pub fn recognize(book: Book, typing: Typing, last_place: Place?) -> Verdict {
       if longest is some(found) { return :matched(found) }
       return if has_stopped(typing, index) { :no_match } else { :undecided }
     }
+  }
+
+  :no_match
+}
+
+// A typist often types on after a line has been substituted. This finds how many waiting words only
+// repeat what the line says next. `covered` is the words that it stands for so far. A word that
+// might begin something new isn't counted, since it's better shown twice than not at all.
+pub fn recognize_rest(book: Book, line_index: Size, covered: [Word], typing: Typing) -> Verdict {
+  claim if result is :matched(found) { found.word_count <= typing.words().size }
+
+  if covered.any(word => word.has_enter()) { return :no_match }
+
+  line = book.lines[line_index]
+  var typed = covered.map(word => typed_wording(word)).join(""), word_count = 0
+  var last_pause = covered.find_last_where(word => word.is_before_pause)
+  for index, word in typing.words() {
+    position = covered.size + index
+    typed.add(typed_wording(word))
+    agrees = line.wording.starts_with(typed) and not is_mostly_punctuation(typed, position + 1)
+    if agrees and typing.is_settled(index) {
+      is_whole = is_all_of(line, typed)
+      is_unbroken = last_pause is not some(pause_at) or position - pause_at >= words_needed
+      is_alone = last_pause == position - 1 and not is_whole and not word.has_enter()
+      if (typing.ends_phrase(index) and not is_alone) or (is_unbroken and is_whole) {
+        word_count = index + 1
+      } else if is_unbroken {
+        word_count = index
+      }
+    }
+
+    if not agrees or word.has_enter() or index == typing.words().size - 1 {
+      if word_count > 0 { return :matched(Match { line_index, word_count }) }
+      is_decided = if agrees { has_stopped(typing, index) } else { typing.is_settled(index) }
+      return if is_decided { :no_match } else { :undecided }
+    }
+
+    if word.is_before_pause { last_pause = position }
   }
 
   :no_match

@@ -79,3 +79,54 @@ test "punctuation alone matches nothing" {
   service.write("- - -\n")
   expect service.finish() == ["- - -"]
 }
+
+test "the rest of a substituted line isn't shown twice" {
+  rest = each(
+    "angers toils and snares",
+    "angers toils and\n",
+    "angers toils and sna\n",
+    "angers toils and ",
+    "angers toils |and snares\n",
+    "angers toils |and\n",
+    "angers toils and sn|ares.",
+  )
+  expect captions_for("through many d{rest}") == ["Through many dangers, toils and snares,"]
+}
+
+test "lines that are typed in full need nothing between them" {
+  expect captions_for("amazing grace how sweet the sound that saved a wretch like me ")
+    == ["Amazing grace, how sweet the sound", "That saved a wretch like me!"]
+}
+
+test "words that the line doesn't have are still shown" {
+  expect captions_for("the lord is my shepherd i shall not wander\n")
+    == ["The Lord is my shepherd; I shall not want.", "not wander"]
+}
+
+test "the start of something new isn't taken for the rest of the line" {
+  between = each("\n", " |")
+  first = "Amazing grace, how sweet the sound"
+  expect captions_for("amazing grace how sweet{between}the lord has promised\n")
+    == [first, "The Lord has promised good to me,"]
+  expect captions_for("amazing grace how sweet{between}The sound is off.")
+    == [first, "The sound is off."]
+  expect captions_for("amazing grace how sweet{between}The |end.") == [first, "The", "end."]
+}
+
+test "a line that's sung twice is shown twice" {
+  expect captions_for("amen\namen |amen.") == ["Amen.", "Amen.", "Amen."]
+}
+
+test "erasing all of a line's typing starts afresh" {
+  expect captions_for("amen |<<<<<amazing grace how sweet\n")
+    == ["Amen.", "Amazing grace, how sweet the sound"]
+}
+
+test "typing out a long line isn't called a delay" {
+  verse = "and it came to pass in those days that there went out a decree ".repeat(4)
+  var service = Rehearsal()
+  service.prepare(verse)
+  service.write(verse)
+  expect service.finish().join(" ") == verse.trim()
+  expect service.captions.all(caption => caption.lag is :on_time)
+}
