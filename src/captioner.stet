@@ -2,7 +2,7 @@
 import ./book { Book, Place }
 import ./draft { Draft, Key, KeyTime }
 import ./pacer { Caption, Pacer }
-import ./recognizer { Verdict }
+import ./recognizer { Position, Verdict }
 import ./terms { Terms }
 import ./typing { Typing }
 
@@ -100,8 +100,9 @@ fn Captioner.load_passage(edit self, now: Duration) {
 // A line is only looked for where a phrase begins, so that a sermon can quote one in passing.
 fn Captioner.recognize(self, now: Duration) -> Verdict {
   typing = @typing(now)
-  if @current is none and not typing.begins_phrase() { return :no_match }
-  recognizer.recognize(@book, typing, @last_place)
+  position = Position { last_place: @last_place, is_following: @current is not none }
+  if not position.is_following and not typing.begins_phrase() { return :no_match }
+  recognizer.recognize(@book, typing, position)
 }
 
 fn Captioner.typing(self, now: Duration) -> Typing {

@@ -9,9 +9,23 @@ pub data Match { line_index: Size, word_count: Size }
 
 pub type Verdict = matched(Match) | undecided | no_match
 
-const words_needed = 4
+// Where the congregation has got to. It stops following once something is shown as typed.
+pub data Position { last_place: Place?, is_following: Bool }
 
-pub fn recognize(book: Book, typing: Typing, last_place: Place?) -> Verdict {
+// The more a line is expected, the fewer words make it clear.
+table Expectation | words_needed: Int {
+  next_line       | 2
+  same_piece      | 3
+  unexpected      | 4
+}
+
+fn Position.expectation(self, place: Place) -> Expectation {
+  last = @last_place else return :unexpected
+  if not @is_following or place.piece != last.piece { return :unexpected }
+  if place.line - 1 == last.line { :next_line } else { :same_piece }
+}
+
+pub fn recognize(book: Book, typing: Typing, position: Position) -> Verdict {
   claim if result is :matched(found) { found.word_count <= typing.words().size }
 
   // `longest` will do if the typing goes on to agree with its line. If the typing turns away, only
@@ -19,7 +33,7 @@ pub fn recognize(book: Book, typing: Typing, last_place: Place?) -> Verdict {
   var typed = "", longest: Match? = none, ended: Match? = none
   for index, word in typing.words() {
     typed.add(typed_wording(word))
-    matches = book.find(typed, last_place)
+    matches = book.find(typed, position.last_place)
     if matches is :no_line or is_mostly_punctuation(typed, index + 1) {
       if ended is some(found) and (found.word_count == index or typing.is_settled(index)) {
         return :matched(found)
@@ -31,7 +45,8 @@ pub fn recognize(book: Book, typing: Typing, last_place: Place?) -> Verdict {
     if matches is :one(line_index) and typing.is_settled(index) {
       line = book.lines[line_index]
       is_whole = is_all_of(line, typed)
-      if whole_words(line, typed) >= words_needed or (is_whole and typing.ends_phrase(index)) {
+      has_enough = whole_words(line, typed) >= position.expectation(line.place).words_needed
+      if has_enough or (is_whole and typing.ends_phrase(index)) {
         longest = Match { line_index, word_count: index + 1 }
         if is_whole or typing.ends_phrase(index) { ended = longest }
       }
@@ -63,7 +78,8 @@ pub fn recognize_rest(book: Book, line_index: Size, covered: [Word], typing: Typ
     agrees = line.wording.starts_with(typed) and not is_mostly_punctuation(typed, position + 1)
     if agrees and typing.is_settled(index) {
       is_whole = is_all_of(line, typed)
-      is_unbroken = last_pause is not some(pause_at) or position - pause_at >= words_needed
+      is_unbroken = last_pause is not some(pause_at)
+        or position - pause_at >= Expectation.unexpected.words_needed
       is_alone = last_pause == position - 1 and not is_whole and not word.has_enter()
       if (typing.ends_phrase(index) and not is_alone) or (is_unbroken and is_whole) {
         word_count = index + 1

@@ -130,3 +130,41 @@ test "typing out a long line isn't called a delay" {
   expect service.finish().join(" ") == verse.trim()
   expect service.captions.all(caption => caption.lag is :on_time)
 }
+
+test "the next line needs only two words, and the rest of the piece three" {
+  first = "Amazing grace, how sweet the sound"
+  expect captions_for("through many dangers toils\nhis word\n")[1] == "his word"
+  expect captions_for("the lord has promised\nhis word\n")[1] == "His word my hope secures;"
+  expect captions_for("amazing grace how sweet\nhis word my\n")
+    == [first, "His word my hope secures;"]
+  expect captions_for("the lord is my light\nhis word my\n")[1] == "his word my"
+}
+
+test "it follows on from a verse that was skipped to" {
+  expect captions_for("amazing grace how sweet\nthe lord has\nhis word\nthrough many\n")[1..] == [
+    "The Lord has promised good to me,",
+    "His word my hope secures;",
+    "Through many dangers, toils and snares,",
+  ]
+}
+
+test "being next doesn't settle a tie" {
+  expect captions_for("amazing grace how sweet\nthat saved\n")[1] == "that saved"
+  expect captions_for("amazing grace how sweet\nthat saved a\n")[1]
+    == "That saved a wretch like me!"
+}
+
+test "after other speech, the next line is no longer expected" {
+  expect captions_for("the lord has promised\nSit down.\nhis word\n")[2] == "his word"
+}
+
+test "a refrain is followed to the verse after it" {
+  var service = Rehearsal()
+  refrain = "O come, let us adore him"
+  service.prepare(
+    "O come, all ye faithful\n{refrain}\nGod of God\n{refrain}\nSing, choirs of angels\n{refrain}\nYea, Lord, we greet thee"
+  )
+  service.write("o come all ye\no come let\nsing choirs of\no come let\nyea lord\n")
+  _ = service.finish()
+  expect service.captions.map(caption => caption.place?.line) == [1, 2, 5, 6, 7]
+}
