@@ -39,6 +39,7 @@ pub fn Captioner.press(edit self, key: Key, time: KeyTime) {
 // Returns the next caption, if it's due by `now`.
 pub fn Captioner.next_caption(edit self, now: Duration) -> Caption? {
   while @next_look is some(at) and at <= now {
+    @skip_word_already_shown(at)
     is_clear = @skip_rest_of_line(at)
     if is_clear and @pacer.is_empty() { @load_passage(at) }
     caption = @pacer.release(at, max(@passage_delay, @longest_wait(at)))
@@ -57,6 +58,12 @@ fn Captioner.longest_wait(self, now: Duration) -> Duration {
 fn Captioner.plan_look(edit self, now: Duration) {
   is_idle = @pacer.is_empty() and @draft.waiting().is_empty()
   @next_look = if is_idle { none } else { max(now + look_interval, @pacer.free_at) }
+}
+
+// A typist who stops at the end of a word often comes back just to end the sentence.
+fn Captioner.skip_word_already_shown(edit self, now: Duration) {
+  word = @draft.waiting().first() else return
+  if word.is_already_shown() and @typing(now).is_settled(0) { @draft.mark_captioned(1) }
 }
 
 // Passes over the words that the current line has already said. Returns false if it's too soon to

@@ -56,6 +56,12 @@ test "a correction that comes too late is captioned as a whole word" {
   expect captions_for("Turn to Mark |<<<tthew.") == ["Turn to Mark", "Matthew."]
 }
 
+test "a late full stop doesn't repeat its word, but a late letter or digit does" {
+  expect captions_for("Go in peace|. Amen.") == ["Go in peace", "Amen."]
+  expect captions_for("Go in peace |<<e, all.") == ["Go in peace", "all."]
+  expect captions_for("John 3|:16.") == ["John 3", "3:16."]
+}
+
 test "a backlog can still be corrected" {
   var service = Rehearsal(Terms { speed: 1 })
   service.write("Please stand. Hymn ten. |<<<<wo.")

@@ -6,6 +6,8 @@ pub const pause = 1.5s
 // A longer run without a space goes on as a new word, so that the start of it can be captioned.
 const max_word_size = 200
 
+const stops = ascii_set(".,;:!?")
+
 pub type Key = character(Char) | enter | backspace
 
 // The network may hold a key up, so it has two times, both on the keystrokes' clock. Pauses and
@@ -18,9 +20,15 @@ pub data Word {
   typed_at: Duration,    // its first key
   changed_at: Duration,  // when the latest key that changed it was received
   is_before_pause: Bool = false,
+  captioned_as: Text? = none,  // what it said when it was captioned, if it's been changed since
 }
 
 pub fn Word.has_enter(self) -> Bool { @gap.has('\n') }
+
+// Whether a word was captioned, and has since changed by no more than a stop or a comma at its end.
+pub fn Word.is_already_shown(self) -> Bool {
+  @captioned_as is some(shown) and shown.trim_end_chars(stops) == @text.trim_end_chars(stops)
+}
 
 pub type Draft {
   pub readonly words: List<Word> = [],
@@ -89,6 +97,7 @@ fn Draft.reopen_last_word(edit self, now: Duration) -> Size {
   require not @words.is_empty()
 
   index = @words.size - 1
+  if index < @captioned { @words[index].captioned_as = @words[index].text }
   @captioned = min(@captioned, index)
   @words[index].changed_at = now
   @words[index].is_before_pause = false
