@@ -1,4 +1,5 @@
 // Decides whether the waiting words clearly begin a prepared line, or go on with one.
+import unicode
 import ./book { Book, Line, Place }
 import ./draft { Word }
 import ./typing { Typing }
@@ -100,10 +101,11 @@ pub fn recognize_rest(book: Book, line_index: Size, covered: [Word], typing: Typ
   :no_match
 }
 
-// A word that has no space after it may be only the start of the line's word.
+// A word that breaks off at a letter, with no space after it, may be only the start of the line's.
 fn typed_wording(word: Word) -> Text {
   whole = wording.of(word.text)
-  if word.gap.starts_with(" ") { whole } else { whole.trim_end() }
+  ends_in_letter = not unicode.split_suffix_where(word.text, c => unicode.is_letter(c)).1.is_empty()
+  if ends_in_letter and not word.gap.starts_with(" ") { whole.trim_end() } else { whole }
 }
 
 // Punctuation by itself agrees with every line, so a run of it has to be stopped some other way.

@@ -62,6 +62,10 @@ test "typing that turns away from a line is shown as it was typed" {
   expect captions_for("The Lord has promised go on\n") == ["The Lord has promised go on"]
 }
 
+test "a finished word isn't taken for the start of a longer one" {
+  expect captions_for("The Lord has promised go.") == ["The Lord has promised go."]
+}
+
 test "a slip that's corrected doesn't lose the line" {
   expect captions_for("through many dnagers <<<<<<<angers toils\n")
     == ["Through many dangers, toils and snares,"]
