@@ -1,3 +1,4 @@
+import unicode
 import ./rehearsal { Rehearsal }
 
 fn captions_for(keys: Str) -> List<Text> {
@@ -82,4 +83,138 @@ test "steady typing isn't called a delay" {
   )
   _ = service.finish()
   expect service.captions.all(caption => caption.lag is :on_time)
+}
+
+// ## The rules, on generated services
+
+// These share beginnings, repeat themselves and each other, and run from one word to several rows.
+const pieces: List<Text> = [
+  "Sing praise, sing praise to God!\nSing praise to God\nAmen.\nTo God sing praise, to God sing amen, amen, amen",
+  "Sing praise to God, sing!\namen\nPraise God\nGod, sing to God",
+]
+
+table Stroke | keys: Str {
+  sing       | "sing "
+  praise     | "praise "
+  to_god     | "to god "
+  amen       | "amen "
+  opening    | "sing praise "
+  other      | "zeal "
+  wide       | "主の祈りを唱えましょう "
+  stop       | "zeal. "
+  slip       | "sni<<<"
+  enter      | "\n"
+  silence    | "|"
+  backspace  | "<"
+}
+
+type Pace = Int where 0 <= it <= 900  // milliseconds between keys
+
+fn play(terms: Terms, strokes: [Stroke], pace: Pace, is_prepared: Bool) -> Rehearsal {
+  var service = Rehearsal(terms)
+  if is_prepared {
+    for piece in pieces { service.prepare(piece) }
+  }
+
+  for stroke in strokes { service.write(stroke.keys, Duration.from_ms(pace)) }
+  service
+}
+
+// What the typist is left with.
+fn final_text(strokes: [Stroke]) -> Text {
+  var text = ""
+  for c in strokes.map(stroke => stroke.keys).join("").replace("|", "").chars {
+    if c == '<' { _ = text.pop() } else { text.push_char(c) }
+  }
+
+  text
+}
+
+fn letters(text: Str) -> List<Char> {
+  text.lower_ascii().char_list().filter(c => not c.is_space() and c is not ',' | '.' | '!')
+}
+
+fn is_subsequence(part: [Char], whole: [Char]) -> Bool {
+  var found = 0
+  for c in whole {
+    if part.get(found) == c { found += 1 }
+  }
+
+  found == part.size
+}
+
+test "with nothing prepared, the captions are exactly the typing" (
+  terms: Terms,
+  strokes: List<Stroke>,
+  pace: Pace,
+) {
+  // A late correction is shown as well as what it corrects, so those are left to the next test.
+  prompt = strokes.filter(stroke => stroke is not :backspace)
+  var service = play(Terms { ..terms, wait: max(terms.wait, 1s) }, prompt, pace, is_prepared: false)
+  expect service.finish().join("").replace(" ", "") == final_text(prompt).words().list().join("")
+}
+
+test "all that's typed is shown, in order" (terms: Terms, strokes: List<Stroke>, pace: Pace) {
+  var service = play(terms, strokes, pace, is_prepared: true)
+  expect is_subsequence(letters(final_text(strokes)), letters(service.finish().join(" ")))
+  expect service.captioner.next_look is none
+}
+
+test "every caption fits, and can be read before the next" (
+  terms: Terms,
+  strokes: List<Stroke>,
+  pace: Pace,
+) {
+  var service = play(terms, strokes, pace, is_prepared: true)
+  _ = service.finish()
+  for index, caption in service.captions {
+    columns = unicode.display_width(caption.text)
+    expect 0 < columns <= terms.width and caption.number == index + 1
+    next = service.captions.get(index + 1) else continue
+    expect next.at - caption.at >= 1.5s
+      and (next.at - caption.at).ms() * terms.speed >= columns * 1000
+  }
+}
+
+test "later keys never change what was released" (
+  terms: Terms,
+  first: List<Stroke>,
+  later: List<Stroke>,
+  pace: Pace,
+) {
+  released = play(terms, first, pace, is_prepared: true).captions
+  var service = play(terms, first + later, pace, is_prepared: true)
+  _ = service.finish()
+  expect service.captions.first_items(released.size) == released
+}
+
+test "every short phrase is substituted just when it clearly starts one line" {
+  vocabulary: List<Text> = ["sing", "praise", "to", "god", "amen"]
+  lines = pieces.flat_map(piece => piece.lines().map(line => copy line))
+  var phrases = vocabulary
+  for word_count in 1..=5 {
+    for phrase in phrases {
+      started = Set.of(lines.map(line => plain(line)).filter(line => line.starts_with("{phrase} ")))
+      var service = play(Terms { width: 200 }, [], 0, is_prepared: true)
+      service.write("{phrase}\n", 0s)
+      first = service.finish()[0]
+      if started.size == 1 and (word_count >= 4 or started.has("{phrase} ")) {
+        expect lines.has(first) and started.has(plain(first))
+      } else if service.captions[0].place is none {
+        expect first == phrase
+      } else {
+        // Otherwise it's only substituted if a whole line was typed, and more after it.
+        expect phrase.starts_with(plain(first))
+        expect lines.all(
+          line => plain(line) == plain(first) or not plain(line).starts_with(plain(first))
+        )
+      }
+    }
+
+    phrases = phrases.flat_map(phrase => vocabulary.map(word => "{phrase} {word}"))
+  }
+}
+
+fn plain(line: Str) -> Text {
+  line.lower_ascii().replace(",", "").replace("!", "").replace(".", "") + " "
 }
