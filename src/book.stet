@@ -63,7 +63,7 @@ pub fn Book.find(self, typed: Str, last_place: Place?) -> Matches {
   :one(best else return :no_line)
 }
 
-pub spec fn Book.is_only_match(self, typed: Str, index: Int) -> Bool {
+pub spec fn Book.is_only_match(self, typed: [u8], index: Int) -> Bool {
   0 <= index < @lines.size and @lines[index].wording.starts_with(typed) and every line in @lines {
     if line.wording.starts_with(typed) { line.wording == @lines[index].wording }
   }

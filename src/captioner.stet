@@ -1,6 +1,7 @@
 // One service: keys go in, and captions come out. It's given the time, and never reads a clock.
+import unicode
 import ./book { Book, Place }
-import ./draft { Draft, Key, KeyTime }
+import ./draft { Draft, Key, KeyTime, Word }
 import ./pacer { Caption, Pacer }
 import ./recognizer { Position, Verdict }
 import ./terms { Terms }
@@ -38,7 +39,17 @@ pub fn Captioner.press(edit self, key: Key, time: KeyTime) {
 
 // Returns the next caption, if it's due by `now`.
 pub fn Captioner.next_caption(edit self, now: Duration) -> Caption? {
+  claim @pacer.terms == old @pacer.terms
+  claim if result is some(caption) {
+    unicode.display_width(caption.text) <= @pacer.terms.width
+      and old @pacer.free_at <= caption.at <= now
+      and caption.number == old @pacer.released_count + 1
+  }
+
   while @next_look is some(at) and at <= now {
+    invariant @pacer.terms == old @pacer.terms and @pacer.free_at == old @pacer.free_at
+    invariant @pacer.released_count == old @pacer.released_count
+
     @skip_word_already_shown(at)
     is_clear = @skip_rest_of_line(at)
     if is_clear and @pacer.is_empty() { @load_passage(at) }
@@ -62,6 +73,11 @@ fn Captioner.plan_look(edit self, now: Duration) {
 
 // A typist who stops at the end of a word often comes back just to end the sentence.
 fn Captioner.skip_word_already_shown(edit self, now: Duration) {
+  claim @draft.words == old @draft.words
+  claim every index in old @draft.captioned..@draft.captioned {
+    @draft.words[index].is_already_shown()
+  }
+
   word = @draft.waiting().first() else return
   if word.is_already_shown() and @typing(now).is_settled(0) { @draft.mark_captioned(1) }
 }
@@ -69,8 +85,14 @@ fn Captioner.skip_word_already_shown(edit self, now: Duration) {
 // Passes over the words that the current line has already said. Returns false if it's too soon to
 // tell whether the first waiting word is another.
 fn Captioner.skip_rest_of_line(edit self, now: Duration) -> Bool {
+  claim @draft.words == old @draft.words and @current == old @current
+  claim @draft.captioned == old @draft.captioned or @line_says_all_it_covers()
+
   current = @current else return true
   loop {
+    invariant @draft.words == old @draft.words and @current == old @current
+    invariant @draft.captioned == old @draft.captioned or @line_says_all_it_covers()
+
     covered = @draft.words[current.first_word..@draft.captioned]
     match recognizer.recognize_rest(@book, current.line_index, covered, @typing(now)) {
       :matched(found) => @draft.mark_captioned(found.word_count)
@@ -80,9 +102,21 @@ fn Captioner.skip_rest_of_line(edit self, now: Duration) -> Bool {
   }
 }
 
+spec fn Captioner.line_says_all_it_covers(self) -> Bool {
+  @current is some(current)
+    and current.first_word <= @draft.captioned
+    and current.line_index < @book.lines.size
+    and @book.lines[current.line_index].wording.starts_with(
+      recognizer.wording_of(@draft.words[current.first_word..@draft.captioned])
+    )
+}
+
 // Gives the pacer a prepared line or a row of typed words, if either is ready.
 fn Captioner.load_passage(edit self, now: Duration) {
   proved require @pacer.is_empty()
+
+  claim @draft.words == old @draft.words
+  claim @pacer_holds(old @draft.waiting(), @draft.captioned - old @draft.captioned)
 
   @passage_delay = @longest_wait(now)
   match @recognize(now) {
@@ -102,6 +136,15 @@ fn Captioner.load_passage(edit self, now: Duration) {
     }
     :undecided => {}
   }
+}
+
+// The pacer has the first `count` words, either just as typed or as the only line that they start.
+spec fn Captioner.pacer_holds(self, words: [Word], count: Int) -> Bool {
+  if count == 0 { return @pacer.is_empty() }
+  if count < 0 or count > words.size { return false }
+  current = @current else return @pacer.unsent == words[..count].map(word => word.text).join(" ")
+  recognizer.is_only_line_for(@book, words, count, current.line_index)
+    and @pacer.unsent == @book.lines[current.line_index].text
 }
 
 // A line is only looked for where a phrase begins, so that a sermon can quote one in passing.

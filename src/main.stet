@@ -5,7 +5,19 @@ import cli
 import net
 import tasks
 import server/listener
+import ./captioner { Captioner }
+import ./draft { Draft }
+import ./pacer { Pacer }
 import ./talk
+
+// A word stops waiting, and a passage reaches the reader, only where a claim accounts for it.
+claim never uses Draft.mark_captioned except [
+  Captioner.load_passage,
+  Captioner.skip_rest_of_line,
+  Captioner.skip_word_already_shown,
+]
+
+claim never uses Pacer.load except [Captioner.load_passage]
 
 data Options is cli.Cli {
   listen: net.Address,  // where captioning programs connect

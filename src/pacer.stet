@@ -54,6 +54,13 @@ pub fn Pacer.release(edit self, now: Duration, delay: Duration) -> Caption? {
       and @released_count == caption.number
   }
 
+  // The next one has to wait until it's been read, at the agreed speed, and for at least 1.5 s.
+  claim if result is some(caption) and 0s <= now <= 24h * 365 * 1000 {
+    caption.at == now
+      and @free_at - now >= 1.5s
+      and (@free_at - now).ms() * @terms.speed >= unicode.display_width(caption.text) * 1000
+  }
+
   // A long delay is always reported, and a short one never is.
   claim if result is some(caption) {
     if delay > @terms.wait + 10s {

@@ -27,12 +27,16 @@ fn Position.expectation(self, place: Place) -> Expectation {
 }
 
 pub fn recognize(book: Book, typing: Typing, position: Position) -> Verdict {
-  claim if result is :matched(found) { found.word_count <= typing.words().size }
+  claim if result is :matched(found) { is_sound(book, typing.words(), found) }
 
   // `longest` will do if the typing goes on to agree with its line. If the typing turns away, only
   // a match that had reached the end of a phrase or of its line still stands.
   var typed = "", longest: Match? = none, ended: Match? = none
   for index, word in typing.words() {
+    invariant typed == wording_of(typing.words()[..index])
+    invariant if longest is some(found) { is_sound(book, typing.words(), found) }
+    invariant if ended is some(found) { is_sound(book, typing.words(), found) }
+
     typed.add(typed_wording(word))
     matches = book.find(typed, position.last_place)
     if matches is :no_line or is_mostly_punctuation(typed, index + 1) {
@@ -66,14 +70,25 @@ pub fn recognize(book: Book, typing: Typing, position: Position) -> Verdict {
 // repeat what the line says next. `covered` is the words that it stands for so far. A word that
 // might begin something new isn't counted, since it's better shown twice than not at all.
 pub fn recognize_rest(book: Book, line_index: Size, covered: [Word], typing: Typing) -> Verdict {
-  claim if result is :matched(found) { found.word_count <= typing.words().size }
+  claim if result is :matched(found) {
+    1 <= found.word_count <= typing.words().size
+      and book.lines[line_index].wording.starts_with(
+        wording_of(covered) + wording_of(typing.words()[..found.word_count])
+      )
+  }
 
   if covered.any(word => word.has_enter()) { return :no_match }
 
   line = book.lines[line_index]
-  var typed = covered.map(word => typed_wording(word)).join(""), word_count = 0
+  var typed = typed_wordings(covered), word_count = 0
   var last_pause = covered.find_last_where(word => word.is_before_pause)
   for index, word in typing.words() {
+    invariant typed == wording_of(covered) + wording_of(typing.words()[..index])
+    invariant 0 <= word_count <= index
+    invariant line.wording.starts_with(typed) or index == 0
+    invariant word_count == 0
+      or line.wording.starts_with(wording_of(covered) + wording_of(typing.words()[..word_count]))
+
     position = covered.size + index
     typed.add(typed_wording(word))
     agrees = line.wording.starts_with(typed) and not is_mostly_punctuation(typed, position + 1)
@@ -99,6 +114,30 @@ pub fn recognize_rest(book: Book, line_index: Size, covered: [Word], typing: Typ
   }
 
   :no_match
+}
+
+// The first `count` words start this line, and start no line that's worded differently.
+pub spec fn is_only_line_for(book: Book, words: [Word], count: Int, line_index: Int) -> Bool {
+  1 <= count <= words.size and book.is_only_match(wording_of(words[..count]), line_index)
+}
+
+spec fn is_sound(book: Book, words: [Word], found: Match) -> Bool {
+  is_only_line_for(book, words, found.word_count, found.line_index)
+}
+
+pub spec fn wording_of(words: [Word]) -> [u8] { words.flat_map(word => typed_wording(word).bytes) }
+
+fn typed_wordings(words: [Word]) -> Text {
+  claim result == wording_of(words)
+
+  var typed = ""
+  for index, word in words {
+    invariant typed == wording_of(words[..index])
+
+    typed.add(typed_wording(word))
+  }
+
+  typed
 }
 
 // A word that breaks off at a letter, with no space after it, may be only the start of the line's.
