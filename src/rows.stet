@@ -44,13 +44,19 @@ fn is_stub(text: Str, width: Width) -> Bool { unicode.display_width(text) < widt
 // Returns how much of an overlong word fits. A letter keeps its accents, and an emoji its parts,
 // unless that one grapheme is itself too wide.
 fn size_of_word_part(text: Str, width: Width) -> Size {
-  var whole_graphemes: Size? = none, whole_chars: Size? = none
-  for at in 1..text.size {
-    if not text.is_boundary(at) { continue }
-    if not fits(text[..at], width) { break }
-    whole_chars = at
-    if unicode.grapheme_start(text, at) == at { whole_graphemes = at }
+  var size = 0
+  for grapheme in unicode.graphemes(text) {
+    if not fits(text[..size + grapheme.size], width) { break }
+    size += grapheme.size
   }
 
-  whole_graphemes else whole_chars else panic("no one character is wider than a row")
+  if size > 0 { return size }
+
+  for c in text.chars {
+    if not fits(text[..size + c.utf8_size()], width) { break }
+    size += c.utf8_size()
+  }
+
+  if size == 0 { panic("no one character is wider than a row") }
+  size
 }
