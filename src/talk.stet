@@ -15,6 +15,8 @@ const never_woken = tasks.Notify.new()
 pub const options: listener.Options = listener.Options {
   shutdown_timeout: 4s,
   files_per_connection: 0,
+  memory_per_connection: 40 << 20,  // measured, with the whole quota typed as one-letter words
+  limits: tasks.Limits { cpu: :per_slice(10s), memory: 128 << 20 },
 }
 
 type Service {
@@ -41,7 +43,10 @@ pub fn handle_connection(edit connection: Connection) {
     service.send_captions(edit connection, until: forever)
     match e {
       Problem(problem) => return connection.send(protocol.error_line(problem))
-      EndReason(reason) => if reason is not :closed { fail reason }
+      EndReason(:closed) => if connection.buffered_size() > 0 {
+        return connection.send(protocol.error_line(:bad_line))  // The last line was cut off.
+      }
+      EndReason(reason) => fail reason
     }
   }
 

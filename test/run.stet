@@ -1,7 +1,9 @@
-// Checks the built server on real sockets.
+// Checks the built server for what a simulation can't show: real sockets, the real clock, and
+// services as large as the quotas allow.
 import exec
 import net
 import settings
+import tasks
 
 fn main() {
   program = Env.get("PROGRAM") else panic("PROGRAM isn't set")
@@ -11,9 +13,93 @@ fn main() {
     else panic("the server didn't start")
   if Exec.stream(server, :output)?.next() is none { panic("the server didn't start") }
 
-  client = net.connect("127.0.0.1", port)
-  client.add("START\n".bytes)
-  if not (client.next() else []).starts_with("READY ") { panic("the server isn't ready") }
+  check_pacing(port)
+  check_closing(port)
+  check_largest_backlog(port)
+  check_largest_book(port)
+  check_many_services(port)
 
   if exec.stop(server, :term, 10s) is not :exited(0) { panic("the server didn't stop cleanly") }
+}
+
+fn check_pacing(port: net.Port) {
+  began = Clock.monotonic()
+  client = net.connect("127.0.0.1", port)
+  client.add("START wait=200\nTYPE 0 Go. Amen.\nEND\n".bytes)
+  check(
+    read_all(client)[1..] == ["CAPTION 1 200 typed Go.", "CAPTION 2 1700 typed Amen.", "DONE"],
+    "live captions",
+  )
+  check(Clock.monotonic() - began >= 1700ms, "pacing")
+}
+
+fn check_closing(port: net.Port) {
+  check(replay(port, "TYPE 0 Amen\n") == ["CAPTION 1 3500 typed Amen", "DONE"], "a close")
+  check(
+    replay(port, "TYPE 0 Amen\nTYPE 9") == ["CAPTION 1 3500 typed Amen", "ERR bad-line"],
+    "a close within a line",
+  )
+}
+
+fn check_largest_backlog(port: net.Port) {
+  typing = "TYPE 0 {"a ".repeat(2000)}\n".repeat(125)
+  for (more, ending) in [("", "DONE"), ("TYPE 0 a\n", "ERR over-quota")] {
+    lines = replay(port, typing + more)
+    words = lines.filter(line => line.starts_with("CAPTION")).sum(line => line.count(" a"))
+    check(words == 250_000 and lines.last() == ending, "the largest backlog")
+    check(lines[lines.size - 3].starts_with("BEHIND "), "the delay")
+  }
+}
+
+fn check_largest_book(port: net.Port) {
+  var book = "READING\n", typing = ""
+  for number in 1..=5000 {
+    book.add("LINE {verse(number)}\n")
+    typing.add("TYPE {number * 20_000} and they were {number}\nENTER {number * 20_000}\n")
+  }
+
+  captions = replay(port, book + typing, "width=100")
+  check(captions.size == 5001, "the largest book")
+  for index, caption in captions[..5000] {
+    check(caption.ends_with(" 1.{index + 1} {verse(index + 1)}"), "a line of the largest book")
+  }
+
+  check(replay(port, "{book}LINE\n") == ["ERR over-quota"], "too many lines")
+  check(
+    replay(port, "HYMN\n" + "LINE {"a".repeat(4001)}\n".repeat(125)) == ["ERR over-quota"],
+    "too much text",
+  )
+}
+
+// 5,000 of these just fill the quota of bytes.
+fn verse(number: Int) -> Text { "And they were {number}, ".pad_end(100, 'x') }
+
+fn check_many_services(port: net.Port) {
+  replies = tasks.map_index(10, i => replay(port, "TYPE 0 Hymn {i}.\n"))
+  for i, reply in replies {
+    check(reply == ["CAPTION 1 1500 typed Hymn {i}.", "DONE"], "many services")
+  }
+}
+
+// Sends a whole service and closes the sending side. Returns the lines that come after READY.
+fn replay(port: net.Port, commands: Str, terms: Str = "") -> List<Text> {
+  client = net.connect("127.0.0.1", port)
+  (_, lines) = tasks.all(
+    () => {
+      client.add("START {terms}\n{commands}".bytes)
+      Net.shutdown(client)
+    },
+    () => read_all(client),
+  )
+  copy lines[1..]
+}
+
+fn read_all(client: net.Conn) -> List<Text> {
+  var bytes = List<u8>()
+  while client.next() is some(piece) { bytes.append(piece) }
+  bytes.utf8_lossy().lines().map(line => copy line)
+}
+
+fn check(is_right: Bool, what: Str) {
+  if not is_right { panic("wrong: {what}") }
 }
