@@ -172,3 +172,12 @@ test "a refrain is followed to the verse after it" {
   _ = service.finish()
   expect service.captions.map(caption => caption.place?.line) == [1, 2, 5, 6, 7]
 }
+
+test "words that are stuck behind a long line are reported while it's still being shown" {
+  var service = Rehearsal(Terms { width: 10, speed: 1 })
+  service.prepare("Come, come, come, come, whoever you are")
+  service.write("come come come come\nSit.", 0s)
+  expect service.finish() == ["Come,", "come,", "come,", "come,", "whoever", "you are", "Sit."]
+  expect service.captions.map(caption => caption.lag)[2..]
+    == [:on_time, :behind(16500ms), :behind(21500ms), :behind(28500ms), :behind(35500ms)]
+}
