@@ -15,3 +15,28 @@
 4. No word that the typist left standing is dropped, however far behind the captions are.
 5. When the captions fall behind, I'm told by how much.
 6. I get time to read each caption before the next one comes.
+
+## Other rules
+- A word settles once it's been left alone for the agreed wait. It gets up to 2 s more if nothing
+  follows it yet, if a prepared line may still come of it, or while the typist is backspacing.
+- A word can be corrected until it's captioned, even in a backlog. After that, the corrected word is
+  captioned anew, whole, unless only a `. , ; : ! ?` at its end has changed.
+- A phrase ends at Enter, at the end of a sentence (but not at "St." or "Mrs."), or at 1.5 s without a
+  key. Typed text always breaks there. Settled words wait at most 6 s for their row to fill.
+- A phrase that's too wide breaks after a clause if it can, and avoids leaving under a third of a row.
+  A word is only split if it's wider than a row, or longer than 200 bytes.
+- A prepared line is only looked for at the start of a phrase, or straight after another one.
+- A match is clear at four whole words. Straight after a prepared line, three do for the same piece and
+  two for its next line. A shorter line needs all its words, and the phrase has to end there.
+- Matching ignores capitals and punctuation, but not accents or spelling. The last word may be cut
+  short by Enter or a long silence, and then doesn't count toward being clear.
+- If the typing has already turned away from a line in mid-phrase, the line isn't substituted.
+- Typing the rest of a substituted line shows nothing more. From a word that differs, the typing is
+  shown as it stands, even if that repeats some of the line.
+- A repeated line is reported at its next place in the same piece, if it has one.
+- Lines may be added during the service. A blank one takes a number, and never matches.
+- Tabs and control characters act as spaces, and bytes that aren't UTF-8 show as U+FFFD.
+- A key stamped earlier than the last is still taken, in the order it arrived. One stamped ahead moves
+  the service's clock forward for good.
+- END doesn't shorten the wait for corrections. The prepared text's and the keystrokes' quotas refuse
+  the whole line that would pass them.

@@ -55,6 +55,7 @@ pub fn Pacer.release(edit self, now: Duration, delay: Duration) -> Caption? {
   }
 
   // The next one has to wait until it's been read, at the agreed speed, and for at least 1.5 s.
+  // A Duration stops growing in the end, but no stamp is over 317 years.
   claim if result is some(caption) and 0s <= now <= 24h * 365 * 1000 {
     caption.at == now
       and @free_at - now >= 1.5s
