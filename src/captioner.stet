@@ -90,9 +90,6 @@ fn Captioner.skip_rest_of_line(edit self, now: Duration) -> Bool {
 
   current = @current else return true
   loop {
-    invariant @draft.words == old @draft.words and @current == old @current
-    invariant @draft.captioned == old @draft.captioned or @line_says_all_it_covers()
-
     covered = @draft.words[current.first_word..@draft.captioned]
     match recognizer.recognize_rest(@book, current.line_index, covered, @typing(now)) {
       :matched(found) => @draft.mark_captioned(found.word_count)

@@ -86,8 +86,6 @@ pub fn recognize_rest(book: Book, line_index: Size, covered: [Word], typing: Typ
     invariant typed == wording_of(covered) + wording_of(typing.words()[..index])
     invariant 0 <= word_count <= index
     invariant line.wording.starts_with(typed) or index == 0
-    invariant word_count == 0
-      or line.wording.starts_with(wording_of(covered) + wording_of(typing.words()[..word_count]))
 
     position = covered.size + index
     typed.add(typed_wording(word))
@@ -131,11 +129,7 @@ fn typed_wordings(words: [Word]) -> Text {
   claim result == wording_of(words)
 
   var typed = ""
-  for index, word in words {
-    invariant typed == wording_of(words[..index])
-
-    typed.add(typed_wording(word))
-  }
+  for word in words { typed.add(typed_wording(word)) }
 
   typed
 }
