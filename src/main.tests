@@ -104,6 +104,37 @@ test "a shutdown sends the backlog at once" with scenarios {
   })
 }
 
+test "the last words come before an error, on a clock that tells Unix time" with scenarios {
+  with_server(() => {
+    begin("a")
+    expect send_last("a", "TYPE 1800000000000 Go in peace. Amen.\nOOPS\n").lines() == [
+      "CAPTION 1 1800000001500 typed Go in peace.",
+      "CAPTION 2 1800000003000 typed Amen.",
+      "ERR bad-line",
+    ]
+  })
+}
+
+test "the last words come before a shutdown, on a clock that tells Unix time" with scenarios {
+  with_server(() => {
+    begin("a", "wait=10000")
+    expect send("a", "TYPE 1800000000000 Go in peace. Amen.\n") == ""
+    send_sigterm()
+    expect send_last("a", "").lines() == [
+      "CAPTION 1 1800000010000 typed Go in peace.",
+      "CAPTION 2 1800000011500 typed Amen.",
+      "ERR shutting-down",
+    ]
+  })
+}
+
+test "a stamp over 10^13 is refused" with scenarios {
+  with_server(() => {
+    begin("a")
+    expect send_last("a", "TYPE 10000000000001 Amen.\n") == "ERR bad-line\n"
+  })
+}
+
 test "a backlog is reported and kept, until the captions catch up" with scenarios {
   with_server(() => {
     begin("a", "speed=1")

@@ -15,6 +15,7 @@ fn main() {
 
   check_pacing(port)
   check_closing(port)
+  check_closing_with_large_stamps(port)
   check_largest_backlog(port)
   check_largest_book(port)
   check_many_services(port)
@@ -38,6 +39,36 @@ fn check_closing(port: net.Port) {
   check(
     replay(port, "TYPE 0 Amen\nTYPE 9") == ["CAPTION 1 3500 typed Amen", "ERR bad-line"],
     "a close within a line",
+  )
+}
+
+fn check_closing_with_large_stamps(port: net.Port) {
+  check(
+    replay(port, "TYPE 1800000000000 Go in peace. Amen.\nEND\n") == [
+      "CAPTION 1 1800000001500 typed Go in peace.",
+      "CAPTION 2 1800000003000 typed Amen.",
+      "DONE",
+    ],
+    "a close after END, in Unix time",
+  )
+
+  hymn = "HYMN\nLINE Amazing grace, how sweet the sound\n"
+  check(
+    replay(port, "{hymn}TYPE 1800000000000 amazing grace how sweet\nENTER 1800000000000\n") == [
+      "CAPTION 1 1800000001500 1.1 Amazing grace,",
+      "CAPTION 2 1800000003000 1.1 how sweet the sound",
+      "DONE",
+    ],
+    "a close before a prepared line, in Unix time",
+  )
+  check(
+    replay(port, "TYPE 10000000000000 Go in peace. Amen.\n", "speed=1") == [
+      "CAPTION 1 10000000001500 typed Go in peace.",
+      "BEHIND 13500",
+      "CAPTION 2 10000000013500 typed Amen.",
+      "DONE",
+    ],
+    "a close after the largest stamp",
   )
 }
 
