@@ -23,8 +23,10 @@ pub type Captioner {
   draft: Draft,
   pacer: Pacer,
   passage_delay: Duration = 0s,  // how long the passage in the pacer waited to get there
-  pub readonly next_look: Duration? = none,  // none if everything has been captioned
+  pub readonly next_look: Duration? = none,
 }
+  // It goes on looking for as long as anything is left to caption.
+  claim if @next_look is none { @draft.waiting().is_empty() and @pacer.is_empty() }
 
 pub fn Captioner.new(terms: Terms) -> Captioner {
   Captioner { draft: Draft(), pacer: Pacer(terms) }
@@ -34,7 +36,7 @@ pub fn Captioner.new(terms: Terms) -> Captioner {
 pub fn Captioner.press(edit self, key: Key, time: KeyTime) {
   @draft.press(key, time)
   if @current is some(current) and @draft.captioned <= current.first_word { @current = none }
-  if @next_look is none { @plan_look(time.received) }
+  if @next_look is none { @next_look = look_after(time.received, @draft, @pacer) }
 }
 
 // Returns the next caption, if it's due by `now`.
@@ -54,11 +56,16 @@ pub fn Captioner.next_caption(edit self, now: Duration) -> Caption? {
     is_clear = @skip_rest_of_line(at)
     if is_clear and @pacer.is_empty() { @load_passage(at) }
     caption = @pacer.release(at, max(@passage_delay, @longest_wait(at)))
-    @plan_look(at)
+    @next_look = look_after(at, @draft, @pacer)
     if caption is not none { return caption }
   }
 
   none
+}
+
+// No typed word is waiting, and nor is any row of the last passage.
+pub spec fn Captioner.has_captioned_everything(self) -> Bool {
+  @draft.captioned == @draft.words.size and @pacer.unsent == ""
 }
 
 // How long ago the oldest word that's still waiting was begun.
@@ -66,9 +73,9 @@ fn Captioner.longest_wait(self, now: Duration) -> Duration {
   if @draft.waiting().first() is some(word) { now - word.typed_at } else { 0s }
 }
 
-fn Captioner.plan_look(edit self, now: Duration) {
-  is_idle = @pacer.is_empty() and @draft.waiting().is_empty()
-  @next_look = if is_idle { none } else { max(now + look_interval, @pacer.free_at) }
+fn look_after(now: Duration, draft: Draft, pacer: Pacer) -> Duration? {
+  is_idle = pacer.is_empty() and draft.waiting().is_empty()
+  if is_idle { none } else { max(now + look_interval, pacer.free_at) }
 }
 
 // A typist who stops at the end of a word often comes back just to end the sentence.

@@ -1,4 +1,5 @@
 // These tests run the real main on a simulated network and clock.
+import net
 import tasks
 import server/scenarios { checkpoint, send_sigterm, wait, write_bytes, write_bytes_until }
 
@@ -178,5 +179,86 @@ test "services that run at once don't mix" with scenarios {
     }))
 
     for i, reply in replies { expect reply == "CAPTION 1 1500 typed Hymn {i}.\nDONE\n" }
+  })
+}
+
+// ## Every ending, on every clock
+
+table Phrase | text: Str {
+  sentence   | "go in peace. "
+  unfinished | "and with "
+  hymn_line  | "amazing grace how sweet "
+}
+
+// In milliseconds. Offsets come in any order, as if the network had held some keys up.
+type Offset = Int where 0 <= it <= 20_000
+type ClockStart = Int where 0 <= it <= 10_000_000_000_000 - 20_000
+
+data Entry { offset: Offset, phrase: Phrase, has_slip: Bool, has_enter: Bool }
+type Entries = List<Entry> where it.size <= 6
+
+table Ending    | last_input: Str | last_line: Str {
+  end           | "END\n"         | "DONE"
+  closed        | ""              | "DONE"
+  closed_at_end | "END\n"         | "DONE"
+  cut_off       | "TYPE"          | "ERR bad-line"
+  bad_line      | "OOPS\n"        | "ERR bad-line"
+  after_end     | "END\nEND\n"    | "ERR after-end"
+  stalled       | "TYPE"          | "ERR idle"
+  shutdown      | ""              | "ERR shutting-down"
+}
+
+// Sends a whole service at once, and returns the lines that come after READY.
+fn replay(entries: [Entry], clock_start: ClockStart, ending: Ending) -> List<Text> {
+  var commands = "START width=16 speed=2\nHYMN\nLINE Amazing Grace How Sweet\n"
+  for entry in entries {
+    stamp = clock_start + entry.offset
+    if entry.has_slip { commands.add("TYPE {stamp} teh\nBACK {stamp} 3\n") }
+    commands.add("TYPE {stamp} {entry.phrase.text}\n")
+    if entry.has_enter { commands.add("ENTER {stamp}\n") }
+  }
+
+  client = net.connect("127.0.0.1", scenarios.port)
+  client.add((commands + ending.last_input).bytes)
+  if ending is :closed | :closed_at_end | :cut_off { Net.shutdown(client) }
+  if ending is :shutdown {
+    wait(1s)
+    send_sigterm()
+    scenarios.start([])
+  }
+
+  copy read_all(client)[1..]
+}
+
+fn read_all(client: net.Conn) -> List<Text> {
+  var bytes = List<u8>()
+  while client.next() is some(piece) { bytes.append(piece) }
+  bytes.utf8_lossy().lines().map(line => copy line)
+}
+
+fn captioned_words(lines: [Text]) -> List<Text> {
+  lines
+    .filter(line => line.starts_with("CAPTION "))
+    .flat_map(line => line.words().list()[4..].map(word => word.lower_ascii()))
+}
+
+fn moved_by(line: Str, ms: Int) -> Text {
+  words = line.split(' ').list()
+  ["CAPTION", number, time, ..] = words else return line
+  at = time.to_int() else panic("a caption's time is a number")
+  "CAPTION {number} {at + ms} {words[3..].join(" ")}"
+}
+
+test "however a service ends, every word comes, and its clock only moves the times" (
+  entries: Entries,
+  clock_start: ClockStart,
+  ending: Ending,
+) with scenarios {
+  with_server(() => {
+    lines = replay(entries, clock_start, ending)
+    typed = entries.map(entry => entry.phrase.text).join("")
+    expect captioned_words(lines).join(" ") == typed.trim_end()
+    expect lines.last() == ending.last_line
+    expect lines == replay(entries, 0, ending).map(line => moved_by(line, clock_start))
   })
 }

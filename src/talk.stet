@@ -40,7 +40,7 @@ pub fn handle_connection(edit connection: Connection) {
 
     // However the service is cut short, what was typed is sent. It can't wait for the reader now,
     // but each caption still says when to show it.
-    service.send_captions(edit connection, until: forever)
+    service.send_remaining_captions(edit connection)
     match e {
       Problem(problem) => return connection.send(protocol.error_line(problem))
       EndReason(:closed) => if connection.buffered_size() > 0 {
@@ -55,6 +55,8 @@ pub fn handle_connection(edit connection: Connection) {
 
 // Returns once the typist has ended the service and the last caption has been sent.
 fn Service.run(edit self, edit connection: Connection) {
+  claim if succeeds { @captioner.has_captioned_everything() }
+
   var heard_at = Clock.monotonic()
   loop {
     @send_captions(edit connection, until: @clock.time(Clock.monotonic()))
@@ -99,6 +101,12 @@ fn Service.obey(edit self, edit connection: Connection, command: Command) {
     }
     :end => @has_ended = true
   }
+}
+
+fn Service.send_remaining_captions(edit self, edit connection: Connection) {
+  claim if succeeds { @captioner.has_captioned_everything() }
+
+  @send_captions(edit connection, until: forever)
 }
 
 fn Service.send_captions(edit self, edit connection: Connection, until: Duration) {
