@@ -258,7 +258,9 @@ test "however a service ends, every word comes, and its clock only moves the tim
     lines = replay(entries, clock_start, ending)
     typed = entries.map(entry => entry.phrase.text).join("")
     expect captioned_words(lines).join(" ") == typed.trim_end()
-    expect lines.last() == ending.last_line
     expect lines == replay(entries, 0, ending).map(line => moved_by(line, clock_start))
+
+    is_done_at_first_end = ending is :after_end and entries.is_empty()
+    expect lines.last() == if is_done_at_first_end { "DONE" } else { ending.last_line }
   })
 }

@@ -106,7 +106,7 @@ fn Service.obey(edit self, edit connection: Connection, command: Command) {
 fn Service.send_remaining_captions(edit self, edit connection: Connection) {
   claim if succeeds { @captioner.has_captioned_everything() }
 
-  @send_captions(edit connection, until: forever)
+  while @captioner.next_look is some(at) { @send_captions(edit connection, until: at) }
 }
 
 fn Service.send_captions(edit self, edit connection: Connection, until: Duration) {
