@@ -105,6 +105,17 @@ test "a shutdown sends the backlog at once" with scenarios {
   })
 }
 
+test "a shutdown sends all of a long backlog" with scenarios {
+  with_server(() => {
+    begin("a")
+    expect send("a", "TYPE 0 {"Amen. ".repeat(200)}\n") == ""
+    send_sigterm()
+    reply = send_last("a", "")
+    expect reply.count("Amen.") == 200
+    expect reply.ends_with("CAPTION 200 300000 typed Amen.\nERR shutting-down\n")
+  })
+}
+
 test "the last words come before an error, on a clock that tells Unix time" with scenarios {
   with_server(() => {
     begin("a")
