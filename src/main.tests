@@ -241,9 +241,13 @@ fn replay(entries: [Entry], clock_start: ClockStart, ending: Ending) -> List<Tex
   copy read_all(client)[1..]
 }
 
-fn read_all(client: net.Conn) -> List<Text> {
+fn read_all(client: net.Conn, pause: Duration = 0s) -> List<Text> {
   var bytes = List<u8>()
-  while client.next() is some(piece) { bytes.append(piece) }
+  while client.next() is some(piece) {
+    bytes.append(piece)
+    _ = tasks.sleep(pause)
+  }
+
   bytes.utf8_lossy().lines().map(line => copy line)
 }
 
@@ -273,5 +277,52 @@ test "however a service ends, every word comes, and its clock only moves the tim
 
     is_done_at_first_end = ending is :after_end and entries.is_empty()
     expect lines.last() == if is_done_at_first_end { "DONE" } else { ending.last_line }
+  })
+}
+
+// ## A shutdown at any point
+
+// What the program sent last, before the server was told to stop.
+table Stage   | last_input: Str           | last_line: Str {
+  resting     | ""                        | "ERR shutting-down"
+  within_line | "TYPE"                    | "ERR shutting-down"
+  ended       | "END\n"                   | "ERR shutting-down"
+  catching_up | "ENTER 100000000\n"       | "ERR shutting-down"
+  pipelining  | "ENTER 100000000\nHYMN\n" | "ERR shutting-down"
+  closed      | ""                        | "DONE"
+  refused     | "OOPS\nEND\n"             | "ERR bad-line"
+}
+
+type BacklogSize = Int where 1 <= it <= 4000  // The longest fill the network's buffers a few times.
+type ReaderPause = Duration where 0s <= it <= 2s
+
+test "a shutdown sends any backlog to a program that keeps reading" (
+  size: BacklogSize,
+  pause: ReaderPause,
+  stage: Stage,
+) with scenarios {
+  with_server(() => {
+    words = List.filled_by(size, index => "{index}.")
+    typing = words.chunks(500).map(chunk => "TYPE 0 {chunk.join(" ")} \n").join("")
+    client = net.connect("127.0.0.1", scenarios.port)
+    client.add("START wait=10000\n{typing}{stage.last_input}".bytes)
+    if stage is :closed { Net.shutdown(client) }
+    wait(1s)
+    (_, lines) = tasks.all(() => send_sigterm(), () => read_all(client, pause))
+    expect captioned_words(lines) == words
+    expect lines.filter(line => line == "DONE" or line.starts_with("ERR ")) == [stage.last_line]
+    expect lines.last() == stage.last_line
+  })
+}
+
+test "a program that has stopped reading doesn't hold up a shutdown" with scenarios {
+  last_input = each("", "OOPS\n")
+  with_server(() => {
+    client = net.connect("127.0.0.1", scenarios.port)
+    client.add("START\n{"TYPE 0 {"Go. ".repeat(1000)}\n".repeat(4)}{last_input}".bytes)
+    wait(1s)
+    since = checkpoint()
+    send_sigterm()
+    expect since.exit_codes() == [0] and checkpoint().at - since.at <= 4000
   })
 }
