@@ -10,6 +10,7 @@ const max_keystrokes = 500_000  // That's over thirteen hours at 120 words a min
 const max_prepared_lines = 5000
 const max_prepared_size = 500_000  // in bytes
 const max_silence = 4h             // The program may connect long before the service begins.
+const max_stall_at_shutdown = 3s   // A program that reads nothing for this long has stopped.
 const never_woken = tasks.Notify.new()
 
 pub const options: listener.Options = listener.Options {
@@ -30,10 +31,10 @@ type Service {
 pub fn handle_connection(edit connection: Connection) {
   connection.mark_idle()
   terms = protocol.parse_start(read_line(edit connection)) catch Problem(problem) {
-    return connection.send(protocol.error_line(problem))
+    return send(edit connection, protocol.error_line(problem))
   }
 
-  connection.send(protocol.ready_line(terms))
+  send(edit connection, protocol.ready_line(terms))
   var service = Service { captioner: Captioner(terms) }
   service.run(edit connection) catch e {
     if e is EndReason(:aborted) { fail EndReason.aborted }
@@ -42,15 +43,15 @@ pub fn handle_connection(edit connection: Connection) {
     // but each caption still says when to show it.
     service.send_remaining_captions(edit connection)
     match e {
-      Problem(problem) => return connection.send(protocol.error_line(problem))
+      Problem(problem) => return send(edit connection, protocol.error_line(problem))
       EndReason(:closed) => if connection.buffered_size() > 0 {
-        return connection.send(protocol.error_line(:bad_line))  // The last line was cut off.
+        return send(edit connection, protocol.error_line(:bad_line))  // The last line was cut off.
       }
       EndReason(reason) => fail reason
     }
   }
 
-  connection.send(protocol.done_line)
+  send(edit connection, protocol.done_line)
 }
 
 // Returns once the typist has ended the service and the last caption has been sent.
@@ -111,10 +112,26 @@ fn Service.send_remaining_captions(edit self, edit connection: Connection) {
 
 fn Service.send_captions(edit self, edit connection: Connection, until: Duration) {
   while @captioner.next_caption(until) is some(caption) {
-    connection.send(protocol.caption_lines(caption))
-    connection.mark_idle()
-    _ = tasks.yield_now()  // A long backlog mustn't hold up other services.
+    send(edit connection, protocol.caption_lines(caption))
   }
+}
+
+// A shutdown cancels this task, after which its writes soon fail and its waits would stop it. So
+// from then on they're shielded, for as long as the program keeps reading.
+fn send(edit connection: Connection, reply: Str) {
+  if not listener.is_draining() { return send_and_yield(edit connection, reply) }
+
+  connection.write_timeout = max_stall_at_shutdown
+  tasks.uncanceled(forever, () => {
+    send_and_yield(edit connection, reply)
+    connection.flush()
+  })
+}
+
+fn send_and_yield(edit connection: Connection, reply: Str) {
+  connection.send(reply)
+  connection.mark_idle()
+  _ = tasks.yield_now()  // A long backlog mustn't hold up other services.
 }
 
 // A byte that isn't UTF-8 becomes U+FFFD, so that the words around it are kept.

@@ -8,10 +8,7 @@ import tasks
 fn main() {
   program = Env.get("PROGRAM") else panic("PROGRAM isn't set")
   port = settings.port("PORT") else panic("PORT isn't set")
-  command = exec.any_program(program, ["--listen", "127.0.0.1:{port}"])
-  :started(server) = exec.start(command, exec.Start { output: :pipe, error: :inherit })
-    else panic("the server didn't start")
-  if Exec.stream(server, :output)?.next() is none { panic("the server didn't start") }
+  server = start_server(program, port)
 
   check_pacing(port)
   check_closing(port)
@@ -21,6 +18,16 @@ fn main() {
   check_many_services(port)
 
   if exec.stop(server, :term, 10s) is not :exited(0) { panic("the server didn't stop cleanly") }
+
+  check_largest_shutdown(start_server(program, port), port)
+}
+
+fn start_server(program: Str, port: net.Port) -> exec.Child {
+  command = exec.any_program(program, ["--listen", "127.0.0.1:{port}"])
+  :started(server) = exec.start(command, exec.Start { output: :pipe, error: :inherit })
+    else panic("the server didn't start")
+  if Exec.stream(server, :output)?.next() is none { panic("the server didn't start") }
+  server
 }
 
 fn check_pacing(port: net.Port) {
@@ -112,6 +119,27 @@ fn check_many_services(port: net.Port) {
   }
 }
 
+// These programs read so slowly that their captions outlast the listener's time for shutting down.
+fn check_largest_shutdown(take server: exec.Child, port: net.Port) {
+  typing = "TYPE 10000000000000 {". ".repeat(2000)}\n".repeat(125)
+  (_, exit) = tasks.all(
+    () => tasks.map([false, true], has_closed => {
+      client = net.connect("127.0.0.1", port)
+      client.add("START\n{typing}".bytes)
+      if has_closed { Net.shutdown(client) }
+      lines = read_all(client, time_per_byte: 1us)
+      ending = if has_closed { "DONE" } else { "ERR shutting-down" }
+      captions = lines.count(line => line.starts_with("CAPTION"))
+      check(captions == 250_000 and lines.last() == ending, "the most captions at a shutdown")
+    }),
+    () => {
+      _ = tasks.sleep(3s)
+      exec.stop(server, :term, 1m)
+    },
+  )
+  check(exit is :exited(0), "stopping after the most captions")
+}
+
 // Sends a whole service and closes the sending side. Returns the lines that come after READY.
 fn replay(port: net.Port, commands: Str, terms: Str = "") -> List<Text> {
   client = net.connect("127.0.0.1", port)
@@ -125,9 +153,13 @@ fn replay(port: net.Port, commands: Str, terms: Str = "") -> List<Text> {
   copy lines[1..]
 }
 
-fn read_all(client: net.Conn) -> List<Text> {
+fn read_all(client: net.Conn, time_per_byte: Duration = 0s) -> List<Text> {
   var bytes = List<u8>()
-  while client.next() is some(piece) { bytes.append(piece) }
+  while client.next() is some(piece) {
+    _ = tasks.sleep(time_per_byte * piece.size)
+    bytes.append(piece)
+  }
+
   bytes.utf8_lossy().lines().map(line => copy line)
 }
 
