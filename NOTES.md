@@ -1,12 +1,9 @@
 # Notes
 
 ## Open questions
-- **Are two lines with the same words distinct?** Here they aren't, even if their capitals or
-  punctuation differ, since a refrain is often printed both ways and a typist leaves those out.
-- **May the place in a hymn settle a tie between two lines?** Here it never does, because the spec
-  asks for exactly one match. The place only lowers how many words make a match clear.
-- **Who sends the captions to the homes?** Here the captioning program does. The server returns them
-  on the connection that typed them, and has no viewers or sign-in of its own.
+- **How long may a shutdown wait for a captioning program?** Here it goes on sending for as long as
+  the program reads, and takes about 3 s with no progress to mean that it has stopped. It goes on
+  reading lines that have arrived for about 3 s, so the tail of a huge recording may not be taken.
 
 ## Rules that must always hold
 1. A caption that I've been shown never changes.
@@ -15,8 +12,12 @@
 4. No word that the typist left standing is dropped, however far behind the captions are.
 5. When the captions fall behind, I'm told by how much.
 6. I get time to read each caption before the next one comes.
+7. However my service ends, while I'm still reading, I get every word that the typist left standing.
+8. Where my clock starts makes no difference: moving every stamp by the same amount moves the
+   captions' times by that amount, and changes nothing else.
 
 ## Other rules
+- Captions go back on the connection that typed them.
 - A word settles once it's been left alone for the agreed wait. It gets up to 2 s more if nothing
   follows it yet, if a prepared line may still come of it, or while the typist is backspacing.
 - A word can be corrected until it's captioned, even in a backlog. After that, the corrected word is
@@ -30,6 +31,8 @@
   two for its next line. A shorter line needs all its words, and the phrase has to end there.
 - Matching ignores capitals and punctuation, but not accents or spelling. The last word may be cut
   short by Enter or a long silence, and then doesn't count toward being clear.
+- Lines that differ only in capitals or punctuation are one line.
+- The place in a hymn never settles a tie between distinct lines.
 - If the typing has already turned away from a line in mid-phrase, the line isn't substituted.
 - Typing the rest of a substituted line shows nothing more. From a word that differs, the typing is
   shown as it stands, even if that repeats some of the line.
