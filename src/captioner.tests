@@ -1,4 +1,5 @@
 import unicode
+import ./audit { Audit, Look }
 import ./rehearsal { Rehearsal }
 
 fn captions_for(keys: Str) -> List<Text> {
@@ -93,12 +94,19 @@ const pieces: List<Text> = [
   "Sing praise to God, sing!\namen\nPraise God\nGod, sing to God",
 ]
 
+// "go" is how "God" begins, so a line could hide it.
 table Stroke | keys: Str {
   sing       | "sing "
   praise     | "praise "
   to_god     | "to god "
   amen       | "amen "
   opening    | "sing praise "
+  long_line  | "\nto god sing praise "
+  whole_line | "sing praise sing praise to god "
+  lookalike  | "to go "
+  full_stop  | "to go. "
+  cut_short  | "to go\n"
+  dash       | "- "
   other      | "zeal "
   wide       | "主の祈りを唱えましょう "
   stop       | "zeal. "
@@ -106,6 +114,7 @@ table Stroke | keys: Str {
   enter      | "\n"
   silence    | "|"
   backspace  | "<"
+  late_stop  | "|<. "
 }
 
 type Pace = Int where 0 <= it <= 900  // milliseconds between keys
@@ -130,17 +139,33 @@ fn final_text(strokes: [Stroke]) -> Text {
   text
 }
 
-fn letters(text: Str) -> List<Char> {
-  text.lower_ascii().char_list().filter(c => not c.is_space() and c is not ',' | '.' | '!')
-}
+// Plays a service again one look at a time, so that an Audit can check each.
+fn check_service(terms: Terms, strokes: [Stroke], pace: Pace) {
+  var service = play(terms, strokes, pace, is_prepared: true)
+  _ = service.finish()
 
-fn is_subsequence(part: [Char], whole: [Char]) -> Bool {
-  var found = 0
-  for c in whole {
-    if part.get(found) == c { found += 1 }
+  var captioner = play(terms, [], pace, is_prepared: true).captioner
+  var audit = Audit(terms, pieces), captions = List<Caption>()
+  for (key, time) in service.presses {
+    captions += captioner.look_until(time.received, edit audit)
+    captioner.press(key, time)
+    audit.press(key, time)
   }
 
-  found == part.size
+  captions += captioner.look_until(service.now, edit audit)
+  audit.check_end(final_text(strokes))
+  expect captions == service.captions and service.captioner.next_look is none
+}
+
+fn Captioner.look_until(edit self, now: Duration, edit audit: Audit) -> List<Caption> {
+  var captions = List<Caption>()
+  while @next_look is some(at) and at <= now {
+    caption = @next_caption(at)
+    audit.check(Look { at, caption, captioned: @draft.captioned, line_start: @current?.first_word })
+    if caption is some(released) { captions.push(released) }
+  }
+
+  captions
 }
 
 test "with nothing prepared, the captions are exactly the typing" (
@@ -149,15 +174,23 @@ test "with nothing prepared, the captions are exactly the typing" (
   pace: Pace,
 ) {
   // A late correction is shown as well as what it corrects, so those are left to the next test.
-  prompt = strokes.filter(stroke => stroke is not :backspace)
+  prompt = strokes.filter(stroke => stroke is not :backspace | :late_stop)
   var service = play(Terms { ..terms, wait: max(terms.wait, 1s) }, prompt, pace, is_prepared: false)
   expect service.finish().join("").replace(" ", "") == final_text(prompt).words().list().join("")
 }
 
-test "all that's typed is shown, in order" (terms: Terms, strokes: List<Stroke>, pace: Pace) {
-  var service = play(terms, strokes, pace, is_prepared: true)
-  expect is_subsequence(letters(final_text(strokes)), letters(service.finish().join(" ")))
-  expect service.captioner.next_look is none
+test "every word is accounted for" (terms: Terms, strokes: List<Stroke>, pace: Pace) {
+  check_service(terms, strokes, pace)
+}
+
+test "every word is accounted for, whatever comes straight after the start of a line" {
+  (terms, pace) =
+    each((Terms {}, 200), (Terms { wait: 0s }, 500), (Terms { width: 10, speed: 1 }, 50))
+  for first in Stroke.all {
+    for second in Stroke.all {
+      check_service(terms, [:long_line, first, second, :sing], pace)
+    }
+  }
 }
 
 test "every caption fits, and can be read before the next" (

@@ -1,11 +1,16 @@
 // Plays keystrokes to a Captioner, and collects its captions.
 import ./captioner { Captioner }
-import ./draft { KeyTime }
+import ./draft { Key, KeyTime }
 import ./keyboard { key_for }
 import ./pacer { Caption }
 import ./terms { Terms }
 
-pub data Rehearsal { captioner: Captioner, now: Duration = 0s, captions: List<Caption> = [] }
+pub data Rehearsal {
+  captioner: Captioner,
+  now: Duration = 0s,
+  presses: List<(Key, KeyTime)> = [],
+  captions: List<Caption> = [],
+}
 
 pub fn Rehearsal.new(terms: Terms = Terms {}) -> Rehearsal {
   Rehearsal { captioner: Captioner(terms) }
@@ -30,7 +35,9 @@ pub fn Rehearsal.write(edit self, keys: Str, interval: Duration = 200ms) {
     }
 
     @wait(interval)
-    @captioner.press(key_for(c), KeyTime { typed: @now, received: @now })
+    time = KeyTime { typed: @now, received: @now }
+    @captioner.press(key_for(c), time)
+    @presses.push((key_for(c), time))
   }
 }
 
