@@ -22,7 +22,8 @@ pub type Captioner {
   current: Substitution? = none,  // none if the latest captioned words were shown as typed
   draft: Draft,
   pacer: Pacer,
-  passage_delay: Duration = 0s,  // how long the passage in the pacer waited to get there
+  passage_typed_at: Duration? = none,  // none if the pacer's passage is a prepared line
+  row_delay: Duration = 0s,            // how long the words of the latest row waited
   pub readonly next_look: Duration? = none,
 }
   // It goes on looking for as long as anything is left to caption.
@@ -55,7 +56,8 @@ pub fn Captioner.next_caption(edit self, now: Duration) -> Caption? {
     @skip_word_already_shown(at)
     is_clear = @skip_rest_of_line(at)
     if is_clear and @pacer.is_empty() { @load_passage(at) }
-    caption = @pacer.release(at, max(@passage_delay, @longest_wait(at)))
+    if @passage_typed_at is some(typed_at) { @row_delay = at - typed_at }
+    caption = @pacer.release(at, max(@row_delay, @longest_wait(at)))
     @next_look = look_after(at, @draft, @pacer)
     if caption is not none { return caption }
   }
@@ -72,6 +74,9 @@ pub spec fn Captioner.has_captioned_everything(self) -> Bool {
 fn Captioner.longest_wait(self, now: Duration) -> Duration {
   if @draft.waiting().first() is some(word) { now - word.typed_at } else { 0s }
 }
+
+// Stamps may come out of order, so the earliest word needn't be the first.
+fn first_typed_at(words: [Word]) -> Duration? { words.min_by(word => word.typed_at)?.typed_at }
 
 fn look_after(now: Duration, draft: Draft, pacer: Pacer) -> Duration? {
   is_idle = pacer.is_empty() and draft.waiting().is_empty()
@@ -122,11 +127,12 @@ fn Captioner.load_passage(edit self, now: Duration) {
   claim @draft.words == old @draft.words
   claim @pacer_holds(old @draft.waiting(), @draft.captioned - old @draft.captioned)
 
-  @passage_delay = @longest_wait(now)
   match @recognize(now) {
     :matched(found) => {
       line = @book.lines[found.line_index]
       @pacer.load(line.text, line.place)
+      @passage_typed_at = none
+      @row_delay = @longest_wait(now)
       @last_place = line.place
       @current = Substitution { line_index: found.line_index, first_word: @draft.captioned }
       @draft.mark_captioned(found.word_count)
@@ -135,6 +141,7 @@ fn Captioner.load_passage(edit self, now: Duration) {
       count = @typing(now).next_row_count()
       if count == 0 { return }
       @current = none
+      @passage_typed_at = first_typed_at(@draft.waiting()[..count])
       @pacer.load(@draft.waiting()[..count].map(word => word.text).join(" "))
       @draft.mark_captioned(count)
     }

@@ -76,6 +76,21 @@ test "a word that's wider than the captions is spread over several" {
   expect service.finish() == ["O", "Mahershala", "lhashbaz,", "go"]
 }
 
+test "each row of a wide word says how long it has waited" {
+  var service = Rehearsal(Terms { width: 10, speed: 1 })
+  service.write("Llanfairpwllgwyngyllgogerychwyrn.", 0s)
+  expect service.finish() == ["Llanfairpw", "llgwyngyll", "gogerychwy", "rn."]
+  expect service.lags() == [:on_time, :on_time, :behind(21500ms), :behind(31500ms)]
+}
+
+test "a row is as late as its earliest word, wherever that is in it" {
+  var service = Rehearsal()
+  service.wait(30s)
+  service.write("Go in ", 0s)
+  service.write("peace.", 0s, held_up: 20s)
+  expect service.finish() == ["Go in peace."] and service.lags() == [:behind(21500ms)]
+}
+
 test "steady typing isn't called a delay" {
   var service = Rehearsal()
   service.write(

@@ -2,7 +2,7 @@
 import ./captioner { Captioner }
 import ./draft { Key, KeyTime }
 import ./keyboard { key_for }
-import ./pacer { Caption }
+import ./pacer { Caption, Lag }
 import ./terms { Terms }
 
 pub data Rehearsal {
@@ -27,7 +27,8 @@ pub fn Rehearsal.wait(edit self, time: Duration) {
 }
 
 // Types at 60 words a minute by default. `<` is a backspace, and `|` is a silence of five seconds.
-pub fn Rehearsal.write(edit self, keys: Str, interval: Duration = 200ms) {
+// `held_up` is how long each key took to arrive.
+pub fn Rehearsal.write(edit self, keys: Str, interval: Duration = 200ms, held_up: Duration = 0s) {
   for c in keys.chars {
     if c == '|' {
       @wait(5s)
@@ -35,13 +36,15 @@ pub fn Rehearsal.write(edit self, keys: Str, interval: Duration = 200ms) {
     }
 
     @wait(interval)
-    time = KeyTime { typed: @now, received: @now }
+    time = KeyTime { typed: max(@now - held_up, 0s), received: @now }
     @captioner.press(key_for(c), time)
     @presses.push((key_for(c), time))
   }
 }
 
 pub fn Rehearsal.shown(self) -> List<Text> { @captions.map(caption => caption.text) }
+
+pub fn Rehearsal.lags(self) -> List<Lag> { @captions.map(caption => caption.lag) }
 
 // Waits for the rest of the captions, and returns the text of them all.
 pub fn Rehearsal.finish(edit self) -> List<Text> {
