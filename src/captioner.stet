@@ -23,7 +23,7 @@ pub type Captioner {
   draft: Draft,
   pacer: Pacer,
   passage_typed_at: Duration? = none,  // none if the pacer's passage is a prepared line
-  row_delay: Duration = 0s,            // how long the words of the latest row waited
+  row_delay: Duration = 0s,            // A row that wasn't typed keeps the last one's.
   pub readonly next_look: Duration? = none,
 }
   // It goes on looking for as long as anything is left to caption.
@@ -56,7 +56,7 @@ pub fn Captioner.next_caption(edit self, now: Duration) -> Caption? {
     @skip_word_already_shown(at)
     is_clear = @skip_rest_of_line(at)
     if is_clear and @pacer.is_empty() { @load_passage(at) }
-    if @passage_typed_at is some(typed_at) { @row_delay = at - typed_at }
+    if @row_typed_at() is some(typed_at) { @row_delay = at - typed_at }
     caption = @pacer.release(at, max(@row_delay, @longest_wait(at)))
     @next_look = look_after(at, @draft, @pacer)
     if caption is not none { return caption }
@@ -68,6 +68,18 @@ pub fn Captioner.next_caption(edit self, now: Duration) -> Caption? {
 // No typed word is waiting, and nor is any row of the last passage.
 pub spec fn Captioner.has_captioned_everything(self) -> Bool {
   @draft.captioned == @draft.words.size and @pacer.unsent == ""
+}
+
+// When the typing began that the pacer has yet to show. It's none if the rest of a prepared line
+// hasn't been typed.
+fn Captioner.row_typed_at(self) -> Duration? {
+  if @pacer.is_empty() { return none }
+  current = @current else return @passage_typed_at
+
+  line = @book.lines[current.line_index]
+  shown = line.text.trim_suffix(@pacer.unsent)
+  covered = @draft.words[current.first_word..@draft.captioned]
+  first_typed_at(recognizer.words_after(shown, covered))
 }
 
 // How long ago the oldest word that's still waiting was begun.
@@ -132,7 +144,6 @@ fn Captioner.load_passage(edit self, now: Duration) {
       line = @book.lines[found.line_index]
       @pacer.load(line.text, line.place)
       @passage_typed_at = none
-      @row_delay = @longest_wait(now)
       @last_place = line.place
       @current = Substitution { line_index: found.line_index, first_word: @draft.captioned }
       @draft.mark_captioned(found.word_count)

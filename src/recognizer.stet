@@ -114,6 +114,17 @@ pub fn recognize_rest(book: Book, line_index: Size, covered: [Word], typing: Typ
   :no_match
 }
 
+// Returns those of a line's typed words that aren't wholly within `start`, the first part of it.
+pub fn words_after(start: Str, covered: [Word]) -> [Word] {
+  said = wording.of(start)
+  var rest = said[..]
+  for index, word in covered {
+    rest = rest.strip_prefix(typed_wording(word)) else return covered[index..]
+  }
+
+  []
+}
+
 // The first `count` words start this line, and start no line that's worded differently.
 pub spec fn is_only_line_for(book: Book, words: [Word], count: Int, line_index: Int) -> Bool {
   1 <= count <= words.size and book.is_only_match(wording_of(words[..count]), line_index)

@@ -1,3 +1,4 @@
+import ./pacer { Lag }
 import ./rehearsal { Rehearsal }
 import ./terms { Terms }
 
@@ -180,4 +181,27 @@ test "words that are stuck behind a long line are reported while it's still bein
   expect service.finish() == ["Come,", "come,", "come,", "come,", "whoever", "you are", "Sit."]
   expect service.captions.map(caption => caption.lag)[2..]
     == [:on_time, :behind(16500ms), :behind(21500ms), :behind(28500ms), :behind(35500ms)]
+}
+
+fn lags_of_slow_line(keys: Str) -> List<Lag> {
+  var service = Rehearsal(Terms { width: 10, speed: 1 })
+  service.prepare("Come, come, come, come, whoever you are")
+  service.write(keys, 0s)
+  expect service.finish() == ["Come,", "come,", "come,", "come,", "whoever", "you are"]
+  service.lags()
+}
+
+test "each row of a prepared line says how long its typed words have waited" {
+  expect lags_of_slow_line("come come come come whoever you are\n")[2..]
+    == [:on_time, :behind(16500ms), :behind(21500ms), :behind(28500ms)]
+}
+
+test "a row that wasn't typed is as late as the one before it" {
+  expect lags_of_slow_line("come come come come\n")[2..]
+    == [:on_time, :behind(16500ms), :behind(16500ms), :behind(16500ms)]
+}
+
+test "the captions can catch up within a prepared line" {
+  expect lags_of_slow_line("come come come come |||whoever you are\n")[2..]
+    == [:on_time, :behind(16500ms), :caught_up, :behind(13500ms)]
 }
