@@ -91,6 +91,12 @@ test "a row is as late as its earliest word, wherever that is in it" {
   expect service.finish() == ["Go in peace."] and service.lags() == [:behind(21500ms)]
 }
 
+test "a late correction isn't called a delay" {
+  var service = Rehearsal()
+  service.write("John 3||||:16.")
+  expect service.finish() == ["John 3", "3:16."] and service.lags() == [:on_time, :on_time]
+}
+
 test "steady typing isn't called a delay" {
   var service = Rehearsal()
   service.write(

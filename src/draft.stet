@@ -17,7 +17,7 @@ pub data KeyTime { typed: Duration, received: Duration }
 pub data Word {
   text: Text = "",
   gap: Text = "",        // the spaces and newlines after it, which each take a backspace
-  typed_at: Duration,    // its first key
+  typed_at: Duration,    // its first key, or the first to change it since it was captioned
   changed_at: Duration,  // when the latest key that changed it was received
   is_before_pause: Bool = false,
   captioned_as: Text? = none,  // what it said when it was captioned, if it's been changed since
@@ -61,7 +61,7 @@ pub fn Draft.press(edit self, key: Key, time: KeyTime) {
     :enter => @add_gap('\n')
     :character(c) if c.is_space() or c.is_unsafe_to_print() => @add_gap(' ')
     :character(c) => @add_character(c, time)
-    :backspace => @erase(time.received)
+    :backspace => @erase(time)
   }
 }
 
@@ -74,32 +74,36 @@ fn Draft.add_character(edit self, c: Char, time: KeyTime) {
     @words.push(Word { typed_at: time.typed, changed_at: time.received })
   }
 
-  index = @reopen_last_word(time.received)
+  index = @reopen_last_word(time)
   @words[index].text.push_char(c)
 }
 
-fn Draft.erase(edit self, now: Duration) {
-  @last_backspace_at = now
+fn Draft.erase(edit self, time: KeyTime) {
+  @last_backspace_at = time.received
   edit last = @words.last() else return
   if last.gap.pop() is not none {
     // The typist has come back to this word, and may be about to change it.
-    if last.gap.is_empty() { last.changed_at = now }
+    if last.gap.is_empty() { last.changed_at = time.received }
     return
   }
 
-  index = @reopen_last_word(now)
+  index = @reopen_last_word(time)
   _ = @words[index].text.pop()
   if @words[index].text.is_empty() { @words.truncate(index) }
 }
 
 // Gets the last word ready to be changed, and returns its index.
-fn Draft.reopen_last_word(edit self, now: Duration) -> Size {
+fn Draft.reopen_last_word(edit self, time: KeyTime) -> Size {
   require not @words.is_empty()
 
   index = @words.size - 1
-  if index < @captioned { @words[index].captioned_as = @words[index].text }
+  if index < @captioned {
+    @words[index].captioned_as = @words[index].text
+    @words[index].typed_at = time.typed
+  }
+
   @captioned = min(@captioned, index)
-  @words[index].changed_at = now
+  @words[index].changed_at = time.received
   @words[index].is_before_pause = false
   index
 }
