@@ -1,8 +1,8 @@
-// Accounts for every word of a service, by the rules in NOTES.md. It keeps its own text box and
-// does its own matching, and mustn't call the code that it checks.
+// Accounts for every word and every delay of a service, by the rules in NOTES.md. It keeps its own
+// text box and does its own matching, and mustn't call the code that it checks.
 import ./book { Place }
 import ./draft { Key, KeyTime }
-import ./pacer { Caption }
+import ./pacer { Caption, Lag }
 import ./terms { Terms }
 
 // What the captioner did at one moment. The audit takes neither count on trust.
@@ -13,7 +13,13 @@ pub data Look {
   line_start: Size?,  // the first word that it says a prepared line stands for
 }
 
-data BoxWord { text: Text = "", gap: Text = "", changed_at: Duration = 0s, shown_as: Text? = none }
+data BoxWord {
+  text: Text = "",
+  gap: Text = "",
+  typed_at: Duration,
+  changed_at: Duration = 0s,
+  shown_as: Text? = none,
+}
 
 data OpenLine { text: Text, first_word: Size }
 
@@ -21,10 +27,13 @@ pub type Audit {
   terms: Terms,
   pieces: List<Text>,
   words: List<BoxWord> = [],
-  accounted: Size = 0,     // how many of the words, from the first
-  line: OpenLine? = none,  // the substituted line that the typist may be going on with
-  place: Place? = none,    // the source of the latest passage
-  owed: Text = "",         // the rest of that passage
+  accounted: Size = 0,           // how many of the words, from the first
+  line: OpenLine? = none,        // the substituted line that the typist may be going on with
+  place: Place? = none,          // the source of the latest passage
+  owed: Text = "",               // the rest of that passage
+  as_typed: List<BoxWord> = [],  // its words, unless it's a prepared line
+  row_delay: Duration = 0s,
+  was_behind: Bool = false,
 }
 
 pub fn Audit.new(terms: Terms, take pieces: List<Text>) -> Audit { Audit { terms, pieces } }
@@ -37,14 +46,13 @@ pub fn Audit.press(edit self, key: Key, time: KeyTime) {
     :character(' ') => @add_gap(" ")
     :character(c) => {
       goes_on = @words.last() is some(last) and last.gap == "" and last.text.size < 200
-      if not goes_on { @words.push(BoxWord {}) }
-      @words[@words.size - 1].text.push_char(c)
-      @note_change(time)
+      if not goes_on { @words.push(BoxWord { typed_at: time.typed }) }
+      @retype("{@words[@words.size - 1].text}{c}", time)
     }
     :backspace => {
       if @words.is_empty() or @words[@words.size - 1].gap.pop() is not none { return }
-      _ = @words[@words.size - 1].text.pop()
-      @note_change(time)
+      text = copy @words[@words.size - 1].text
+      @retype(text.first_bytes(text.size - 1), time)
       @words.retain(word => word.text != "")
     }
   }
@@ -55,9 +63,12 @@ fn Audit.add_gap(edit self, gap: Str) {
 }
 
 // The last word has to be accounted for again.
-fn Audit.note_change(edit self, time: KeyTime) {
+fn Audit.retype(edit self, text: Str, time: KeyTime) {
   index = @words.size - 1
   @words[index].changed_at = time.received
+  was_shown = is_shown(@words[index])
+  @words[index].text = text
+  if was_shown and not is_shown(@words[index]) { @words[index].typed_at = time.typed }
   @accounted = min(@accounted, index)
   if @line?.first_word == index { @line = none }
 }
@@ -67,9 +78,7 @@ fn Audit.note_change(edit self, time: KeyTime) {
 pub fn Audit.check(edit self, look: Look) {
   first = @passage_start(look)
   expect @accounted <= first <= look.captioned
-  for index in @accounted..first {
-    expect has_only_new_stops(@words[index]) or @line_says(index, look.at)
-  }
+  for index in @accounted..first { expect is_shown(@words[index]) or @line_says(index, look.at) }
 
   for edit word in @words[@accounted..look.captioned] {
     expect look.at - word.changed_at >= @terms.wait
@@ -81,6 +90,7 @@ pub fn Audit.check(edit self, look: Look) {
   if @owed == "" { @begin_passage(caption, first) }
   expect caption.at == look.at and caption.place == @place
   expect caption.text != "" and @owed.starts_with(caption.text)
+  @check_lag(caption)
   @owed = copy @owed[caption.text.size..].trim_start()
 }
 
@@ -103,6 +113,7 @@ fn Audit.begin_passage(edit self, caption: Caption, first_word: Size) {
   @place = caption.place
   place = caption.place else {
     @line = none
+    @as_typed = copy typed
     @owed = typed.map(word => word.text).join(" ")
     return
   }
@@ -113,10 +124,12 @@ fn Audit.begin_passage(edit self, caption: Caption, first_word: Size) {
   }
 
   @line = OpenLine { text, first_word }
+  @as_typed = []
   @owed = text
 }
 
-fn has_only_new_stops(word: BoxWord) -> Bool {
+// Whether a word was accounted for as it now stands, but for any full stops at its end.
+fn is_shown(word: BoxWord) -> Bool {
   word.shown_as is some(shown) and shown.trim_end_chars(".") == word.text.trim_end_chars(".")
 }
 
@@ -147,3 +160,33 @@ const marks = ascii_set(" ,.!-")
 fn plain_words(text: Str) -> List<Text> {
   text.split_in(marks).filter(word => word != "").map(word => word.lower_ascii())
 }
+
+// ## The delay
+
+fn Audit.check_lag(edit self, caption: Caption) {
+  ages = (@as_typed + @words_that_line_owes()).map(word => caption.at - word.typed_at)
+  @row_delay = ages.max() else @row_delay
+  var delay = @row_delay
+  next_word = @words[@accounted..].first_where(word => not is_shown(word))
+  if next_word is some(next) { delay = max(delay, caption.at - next.typed_at) }
+
+  is_behind = delay > @terms.wait + 10s
+  due: Lag = if is_behind { :behind(delay) } else if @was_behind { :caught_up } else { :on_time }
+  expect caption.lag == due
+  @was_behind = is_behind
+}
+
+// The typed words that have a letter in what's left of the substituted line.
+fn Audit.words_that_line_owes(self) -> List<BoxWord> {
+  line = @line else return []
+  var spare = letter_count(line.text) - letter_count(@owed), owed = List<BoxWord>()
+  for word in @words[line.first_word..] {
+    if not is_shown(word) { break }
+    spare -= letter_count(word.text)
+    if spare < 0 { owed.push(word) }
+  }
+
+  owed
+}
+
+fn letter_count(text: Str) -> Int { plain_words(text).sum(word => word.size) }

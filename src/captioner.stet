@@ -57,7 +57,7 @@ pub fn Captioner.next_caption(edit self, now: Duration) -> Caption? {
     is_clear = @skip_rest_of_line(at)
     if is_clear and @pacer.is_empty() { @load_passage(at) }
     if @row_typed_at() is some(typed_at) { @row_delay = at - typed_at }
-    caption = @pacer.release(at, max(@row_delay, @longest_wait(at)))
+    caption = @pacer.release(at, max(@row_delay, @next_word_delay(at)))
     @next_look = look_after(at, @draft, @pacer)
     if caption is not none { return caption }
   }
@@ -78,13 +78,13 @@ fn Captioner.row_typed_at(self) -> Duration? {
 
   line = @book.lines[current.line_index]
   shown = line.text.trim_suffix(@pacer.unsent)
-  covered = @draft.words[current.first_word..@draft.captioned]
+  covered = @draft.words[current.first_word..@draft.shown_count()]
   first_typed_at(recognizer.words_after(shown, covered))
 }
 
-// How long ago the oldest word that's still waiting was begun.
-fn Captioner.longest_wait(self, now: Duration) -> Duration {
-  if @draft.waiting().first() is some(word) { now - word.typed_at } else { 0s }
+// How long ago the next word that needs a caption was begun.
+fn Captioner.next_word_delay(self, now: Duration) -> Duration {
+  if @draft.words.get(@draft.shown_count()) is some(word) { now - word.typed_at } else { 0s }
 }
 
 // Stamps may come out of order, so the earliest word needn't be the first.

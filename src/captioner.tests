@@ -1,6 +1,7 @@
 import unicode
 import ./audit { Audit, Look }
 import ./rehearsal { Rehearsal }
+import ./terms { Wait }
 
 fn captions_for(keys: Str) -> List<Text> {
   var service = Rehearsal()
@@ -129,6 +130,7 @@ table Stroke | keys: Str {
   cut_short  | "to go\n"
   dash       | "- "
   other      | "zeal "
+  held_up    | "sing "
   wide       | "主の祈りを唱えましょう "
   stop       | "zeal. "
   slip       | "sni<<<"
@@ -146,7 +148,11 @@ fn play(terms: Terms, strokes: [Stroke], pace: Pace, is_prepared: Bool) -> Rehea
     for piece in pieces { service.prepare(piece) }
   }
 
-  for stroke in strokes { service.write(stroke.keys, Duration.from_ms(pace)) }
+  for stroke in strokes {
+    held_up = if stroke is :held_up { 15s } else { 0s }
+    service.write(stroke.keys, Duration.from_ms(pace), held_up)
+  }
+
   service
 }
 
@@ -200,11 +206,25 @@ test "with nothing prepared, the captions are exactly the typing" (
   expect service.finish().join("").replace(" ", "") == final_text(prompt).words().list().join("")
 }
 
-test "every word is accounted for" (terms: Terms, strokes: List<Stroke>, pace: Pace) {
+test "every word and delay is accounted for" (terms: Terms, strokes: List<Stroke>, pace: Pace) {
   check_service(terms, strokes, pace)
 }
 
-test "every word is accounted for, whatever comes straight after the start of a line" {
+// Drawn terms are mostly too roomy for a line or a word to take several rows, or to fall behind.
+type NarrowWidth = Int where 10 <= it <= 20
+type SlowSpeed = Int where 1 <= it <= 4
+
+test "every word and delay is accounted for, on narrow, slow captions" (
+  width: NarrowWidth,
+  speed: SlowSpeed,
+  wait: Wait,
+  strokes: List<Stroke>,
+  pace: Pace,
+) {
+  check_service(Terms { width, speed, wait }, strokes, pace)
+}
+
+test "every word and delay is accounted for, whatever follows the start of a line" {
   (terms, pace) =
     each((Terms {}, 200), (Terms { wait: 0s }, 500), (Terms { width: 10, speed: 1 }, 50))
   for first in Stroke.all {

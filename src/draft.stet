@@ -17,7 +17,7 @@ pub data KeyTime { typed: Duration, received: Duration }
 pub data Word {
   text: Text = "",
   gap: Text = "",        // the spaces and newlines after it, which each take a backspace
-  typed_at: Duration,    // its first key, or the first to change it since it was captioned
+  typed_at: Duration,    // its first key, or the one that made it need another caption
   changed_at: Duration,  // when the latest key that changed it was received
   is_before_pause: Bool = false,
   captioned_as: Text? = none,  // what it said when it was captioned, if it's been changed since
@@ -40,6 +40,12 @@ pub type Draft {
 pub fn Draft.new() -> Draft { Draft {} }
 
 pub fn Draft.waiting(self) -> [Word] { @words[@captioned..] }
+
+// How many words need no further caption. One that has only gained a stop waits, but needs none.
+pub fn Draft.shown_count(self) -> Size {
+  is_next_shown = @waiting().first() is some(word) and word.is_already_shown()
+  if is_next_shown { @captioned + 1 } else { @captioned }
+}
 
 pub fn Draft.mark_captioned(edit self, count: Size) {
   proved require count <= @waiting().size
@@ -74,8 +80,7 @@ fn Draft.add_character(edit self, c: Char, time: KeyTime) {
     @words.push(Word { typed_at: time.typed, changed_at: time.received })
   }
 
-  index = @reopen_last_word(time)
-  @words[index].text.push_char(c)
+  @change_last_word(time, text => text.push_char(c))
 }
 
 fn Draft.erase(edit self, time: KeyTime) {
@@ -87,23 +92,22 @@ fn Draft.erase(edit self, time: KeyTime) {
     return
   }
 
-  index = @reopen_last_word(time)
-  _ = @words[index].text.pop()
+  @change_last_word(time, text => { _ = text.pop() })
+  index = @words.size - 1
   if @words[index].text.is_empty() { @words.truncate(index) }
 }
 
-// Gets the last word ready to be changed, and returns its index.
-fn Draft.reopen_last_word(edit self, time: KeyTime) -> Size {
+fn Draft.change_last_word(edit self, time: KeyTime, change: fn(edit Text)) {
   require not @words.is_empty()
 
   index = @words.size - 1
-  if index < @captioned {
-    @words[index].captioned_as = @words[index].text
-    @words[index].typed_at = time.typed
-  }
-
+  if index < @captioned { @words[index].captioned_as = @words[index].text }
   @captioned = min(@captioned, index)
-  @words[index].changed_at = time.received
-  @words[index].is_before_pause = false
-  index
+
+  edit word = @words[index]
+  was_shown = word.is_already_shown()
+  change(edit word.text)
+  if was_shown and not word.is_already_shown() { word.typed_at = time.typed }
+  word.changed_at = time.received
+  word.is_before_pause = false
 }

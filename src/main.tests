@@ -280,6 +280,52 @@ test "however a service ends, every word comes, and its clock only moves the tim
   })
 }
 
+// ## The delay, as the program is told it
+
+type WordSize = Int where 1 <= it <= 50
+type Saying = word(WordSize) | whole_line
+type Sayings = List<(Offset, Saying)> where it.size <= 8
+
+test "BEHIND gives the time since a caption's first letter was typed, just when that's too long" (
+  sayings: Sayings,
+) with scenarios {
+  line = "praise god from whom all blessings flow"
+  var commands = "START width=10 speed=1 wait=500\nHYMN\nLINE {line}\n"
+  var stamp = 0, letter_stamps = List<Int>()
+  for (silence, saying) in sayings {
+    stamp += silence
+    text = if saying is :word(size) { "x".repeat(size) } else { copy line }
+    commands.add("TYPE {stamp} {text}\nENTER {stamp}\n")
+    letter_stamps.grow_by(text.size - text.count(" "), stamp)
+  }
+
+  with_server(() => {
+    client = net.connect("127.0.0.1", scenarios.port)
+    client.add("{commands}END\n".bytes)
+    lines = read_all(client)
+    expect lines[1..] == with_reports(lines, letter_stamps, limit_ms: 10_500) + ["DONE"]
+  })
+}
+
+// Returns the CAPTION lines, each after the report that it ought to have.
+fn with_reports(lines: [Text], letter_stamps: [Int], limit_ms: Int) -> List<Text> {
+  var expected = List<Text>(), letters_shown = 0, was_behind = false
+  for line in lines {
+    words = line.words().list()
+    ["CAPTION", _, time, ..] = words else continue
+    at = time.to_int() else panic("a caption's time is a number")
+    delay = at - letter_stamps[letters_shown]
+    if delay > limit_ms { expected.push("BEHIND {delay}") }
+    if delay <= limit_ms and was_behind { expected.push("CAUGHT-UP") }
+    expected.push(line)
+    was_behind = delay > limit_ms
+    letters_shown += words[4..].sum(word => word.size)
+  }
+
+  expect letters_shown == letter_stamps.size
+  expected
+}
+
 // ## A shutdown at any point
 
 // What the program sent last, before the server was told to stop.

@@ -114,12 +114,14 @@ pub fn recognize_rest(book: Book, line_index: Size, covered: [Word], typing: Typ
   :no_match
 }
 
-// Returns those of a line's typed words that aren't wholly within `start`, the first part of it.
+// Returns those of a line's typed words that reach beyond `start`, the first part of it. It goes by
+// size, since a word that was cut short no longer matches once a space or a stop has followed it.
 pub fn words_after(start: Str, covered: [Word]) -> [Word] {
-  said = wording.of(start)
-  var rest = said[..]
+  start_size = wording.of(start).trim_end().size
+  var typed = ""
   for index, word in covered {
-    rest = rest.strip_prefix(typed_wording(word)) else return covered[index..]
+    typed.add(typed_wording(word))
+    if typed.trim_end().size > start_size { return covered[index..] }
   }
 
   []

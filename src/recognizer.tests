@@ -205,3 +205,8 @@ test "the captions can catch up within a prepared line" {
   expect lags_of_slow_line("come come come come |||whoever you are\n")[2..]
     == [:on_time, :behind(16500ms), :caught_up, :behind(13500ms)]
 }
+
+test "a word that was cut short has stopped waiting once its row is shown" {
+  expect lags_of_slow_line("come come come come who||{each(" ", ".")}")[4..]
+    == [:behind(21500ms), :behind(21500ms)]
+}
