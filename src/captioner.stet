@@ -28,6 +28,9 @@ pub type Captioner {
 }
   // It goes on looking for as long as anything is left to caption.
   claim if @next_look is none { @draft.waiting().is_empty() and @pacer.is_empty() }
+  // A passage has a time just if it's shown as typed.
+  claim @pacer.is_empty() or (@passage_typed_at is none) == (@pacer.place is not none)
+  claim @passage_typed_at is none or @current is none
 
 pub fn Captioner.new(terms: Terms) -> Captioner {
   Captioner { draft: Draft(), pacer: Pacer(terms) }
@@ -49,6 +52,19 @@ pub fn Captioner.next_caption(edit self, now: Duration) -> Caption? {
       and caption.number == old @pacer.released_count + 1
   }
 
+  // Every row of typed text reports its own words' delay, or the next word's if that's longer.
+  claim if result is some(caption) and caption.place is none {
+    @passage_typed_at is some(typed_at)
+      and @reports(caption, max(caption.at - typed_at, @next_word_delay(caption.at)))
+  }
+
+  // No caption hides that the next word has been kept waiting.
+  claim if result is some(caption) and @draft.waiting().first() is some(word) {
+    if not word.is_already_shown() and caption.at - word.typed_at > @pacer.terms.wait + 10s {
+      caption.lag is :behind(reported) and reported >= caption.at - word.typed_at
+    }
+  }
+
   while @next_look is some(at) and at <= now {
     invariant @pacer.terms == old @pacer.terms and @pacer.free_at == old @pacer.free_at
     invariant @pacer.released_count == old @pacer.released_count
@@ -63,6 +79,11 @@ pub fn Captioner.next_caption(edit self, now: Duration) -> Caption? {
   }
 
   none
+}
+
+spec fn Captioner.reports(self, caption: Caption, delay: Duration) -> Bool {
+  is_long = delay > @pacer.terms.wait + 10s
+  if caption.lag is :behind(reported) { is_long and reported == delay } else { not is_long }
 }
 
 // No typed word is waiting, and nor is any row of the last passage.
@@ -138,6 +159,12 @@ fn Captioner.load_passage(edit self, now: Duration) {
 
   claim @draft.words == old @draft.words
   claim @pacer_holds(old @draft.waiting(), @draft.captioned - old @draft.captioned)
+
+  // A typed passage's time is that of its earliest word.
+  claim if @draft.captioned > old @draft.captioned and @passage_typed_at is some(typed_at) {
+    words = @draft.words[old @draft.captioned..@draft.captioned]
+    words.all(word => typed_at <= word.typed_at) and words.any(word => typed_at == word.typed_at)
+  }
 
   match @recognize(now) {
     :matched(found) => {

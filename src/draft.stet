@@ -58,6 +58,15 @@ pub fn Draft.press(edit self, key: Key, time: KeyTime) {
   claim @captioned <= old @captioned
   claim every index in 0..@captioned { @words[index].text == (old @words)[index].text }
 
+  // A word's time is its first key's stamp, and no key changes it while the word needs a caption.
+  claim every index, word in @words {
+    if (old @words).get(index) is some(before) {
+      word.typed_at == before.typed_at or index < old @captioned or before.is_already_shown()
+    } else {
+      word.typed_at == time.typed
+    }
+  }
+
   if time.typed - @last_key.typed >= pause and edit @words.last() is some(word) {
     word.is_before_pause = true
   }

@@ -22,10 +22,10 @@ pub type Caption {
 pub type Pacer {
   pub readonly terms: Terms,
   pub readonly unsent: Text = "",  // what's left of the passage
-  place: Place? = none,
+  pub readonly place: Place? = none,
   pub readonly released_count: Int = 0,
   pub readonly free_at: Duration = 0s,  // when the latest caption will have been read
-  is_behind: Bool = false,
+  pub readonly is_behind: Bool = false,
 }
 
 pub fn Pacer.new(terms: Terms) -> Pacer { Pacer { terms } }
@@ -69,6 +69,12 @@ pub fn Pacer.release(edit self, now: Duration, delay: Duration) -> Caption? {
     } else {
       caption.lag is not :behind(_)
     }
+  }
+
+  // The first caption to be on time again says so, and no other does.
+  claim if result is some(caption) {
+    @is_behind == (caption.lag is :behind(_))
+      and (caption.lag is :caught_up) == (old @is_behind and not @is_behind)
   }
 
   if @is_empty() or now < @free_at { return none }
