@@ -149,8 +149,10 @@ fn typed_wordings(words: [Word]) -> Text {
 
 // A word that breaks off at a letter, with no space after it, may be only the start of the line's.
 fn typed_wording(word: Word) -> Text {
+  claim if word.gap.starts_with(" ") { result == wording.of(word.text) }
+
   whole = wording.of(word.text)
-  ends_in_letter = not unicode.split_suffix_where(word.text, c => unicode.is_letter(c)).1.is_empty()
+  ends_in_letter = not unicode.split_suffix_where(word.text, c => wording.is_letter(c)).1.is_empty()
   if ends_in_letter and not word.gap.starts_with(" ") { whole.trim_end() } else { whole }
 }
 

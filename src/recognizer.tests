@@ -64,7 +64,8 @@ test "typing that turns away from a line is shown as it was typed" {
 }
 
 test "a finished word isn't taken for the start of a longer one" {
-  expect captions_for("The Lord has promised go.") == ["The Lord has promised go."]
+  typing = "The Lord has promised go{each(".", "'", "ʼ", ".ʼ")}"
+  expect captions_for(typing) == [typing]
 }
 
 test "a slip that's corrected doesn't lose the line" {

@@ -7,15 +7,26 @@ const spoken_marks = "%&#@"  // Unicode calls these punctuation, but they stand 
 // Returns the words in lower case, with one space after each. Punctuation separates words, except
 // that an apostrophe is left out.
 pub fn of(text: Str) -> Text {
-  var wording = ""
-  for c in unicode.name_key(text).chars {
-    if is_ignored(c) { continue }
+  // The last space is what stops a whole word from matching the start of a longer one.
+  claim result.is_empty() or result.ends_with(" ")
+
+  // What's ignored goes first, or it could keep an accent from joining its letter.
+  var visible = "", wording = ""
+  for c in text.chars {
+    if not is_ignored(c) { visible.push_char(c) }
+  }
+
+  for c in unicode.name_key(visible).chars {
+    if is_ignored(c) { continue }  // The key of "ŉ" has an apostrophe.
     if is_separator(c) { end_word(edit wording) } else { wording.push_char(c) }
   }
 
   end_word(edit wording)
   wording
 }
+
+// Unicode counts one apostrophe and a few invisible characters as letters, but this doesn't.
+pub fn is_letter(c: Char) -> Bool { unicode.is_letter(c) and not is_ignored(c) }
 
 fn end_word(edit wording: Text) {
   if not wording.is_empty() and not wording.ends_with(" ") { wording.add(" ") }
