@@ -193,6 +193,46 @@ test "services that run at once don't mix" with scenarios {
   })
 }
 
+// ## A silence at any point
+
+const short_service = "START wait=0\nTYPE 0 Amen.\nEND\n"
+
+test "a silence of just under four hours is allowed before every byte" with scenarios {
+  with_server(() => {
+    var reply = send("a", "")
+    for c in short_service.chars {
+      wait(4h - 5s)
+      reply.add(send("a", "{c}"))
+    }
+
+    expect reply.lines()[1..] == ["CAPTION 1 100 typed Amen.", "DONE"]
+  })
+}
+
+test "a silence of four hours ends a service, wherever it comes" with scenarios {
+  sent = short_service[..each(0..short_service.size)]
+  with_server(() => {
+    _ = send("a", sent)
+    _ = send("a", "")  // A caption may follow READY.
+    wait(4h - 5s)
+    expect send("a", "") == ""
+    wait(5s)
+    expect send("a", "") == "ERR idle\n"
+  })
+}
+
+test "a program that hasn't started doesn't hold up a shutdown" with scenarios {
+  sent = each("", "STA")
+  with_server(() => {
+    expect send("a", sent) == ""
+    wait(1h)
+    since = checkpoint()
+    send_sigterm()
+    expect since.exit_codes() == [0] and checkpoint().at - since.at <= 4000
+    expect send_last("a", "") == "ERR shutting-down\n"
+  })
+}
+
 // ## Every ending, on every clock
 
 table Phrase | text: Str {

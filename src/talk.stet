@@ -14,6 +14,7 @@ const max_stall_at_shutdown = 3s   // A program that reads nothing for this long
 const never_woken = tasks.Notify.new()
 
 pub const options: listener.Options = listener.Options {
+  idle_timeout: max_silence,  // The listener times silences before START and within a line.
   shutdown_timeout: 4s,
   files_per_connection: 0,
   memory_per_connection: 40 << 20,  // measured, with the whole quota typed as one-letter words
@@ -68,18 +69,20 @@ fn Service.run(edit self, edit connection: Connection) {
       command = protocol.parse_command(read_line(edit connection)) else fail Problem.bad_line
       @obey(edit connection, command)
       heard_at = Clock.monotonic()
-    } else {
-      @wait_for_input(edit connection, give_up_at: heard_at + max_silence)
+    } else if @wait_for_input(edit connection, give_up_at: heard_at + max_silence) {
+      heard_at = Clock.monotonic()
     }
   }
 }
 
-// Stops waiting when a caption may be due, even if part of a line has arrived.
-fn Service.wait_for_input(self, edit connection: Connection, give_up_at: MonotonicTime) {
+// Returns whether anything arrived, even part of a line. It stops waiting when a caption may be
+// due.
+fn Service.wait_for_input(self, edit connection: Connection, give_up_at: MonotonicTime) -> Bool {
   now = Clock.monotonic()
   timeout = if @captioner.next_look is some(at) { at - @clock.time(now) } else { give_up_at - now }
   event = connection.wait_for_more_input_or(never_woken, timeout, () => false)
   if event is :timed_out and @captioner.next_look is none { fail EndReason.idle }
+  event is :input
 }
 
 fn Service.obey(edit self, edit connection: Connection, command: Command) {

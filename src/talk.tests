@@ -1,0 +1,42 @@
+// Silences may be long, so these check who gets a place when the server is full.
+import server/scenarios { wait, write_bytes }
+
+fn serve_only_two() -> u8 {
+  _ = listener.serve(
+    "127.0.0.1",
+    scenarios.port,
+    listener.Options { ..options, max_connections: 2 },
+    _ => {},
+    connection => handle_connection(edit connection),
+    send_goodbye,
+  )
+  0
+}
+
+fn exchange(connection: Str, text: Str) -> Text {
+  write_bytes(connection, text, 10s).bytes().utf8_lossy()
+}
+
+test "connections that never start can't keep a service out" with scenarios {
+  sent = each("", "STA")
+  scenarios.run(serve_only_two, () => {
+    for name in ["a", "b"] { expect exchange(name, sent) == "" }
+    expect exchange("c", "START\n").starts_with("READY ")
+  })
+}
+
+test "a silent service keeps its place, and a newcomer is told that the server is busy"
+    with scenarios {
+  (before, after) = each(("", "TYPE 0 Amen.\n"), ("TYPE 0 Am", "en.\n"))
+  scenarios.run(serve_only_two, () => {
+    for name in ["a", "b"] {
+      expect exchange(name, "START\n{before}").starts_with("READY ")
+    }
+
+    wait(3h)
+    expect exchange("c", "START\n") == "ERR busy\n"
+    for name in ["a", "b"] {
+      expect exchange(name, after) == "CAPTION 1 1500 typed Amen.\n"
+    }
+  })
+}
