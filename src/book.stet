@@ -15,7 +15,10 @@ pub type Book { pub readonly lines: List<Line> = [], latest: Place = Place { pie
 
 pub fn Book.new() -> Book { Book {} }
 
-pub fn Book.begin_piece(edit self) { @latest = Place { piece: @latest.piece + 1, line: 0 } }
+pub fn Book.begin_piece(edit self) {
+  piece = Size.of(@latest.piece + 1) else panic("no service has time to send 2^56 pieces")
+  @latest = Place { piece, line: 0 }
+}
 
 // Returns false if no piece has been begun.
 pub fn Book.add_line(edit self, printed: Str) -> Bool {

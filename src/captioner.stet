@@ -17,7 +17,7 @@ data Substitution { line_index: Size, first_word: Size }
 // Words stay in the draft until the reader is ready for them. So a backlog can still be corrected,
 // and the pacer never holds more than one passage.
 pub type Captioner {
-  pub book: Book = Book(),
+  pub readonly book: Book = Book(),
   last_place: Place? = none,      // the latest prepared line to be captioned
   current: Substitution? = none,  // none if the latest captioned words were shown as typed
   draft: Draft,
@@ -31,10 +31,18 @@ pub type Captioner {
   // A passage has a time just if it's shown as typed.
   claim @pacer.is_empty() or (@passage_typed_at is none) == (@pacer.place is not none)
   claim @passage_typed_at is none or @current is none
+  claim if @current is some(current) {
+    current.line_index < @book.lines.size and current.first_word <= @draft.captioned
+  }
 
 pub fn Captioner.new(terms: Terms) -> Captioner {
   Captioner { draft: Draft(), pacer: Pacer(terms) }
 }
+
+pub fn Captioner.begin_piece(edit self) { @book.begin_piece() }
+
+// Returns false if no piece has been begun.
+pub fn Captioner.add_line(edit self, printed: Str) -> Bool { @book.add_line(printed) }
 
 // Take the captions that are due by `time.received` first.
 pub fn Captioner.press(edit self, key: Key, time: KeyTime) {

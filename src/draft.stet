@@ -36,6 +36,7 @@ pub type Draft {
   pub readonly last_key: KeyTime = KeyTime { typed: 0s, received: 0s },
   pub readonly last_backspace_at: Duration? = none,
 } where captioned <= words.size
+  claim every word in @words { not word.text.has(' ') }
 
 pub fn Draft.new() -> Draft { Draft {} }
 
@@ -85,11 +86,13 @@ fn Draft.add_gap(edit self, byte: Ascii) {
 }
 
 fn Draft.add_character(edit self, c: Char, time: KeyTime) {
+  proved require c != ' '
+
   if not (@words.last() is some(last) and last.gap.is_empty() and last.text.size < max_word_size) {
     @words.push(Word { typed_at: time.typed, changed_at: time.received })
   }
 
-  @change_last_word(time, text => text.push_char(c))
+  @change_last_word(time, added: c)
 }
 
 fn Draft.erase(edit self, time: KeyTime) {
@@ -101,13 +104,15 @@ fn Draft.erase(edit self, time: KeyTime) {
     return
   }
 
-  @change_last_word(time, text => { _ = text.pop() })
+  @change_last_word(time, added: none)
   index = @words.size - 1
   if @words[index].text.is_empty() { @words.truncate(index) }
 }
 
-fn Draft.change_last_word(edit self, time: KeyTime, change: fn(edit Text)) {
+// Adds a character to the last word, or with none, erases one.
+fn Draft.change_last_word(edit self, time: KeyTime, added: Char?) {
   require not @words.is_empty()
+  proved require added != ' '
 
   index = @words.size - 1
   if index < @captioned { @words[index].captioned_as = @words[index].text }
@@ -115,7 +120,7 @@ fn Draft.change_last_word(edit self, time: KeyTime, change: fn(edit Text)) {
 
   edit word = @words[index]
   was_shown = word.is_already_shown()
-  change(edit word.text)
+  if added is some(c) { word.text.push_char(c) } else { _ = word.text.pop() }
   if was_shown and not word.is_already_shown() { word.typed_at = time.typed }
   word.changed_at = time.received
   word.is_before_pause = false

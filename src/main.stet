@@ -1,6 +1,10 @@
 // steady-captions --listen HOST:PORT
 //
 // Turns a typist's keystrokes into calm captions. README.md describes the protocol.
+
+// A panic would lose the words that its service had yet to caption.
+must only panic explicitly
+
 import cli
 import net
 import tasks

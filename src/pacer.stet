@@ -49,6 +49,8 @@ pub fn Pacer.release(edit self, now: Duration, delay: Duration) -> Caption? {
     unicode.display_width(caption.text) <= @terms.width
       // Nothing is lost from the passage but the space between two rows.
       and (old @unsent == caption.text + @unsent or old @unsent == caption.text + " " + @unsent)
+      // It gets through some of the passage.
+      and @unsent.size < (old @unsent).size
       // It follows the one before, and doesn't replace it.
       and caption.number == old @released_count + 1
       and @released_count == caption.number

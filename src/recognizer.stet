@@ -70,6 +70,8 @@ pub fn recognize(book: Book, typing: Typing, position: Position) -> Verdict {
 // repeat what the line says next. `covered` is the words that it stands for so far. A word that
 // might begin something new isn't counted, since it's better shown twice than not at all.
 pub fn recognize_rest(book: Book, line_index: Size, covered: [Word], typing: Typing) -> Verdict {
+  require line_index < book.lines.size
+
   claim if result is :matched(found) {
     1 <= found.word_count <= typing.words().size
       and book.lines[line_index].wording.starts_with(
@@ -168,5 +170,7 @@ fn whole_words(line: Line, typed: Str) -> Int {
 
 // Whether the typist is done with the words up to this one, which is the last or has an Enter.
 fn has_stopped(typing: Typing, index: Size) -> Bool {
+  require index < typing.words().size
+
   typing.is_abandoned(index) or (typing.words()[index].has_enter() and typing.is_settled(index))
 }

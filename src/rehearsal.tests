@@ -17,8 +17,8 @@ pub fn Rehearsal.new(terms: Terms = Terms {}) -> Rehearsal {
 }
 
 pub fn Rehearsal.prepare(edit self, piece: Str) {
-  @captioner.book.begin_piece()
-  for line in piece.lines() { expect @captioner.book.add_line(line) }
+  @captioner.begin_piece()
+  for line in piece.lines() { expect @captioner.add_line(line) }
 }
 
 pub fn Rehearsal.wait(edit self, time: Duration) {

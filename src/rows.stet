@@ -7,7 +7,8 @@ const closing_marks = "\"')]’”»"
 
 // Returns the size in bytes of the first row of some text, whose words have one space between them.
 pub fn first_row_size(text: Str, width: Width) -> Size {
-  claim unicode.display_width(text[..result]) <= width
+  claim result <= text.size and unicode.display_width(text[..result]) <= width
+  claim result > 0 or text.is_empty() or text.starts_with(" ")
 
   if fits(text, width) { return text.size }
 
@@ -53,6 +54,8 @@ fn size_of_word_part(text: Str, width: Width) -> Size {
   if size > 0 { return size }
 
   for c in text.chars {
+    invariant size <= text.size and text[size..] == _rest
+
     if not fits(text[..size + c.utf8_size()], width) { break }
     size += c.utf8_size()
   }

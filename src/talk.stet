@@ -24,8 +24,8 @@ pub const options: listener.Options = listener.Options {
 type Service {
   captioner: Captioner,
   clock: ServiceClock = ServiceClock(),
-  keystroke_count: Int = 0,
-  prepared_size: Int = 0,
+  keystroke_count: Size = 0,
+  prepared_size: Size = 0,
   has_ended: Bool = false,
 }
 
@@ -88,17 +88,17 @@ fn Service.wait_for_input(self, edit connection: Connection, give_up_at: Monoton
 fn Service.obey(edit self, edit connection: Connection, command: Command) {
   if @has_ended { fail Problem.after_end }
   match command {
-    :piece => @captioner.book.begin_piece()
+    :piece => @captioner.begin_piece()
     :line(text) => {
-      @prepared_size += text.size
-      is_full =
-        @captioner.book.lines.size >= max_prepared_lines or @prepared_size > max_prepared_size
+      is_full = @captioner.book.lines.size >= max_prepared_lines
+        or @prepared_size + text.size > max_prepared_size
       if is_full { fail Problem.over_quota }
-      if not @captioner.book.add_line(text) { fail Problem.no_piece }
+      @prepared_size += text.size
+      if not @captioner.add_line(text) { fail Problem.no_piece }
     }
     :keys(stamp, keys) => {
+      if @keystroke_count + keys.size > max_keystrokes { fail Problem.over_quota }
       @keystroke_count += keys.size
-      if @keystroke_count > max_keystrokes { fail Problem.over_quota }
       time = @clock.receive(stamp, Clock.monotonic())
       @send_captions(edit connection, until: time.received)
       for key in keys { @captioner.press(key, time) }

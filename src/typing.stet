@@ -18,6 +18,7 @@ pub fn Typing.words(self) -> [Word] { @draft.waiting() }
 
 // Whether a word has been left alone for long enough to be captioned.
 pub fn Typing.is_settled(self, index: Size) -> Bool {
+  require index < @words().size
   claim if result { @now - @words()[index].changed_at >= @terms.wait }
 
   if @is_abandoned(index) { return true }
@@ -27,6 +28,8 @@ pub fn Typing.is_settled(self, index: Size) -> Bool {
 
 // Whether a word has been left for so long that there's no use waiting for more.
 pub fn Typing.is_abandoned(self, index: Size) -> Bool {
+  require index < @words().size
+
   @age(index) >= @terms.wait + unfinished_wait
 }
 
@@ -35,6 +38,8 @@ pub fn Typing.begins_phrase(self) -> Bool {
 }
 
 pub fn Typing.ends_phrase(self, index: Size) -> Bool {
+  require index < @words().size
+
   is_pausing = index == @words().size - 1 and @now - @draft.last_key.received >= pause
   is_pausing or is_phrase_end(@words()[index])
 }
@@ -50,7 +55,7 @@ pub fn Typing.next_row_count(self) -> Size {
   if not is_complete and not is_overdue { return 0 }
 
   row = phrase[..rows.first_row_size(phrase, @terms.width)]
-  count = row.count(" ") + 1
+  count = space_count(row) + 1
   for index in 0..count {
     if not @is_settled(index) {
       return if is_overdue { index } else { 0 }
@@ -63,8 +68,12 @@ pub fn Typing.next_row_count(self) -> Size {
 // Returns the start of the waiting text, and whether there's enough of it to choose a break. That
 // takes a whole phrase, or a third more than a row, which shows whether a break would leave a stub.
 fn Typing.first_phrase(self) -> (Text, Bool) {
+  claim @words().is_empty() or space_count(result.0) < @words().size
+
   var phrase = ""
   for index, word in @words() {
+    invariant space_count(phrase) == max(index - 1, 0)
+
     if index > 0 { phrase.add(" ") }
     phrase.add(word.text)
     is_long = unicode.display_width(phrase) > @terms.width + @terms.width / 3
@@ -74,12 +83,20 @@ fn Typing.first_phrase(self) -> (Text, Bool) {
   (phrase, false)
 }
 
-fn Typing.age(self, index: Size) -> Duration { @now - @words()[index].changed_at }
+fn Typing.age(self, index: Size) -> Duration {
+  require index < @words().size
+
+  @now - @words()[index].changed_at
+}
 
 fn Typing.is_finished(self, index: Size) -> Bool {
+  require index < @words().size
+
   word = @words()[index]
   index < @words().size - 1 or not word.gap.is_empty() or ends_sentence(word.text)
 }
+
+fn space_count(text: Str) -> Int { text.bytes.count(byte => byte == ' ') }
 
 fn is_phrase_end(word: Word) -> Bool {
   word.has_enter() or word.is_before_pause or ends_sentence(word.text)
