@@ -1,6 +1,7 @@
 // These tests run the real main on a simulated network and clock.
 import net
 import tasks
+import unicode
 import server/scenarios { checkpoint, send_sigterm, wait, write_bytes, write_bytes_until }
 
 fn with_server(scenario: fn()) {
@@ -317,6 +318,51 @@ test "however a service ends, every word comes, and its clock only moves the tim
 
     is_done_at_first_end = ending is :after_end and entries.is_empty()
     expect lines.last() == if is_done_at_first_end { "DONE" } else { ending.last_line }
+  })
+}
+
+// ## Any text
+
+type PacketSize = Int where 1 <= it <= 64
+
+test "any text comes back whole, in captions that fit and can't pass for other lines" (
+  texts: List<Text>,
+  packet_size: PacketSize,
+) with scenarios {
+  forgery = "\rCAPTION 1 0 typed No\u{85}DONE\u{2028}\u{1b}[A\u{8}"
+  text = (texts.join("").first_bytes(2000) + forgery).replace("\n", "")
+  opening = "one two three four"
+  commands =
+    "START width=10\nHYMN\nLINE {opening} {text}\nTYPE 0 {opening}\nENTER 0\nTYPE 0 x{text}\n"
+
+  with_server(() => {
+    client = net.connect("127.0.0.1", scenarios.port)
+    for packet in commands.bytes.chunks(packet_size) {
+      client.add(packet)
+      _ = tasks.sleep(1ms)
+    }
+
+    Net.shutdown(client)
+    lines = read_all(client).filter(line => not line.starts_with("BEHIND ") and line != "CAUGHT-UP")
+    expect lines.last() == "DONE"
+
+    var shown = ""
+    for index, line in lines[1..lines.size - 1] {
+      row = line.split(' ').list()[4..].join(" ")
+      expect line.starts_with("CAPTION {index + 1} ") and unicode.display_width(row) <= 10
+      shown.add(row.replace(" ", ""))
+    }
+
+    expect shown.char_list() == "{opening}{text}x{text}".char_list()
+      .filter(c => not c.is_space() and not c.is_unsafe_to_print())
+  })
+}
+
+test "bytes that aren't UTF-8 don't lose the words around them" with scenarios {
+  with_server(() => {
+    begin("a", "wait=500")
+    reply = write_bytes("a", concat(["TYPE 0 No", [0xeb], "l.\n"]), 1s)
+    expect reply.bytes() == "CAPTION 1 500 typed No\u{fffd}l.\n"
   })
 }
 

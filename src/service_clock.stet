@@ -17,6 +17,9 @@ pub fn ServiceClock.time(self, now: MonotonicTime) -> Duration {
 }
 
 pub fn ServiceClock.receive(edit self, stamp: Duration, now: MonotonicTime) -> KeyTime {
+  // Delays are measured from the stamp, and no key is received before it was typed.
+  claim result.typed == stamp and result.received >= stamp
+
   if @anchor is none or stamp > @time(now) { @anchor = Reading { stamp, arrived_at: now } }
   KeyTime { typed: stamp, received: @time(now) }
 }
