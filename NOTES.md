@@ -4,6 +4,10 @@
 - **How long may a shutdown wait for a captioning program?** Here it goes on sending for as long as
   the program reads, and takes about 3 s with no progress to mean that it has stopped. It goes on
   reading lines that have arrived for about 3 s, so the tail of a huge recording may not be taken.
+- **Should a word that seemed cut short be shown if it turns out to be whole?** If a line goes on with
+  "good", and the typist stops for a long silence straight after "go", the line stands for that word.
+  Here it stays so when a space or a full stop follows. Showing it would be safer for rule 4, but
+  would also show scraps such as "sna" after lines that were rightly substituted.
 
 ## Rules that must always hold
 1. A caption that I've been shown never changes.
@@ -36,6 +40,10 @@
 - If the typing has already turned away from a line in mid-phrase, the line isn't substituted.
 - Typing the rest of a substituted line shows nothing more. From a word that differs, the typing is
   shown as it stands, even if that repeats some of the line.
+- A caption's delay runs from the first key of its earliest word, or of the next waiting word if that's
+  longer. A word that's captioned anew counts from the key that changed it.
+- A prepared line's row goes by the typed words that the line has yet to show. If there are none, it's
+  as late as the row before it was.
 - A repeated line is reported at its next place in the same piece, if it has one.
 - Lines may be added during the service. A blank one takes a number, and never matches.
 - Tabs and control characters act as spaces, and bytes that aren't UTF-8 show as U+FFFD.
@@ -43,3 +51,5 @@
   the service's clock forward for good.
 - END doesn't shorten the wait for corrections. The prepared text's and the keystrokes' quotas refuse
   the whole line that would pass them.
+- When the server is full, a connection that hasn't sent START may lose its place to a newcomer. A
+  service that's only silent keeps its place.
