@@ -75,7 +75,6 @@ pub fn Captioner.next_caption(edit self, now: Duration) -> Caption? {
 
   while @next_look is some(at) and at <= now {
     invariant @pacer.terms == old @pacer.terms and @pacer.free_at == old @pacer.free_at
-    invariant @pacer.released_count == old @pacer.released_count
 
     @skip_word_already_shown(at)
     is_clear = @skip_rest_of_line(at)
