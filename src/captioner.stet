@@ -31,6 +31,11 @@ pub type Captioner {
   // A passage has a time just if it's shown as typed.
   claim @pacer.is_empty() or (@passage_typed_at is none) == (@pacer.place is not none)
   claim @passage_typed_at is none or @current is none
+  // It keeps that time until its last row has gone.
+  claim every method {
+    (old @pacer).is_empty() or @passage_typed_at == old @passage_typed_at
+  }
+  // The current line and its words exist.
   claim if @current is some(current) {
     current.line_index < @book.lines.size and current.first_word <= @draft.captioned
   }
@@ -54,6 +59,7 @@ pub fn Captioner.press(edit self, key: Key, time: KeyTime) {
 // Returns the next caption, if it's due by `now`.
 pub fn Captioner.next_caption(edit self, now: Duration) -> Caption? {
   claim @pacer.terms == old @pacer.terms
+  claim if result is none { @pacer.released_count == old @pacer.released_count }
   claim if result is some(caption) {
     unicode.display_width(caption.text) <= @pacer.terms.width
       and old @pacer.free_at <= caption.at <= now
@@ -112,6 +118,12 @@ fn Captioner.row_typed_at(self) -> Duration? {
 
 // How long ago the next word that needs a caption was begun.
 fn Captioner.next_word_delay(self, now: Duration) -> Duration {
+  claim result == 0s
+    or any word in @draft.waiting().first_items(2) { result == now - word.typed_at }
+  claim if @draft.waiting().first() is some(word) and not word.is_already_shown() {
+    result == now - word.typed_at
+  }
+
   if @draft.words.get(@draft.shown_count()) is some(word) { now - word.typed_at } else { 0s }
 }
 
