@@ -68,6 +68,14 @@ test "a finished word isn't taken for the start of a longer one" {
   expect captions_for(typing) == [typing]
 }
 
+test "a word that seemed cut short is shown if it turns out to be whole" {
+  line = "The Lord has promised good to me,"
+  expect captions_for("The Lord has promised go| on\n") == [line, "go", "on"]
+  expect captions_for("The Lord has promised go|.") == [line, "go."]
+  expect captions_for("The Lord has promised good| to me\n") == [line]
+  expect captions_for("The Lord has promised good|.") == [line]
+}
+
 test "a slip that's corrected doesn't lose the line" {
   expect captions_for("through many dnagers <<<<<<<angers toils\n")
     == ["Through many dangers, toils and snares,"]
