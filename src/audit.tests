@@ -19,6 +19,7 @@ data BoxWord {
   typed_at: Duration,
   changed_at: Duration = 0s,
   shown_as: Text? = none,
+  is_scrap: Bool = false,  // It was shown only as the start of a line's longer word.
 }
 
 data OpenLine { text: Text, first_word: Size }
@@ -43,7 +44,13 @@ pub fn Audit.new(terms: Terms, take pieces: List<Text>) -> Audit { Audit { terms
 pub fn Audit.press(edit self, key: Key, time: KeyTime) {
   match key {
     :enter => @add_gap("\n")
-    :character(' ') => @add_gap(" ")
+    :character(' ') => {
+      if @words.last() is some(last) and last.is_scrap and last.gap == "" {
+        @retype(last.text, time)
+      }
+
+      @add_gap(" ")
+    }
     :character(c) => {
       goes_on = @words.last() is some(last) and last.gap == "" and last.text.size < 200
       if not goes_on { @words.push(BoxWord { typed_at: time.typed }) }
@@ -67,6 +74,7 @@ fn Audit.retype(edit self, text: Str, time: KeyTime) {
   index = @words.size - 1
   @words[index].changed_at = time.received
   was_shown = is_shown(@words[index])
+  if replace(edit @words[index].is_scrap, false) { @words[index].shown_as = none }
   @words[index].text = text
   if was_shown and not is_shown(@words[index]) { @words[index].typed_at = time.typed }
   @accounted = min(@accounted, index)
@@ -78,7 +86,11 @@ fn Audit.retype(edit self, text: Str, time: KeyTime) {
 pub fn Audit.check(edit self, look: Look) {
   first = @passage_start(look)
   expect @accounted <= first <= look.captioned
-  for index in @accounted..first { expect is_shown(@words[index]) or @line_says(index, look.at) }
+  for index in @accounted..first {
+    if is_shown(@words[index]) { continue }
+    expect @line_says(index, look.at)
+    @mark_if_scrap(index)
+  }
 
   for edit word in @words[@accounted..look.captioned] {
     expect look.at - word.changed_at >= @terms.wait
@@ -98,6 +110,7 @@ pub fn Audit.check(edit self, look: Look) {
 pub fn Audit.check_end(self, text: Str) {
   expect @words.map(word => word.text + word.gap).join("") == text.trim_start()
   expect @accounted == @words.size and @owed == ""
+  expect @words.all(word => not word.is_scrap or may_go_on(word))
 }
 
 // The words before this one were passed over with no caption of their own.
@@ -124,8 +137,15 @@ fn Audit.begin_passage(edit self, caption: Caption, first_word: Size) {
   }
 
   @line = OpenLine { text, first_word }
+  @mark_if_scrap(@accounted - 1)
   @as_typed = []
   @owed = text
+}
+
+fn Audit.mark_if_scrap(edit self, index: Size) {
+  line = @line else panic("only a line can stand for a word")
+  typed = @words[line.first_word..=index].flat_map(word => plain_words(word.text))
+  @words[index].is_scrap = plain_words(line.text)[..typed.size] != typed
 }
 
 // Whether a word was accounted for as it now stands, but for any full stops at its end.
@@ -150,8 +170,12 @@ fn starts(line: Str, typed: [BoxWord], now: Duration) -> Bool {
 }
 
 fn is_cut_short(word: BoxWord, now: Duration) -> Bool {
-  is_left = word.gap.starts_with("\n") or (word.gap == "" and now - word.changed_at >= 2s)
-  is_left and not marks.has(word.text[word.text.size - 1])
+  may_go_on(word) and (word.gap != "" or now - word.changed_at >= 2s)
+}
+
+// A space or a mark shows that a word is whole.
+fn may_go_on(word: BoxWord) -> Bool {
+  not word.gap.starts_with(" ") and not marks.has(word.text[word.text.size - 1])
 }
 
 // This is all the punctuation that an audited service has.

@@ -128,6 +128,8 @@ table Stroke | keys: Str {
   lookalike  | "to go "
   full_stop  | "to go. "
   cut_short  | "to go\n"
+  broken_off | "to go|"
+  space      | " "
   dash       | "- "
   other      | "zeal "
   held_up    | "sing "
@@ -201,7 +203,7 @@ test "with nothing prepared, the captions are exactly the typing" (
   pace: Pace,
 ) {
   // A late correction is shown as well as what it corrects, so those are left to the next test.
-  prompt = strokes.filter(stroke => stroke is not :backspace | :late_stop)
+  prompt = strokes.filter(stroke => stroke is not :backspace | :late_stop | :broken_off)
   var service = play(Terms { ..terms, wait: max(terms.wait, 1s) }, prompt, pace, is_prepared: false)
   expect service.finish().join("").replace(" ", "") == final_text(prompt).words().list().join("")
 }
@@ -230,6 +232,15 @@ test "every word and delay is accounted for, whatever follows the start of a lin
   for first in Stroke.all {
     for second in Stroke.all {
       check_service(terms, [:long_line, first, second, :sing], pace)
+    }
+  }
+}
+
+test "every word and delay is accounted for, whatever follows a word that's broken off" {
+  terms = each(Terms {}, Terms { width: 10, speed: 1 })
+  for first in Stroke.all {
+    for second in Stroke.all {
+      check_service(terms, [:long_line, :broken_off, first, second], 200)
     }
   }
 }
