@@ -4,10 +4,10 @@
 - **How long may a shutdown wait for a captioning program?** Here it goes on sending for as long as
   the program reads, and takes about 3 s with no progress to mean that it has stopped. It goes on
   reading lines that have arrived for about 3 s, so the tail of a huge recording may not be taken.
-- **Should a word that seemed cut short be shown if it turns out to be whole?** If a line goes on with
-  "good", and the typist stops for a long silence straight after "go", the line stands for that word.
-  Here it stays so when a space or a full stop follows. Showing it would be safer for rule 4, but
-  would also show scraps such as "sna" after lines that were rightly substituted.
+- **Which is worse, a scrap or a lost word?** If a line goes on with "good", "go" may be a scrap of it
+  or a word of its own. Here it's shown once a space or a stop follows it, however late, though that
+  also shows scraps such as "sna". Before Enter it's always taken for a scrap, so "No" and Enter is
+  hidden by a line that goes on with "not", even after a silence.
 
 ## Rules that must always hold
 1. A caption that I've been shown never changes.
@@ -34,7 +34,8 @@
 - A match is clear at four whole words. Straight after a prepared line, three do for the same piece and
   two for its next line. A shorter line needs all its words, and the phrase has to end there.
 - Matching ignores capitals and punctuation, but not accents or spelling. The last word may be cut
-  short by Enter or a long silence, and then doesn't count toward being clear.
+  short by Enter or a long silence, and then doesn't count toward being clear. If a space or a stop
+  comes straight after it in the end, it's captioned anew.
 - Lines that differ only in capitals or punctuation are one line.
 - The place in a hymn never settles a tie between distinct lines.
 - If the typing has already turned away from a line in mid-phrase, the line isn't substituted.

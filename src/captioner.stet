@@ -156,11 +156,21 @@ fn Captioner.skip_rest_of_line(edit self, now: Duration) -> Bool {
   loop {
     covered = @draft.words[current.first_word..@draft.captioned]
     match recognizer.recognize_rest(@book, current.line_index, covered, @typing(now)) {
-      :matched(found) => @draft.mark_captioned(found.word_count)
+      :matched(found) => {
+        @draft.mark_captioned(found.word_count)
+        @note_if_cut_short(current)
+      }
       :undecided => return false
       :no_match => return true
     }
   }
+}
+
+fn Captioner.note_if_cut_short(edit self, current: Substitution) {
+  proved require @current == current
+
+  covered = @draft.words[current.first_word..@draft.captioned]
+  if recognizer.is_cut_short(@book.lines[current.line_index], covered) { @draft.mark_cut_short() }
 }
 
 spec fn Captioner.line_says_all_it_covers(self) -> Bool {
@@ -191,8 +201,10 @@ fn Captioner.load_passage(edit self, now: Duration) {
       @pacer.load(line.text, line.place)
       @passage_typed_at = none
       @last_place = line.place
-      @current = Substitution { line_index: found.line_index, first_word: @draft.captioned }
+      current = Substitution { line_index: found.line_index, first_word: @draft.captioned }
+      @current = current
       @draft.mark_captioned(found.word_count)
+      @note_if_cut_short(current)
     }
     :no_match => {
       count = @typing(now).next_row_count()

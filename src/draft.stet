@@ -35,6 +35,7 @@ pub type Draft {
   pub readonly captioned: Size = 0,  // how many of the words, from the first
   pub readonly last_key: KeyTime = KeyTime { typed: 0s, received: 0s },
   pub readonly last_backspace_at: Duration? = none,
+  cut_short: Set<Int> = Set(),  // the captioned words that were taken for the start of a longer one
 } where captioned <= words.size
   claim every word in @words { not word.text.has(' ') }
 
@@ -53,6 +54,10 @@ pub fn Draft.mark_captioned(edit self, count: Size) {
 
   @captioned += count
 }
+
+// The latest captioned word was only shown as part of a longer one. So it needs a caption of its
+// own if a space or a stop shows that it was whole.
+pub fn Draft.mark_cut_short(edit self) { @cut_short.add(@captioned - 1) }
 
 pub fn Draft.press(edit self, key: Key, time: KeyTime) {
   // No key passes a word off as captioned. One that's changed afterward is waiting again.
@@ -74,15 +79,21 @@ pub fn Draft.press(edit self, key: Key, time: KeyTime) {
 
   @last_key = time
   match key {
-    :enter => @add_gap('\n')
-    :character(c) if c.is_space() or c.is_unsafe_to_print() => @add_gap(' ')
+    :enter => @add_gap('\n', time)
+    :character(c) if c.is_space() or c.is_unsafe_to_print() => @add_gap(' ', time)
     :character(c) => @add_character(c, time)
     :backspace => @erase(time)
   }
 }
 
-fn Draft.add_gap(edit self, byte: Ascii) {
-  if edit @words.last() is some(word) { word.gap.push(byte) }
+fn Draft.add_gap(edit self, byte: Ascii, time: KeyTime) {
+  index = @words.size - 1
+  if index < 0 { return }
+  if byte == ' ' and @words[index].gap.is_empty() and @cut_short.has(index) {
+    @reopen_last_word(time)
+  }
+
+  @words[index].gap.push(byte)
 }
 
 fn Draft.add_character(edit self, c: Char, time: KeyTime) {
@@ -114,14 +125,28 @@ fn Draft.change_last_word(edit self, time: KeyTime, added: Char?) {
   require not @words.is_empty()
   proved require added != ' '
 
-  index = @words.size - 1
-  if index < @captioned { @words[index].captioned_as = @words[index].text }
-  @captioned = min(@captioned, index)
-
-  edit word = @words[index]
+  @reopen_last_word(time)
+  edit word = @words[@words.size - 1]
   was_shown = word.is_already_shown()
   if added is some(c) { word.text.push_char(c) } else { _ = word.text.pop() }
   if was_shown and not word.is_already_shown() { word.typed_at = time.typed }
-  word.changed_at = time.received
   word.is_before_pause = false
+}
+
+// Makes the last word wait afresh, even if it's been captioned.
+fn Draft.reopen_last_word(edit self, time: KeyTime) {
+  require not @words.is_empty()
+
+  index = @words.size - 1
+  edit word = @words[index]
+  word.changed_at = time.received
+  if index >= @captioned { return }
+
+  @captioned = index
+  if @cut_short.swap_remove(index) {
+    word.captioned_as = none
+    word.typed_at = time.typed
+  } else {
+    word.captioned_as = word.text
+  }
 }

@@ -116,8 +116,13 @@ pub fn recognize_rest(book: Book, line_index: Size, covered: [Word], typing: Typ
   :no_match
 }
 
-// Returns those of a line's typed words that reach beyond `start`, the first part of it. It goes by
-// size, since a word that was cut short no longer matches once a space or a stop has followed it.
+// Whether the last of a line's typed words is only the start of the line's own word.
+pub fn is_cut_short(line: Line, covered: [Word]) -> Bool {
+  typed = typed_wordings(covered)
+  not line.wording.starts_with("{typed.trim_end()} ")
+}
+
+// Returns those of a line's typed words that reach beyond `start`, the first part of it.
 pub fn words_after(start: Str, covered: [Word]) -> [Word] {
   start_size = wording.of(start).trim_end().size
   var typed = ""

@@ -216,6 +216,14 @@ test "the captions can catch up within a prepared line" {
 }
 
 test "a word that was cut short has stopped waiting once its row is shown" {
-  expect lags_of_slow_line("come come come come who||{each(" ", ".")}")[4..]
+  expect lags_of_slow_line("come come come come who||{each("", "\n")}")[4..]
     == [:behind(21500ms), :behind(21500ms)]
+}
+
+test "a word that turns out to be whole waits from the key that showed it" {
+  var service = Rehearsal(Terms { width: 10, speed: 1 })
+  service.prepare("Come, come, come, come, whoever you are")
+  service.write("come come come come who||{each(" ", ".")}", 0s)
+  expect service.finish()[6].starts_with("who")
+  expect service.lags()[4..] == [:behind(16500ms), :behind(18500ms), :behind(25500ms)]
 }
