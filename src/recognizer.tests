@@ -172,6 +172,13 @@ test "after other speech, the next line is no longer expected" {
   expect captions_for("the lord has promised\nSit down.\nhis word\n")[2] == "his word"
 }
 
+test "a late stop after a line of one word doesn't lose the place" {
+  var service = Rehearsal()
+  service.prepare("Alleluia!\nChrist is risen today")
+  service.write("alleluia|!\nchrist is\n")
+  expect service.finish() == ["Alleluia!", "Christ is risen today"]
+}
+
 test "a refrain is followed to the verse after it" {
   var service = Rehearsal()
   refrain = "O come, let us adore him"
