@@ -273,6 +273,31 @@ test "later keys never change what was released" (
   expect service.captions.first_items(released.size) == released
 }
 
+// Returns the captions that `keys` bring, after some typing that's all been captioned.
+fn captions_after(typing: Str, late_keys: Str, keys: Str) -> List<Text> {
+  var service = Rehearsal()
+  for piece in pieces { service.prepare(piece) }
+
+  service.write(typing)
+  count = service.finish().size
+  service.write("{late_keys}{keys}")
+  copy service.finish()[count..]
+}
+
+test "a late stop after any line's first words changes none of the captions that follow" {
+  lines = pieces.flat_map(piece => piece.lines().map(line => plain(line)))
+  openings = lines.flat_map(line => {
+    words = line.words().list()
+    List.filled_by(words.size, last => words[..=last].join(" "))
+  })
+
+  for first in openings {
+    for second in openings {
+      expect captions_after(first, ".", "\n{second}\n") == captions_after(first, "", "\n{second}\n")
+    }
+  }
+}
+
 test "every short phrase is substituted just when it clearly starts one line" {
   vocabulary: List<Text> = ["sing", "praise", "to", "god", "amen"]
   lines = pieces.flat_map(piece => piece.lines().map(line => copy line))
