@@ -78,7 +78,7 @@ fn Audit.retype(edit self, text: Str, time: KeyTime) {
   @words[index].text = text
   if was_shown and not is_shown(@words[index]) { @words[index].typed_at = time.typed }
   @accounted = min(@accounted, index)
-  if @line?.first_word == index { @line = none }
+  if @line?.first_word == index and not is_shown(@words[index]) { @line = none }
 }
 
 // ## The words

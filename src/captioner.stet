@@ -52,7 +52,7 @@ pub fn Captioner.add_line(edit self, printed: Str) -> Bool { @book.add_line(prin
 // Take the captions that are due by `time.received` first.
 pub fn Captioner.press(edit self, key: Key, time: KeyTime) {
   @draft.press(key, time)
-  if @current is some(current) and @draft.captioned <= current.first_word { @current = none }
+  if @current is some(current) and @draft.shown_count() <= current.first_word { @current = none }
   if @next_look is none { @next_look = look_after(time.received, @draft, @pacer) }
 }
 
