@@ -36,6 +36,12 @@ test "rows break at Enter, at the end of a sentence and at a pause" {
   expect captions_for("We thank Mrs. Lee of St. Mark's.") == ["We thank Mrs. Lee of St. Mark's."]
 }
 
+test "a title isn't the end of a clause, nor of a sentence if it's in brackets or quotes" {
+  expect captions_for("We all thank Mrs. Lee for the flowers today.")
+    == ["We all thank Mrs. Lee for the", "flowers today."]
+  expect captions_for("Tea (St. Mark's) and “Dr. Who”.") == ["Tea (St. Mark's) and “Dr. Who”."]
+}
+
 test "a long sentence breaks at its clauses" {
   expect captions_for("When they had gone, an angel appeared to Joseph in a dream.")
     == ["When they had gone,", "an angel appeared to Joseph", "in a dream."]
