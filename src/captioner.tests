@@ -1,7 +1,7 @@
 import unicode
 import ./audit { Audit, Look }
 import ./rehearsal { Rehearsal }
-import ./terms { Wait }
+import ./terms { Wait, Width }
 
 fn captions_for(keys: Str) -> List<Text> {
   var service = Rehearsal()
@@ -302,6 +302,29 @@ test "a late stop after any line's first words changes none of the captions that
       expect captions_after(first, ".", "\n{second}\n") == captions_after(first, "", "\n{second}\n")
     }
   }
+}
+
+type FewWords = Int where 0 <= it <= 8
+
+test "a title's full stop moves no break, whether it's typed or prepared" (
+  width: Width,
+  before: FewWords,
+  after: FewWords,
+  is_prepared: Bool,
+) {
+  title = each("", "(", "[", "\"", "“", "‘") + each("Mrs", "ST", "dr")
+  start = "let us ".repeat(before) + title
+  end = " and all".repeat(after) + " go"
+  expect breaks_in("{start}.{end}", width, is_prepared)
+    == breaks_in("{start}x{end}", width, is_prepared)
+}
+
+// Returns the size of each caption.
+fn breaks_in(text: Str, width: Width, is_prepared: Bool) -> List<Int> {
+  var service = Rehearsal(Terms { width })
+  if is_prepared { service.prepare(text) }
+  service.write("{text}\n", 0s)
+  service.finish().map(row => Int(row.size))
 }
 
 test "every short phrase is substituted just when it clearly starts one line" {
