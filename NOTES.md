@@ -28,8 +28,8 @@
   captioned anew, whole, unless only a `. , ; : ! ?` at its end has changed.
 - A phrase ends at Enter, at the end of a sentence (but not at "St." or "Mrs."), or at 1.5 s without a
   key. Typed text always breaks there. Settled words wait at most 6 s for their row to fill.
-- A phrase that's too wide breaks after a clause if it can, and avoids leaving under a third of a row.
-  A word is only split if it's wider than a row, or longer than 200 bytes.
+- A phrase that's too wide breaks after a clause if it can (again not at "St."), and avoids leaving
+  under a third of a row. A word is only split if it's wider than a row, or longer than 200 bytes.
 - A prepared line is only looked for at the start of a phrase, or straight after another one.
 - A match is clear at four whole words. Straight after a prepared line, three do for the same piece and
   two for its next line. A shorter line needs all its words, and the phrase has to end there.

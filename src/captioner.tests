@@ -38,7 +38,7 @@ test "rows break at Enter, at the end of a sentence and at a pause" {
 
 test "a title isn't the end of a clause, nor of a sentence if it's in brackets or quotes" {
   expect captions_for("We all thank Mrs. Lee for the flowers today.")
-    == ["We all thank Mrs. Lee for the", "flowers today."]
+    == ["We all thank Mrs. Lee for", "the flowers today."]
   expect captions_for("Tea (St. Mark's) and “Dr. Who”.") == ["Tea (St. Mark's) and “Dr. Who”."]
 }
 

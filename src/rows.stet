@@ -1,8 +1,11 @@
-// Chooses where to break text that's too wide for one caption.
+// Finds where sentences and clauses end, and where to break text that's too wide for one caption.
 import unicode
 import ./terms { Width }
 
+const sentence_marks: List<Text> = [".", "!", "?", "…"]
 const clause_marks: List<Text> = [",", ";", ":", ".", "!", "?", "—", "–", " -"]
+const abbreviations: List<Text> = ["mr.", "mrs.", "ms.", "dr.", "st.", "rev.", "fr.", "sr.", "v."]
+const opening_marks = "\"'([‘“«"
 const closing_marks = "\"')]’”»"
 
 // Returns the size in bytes of the first row of some text, whose words have one space between them.
@@ -26,9 +29,17 @@ pub fn first_row_size(text: Str, width: Width) -> Size {
   best else size_of_word_part(text, width)
 }
 
-// Returns a word without the quotes and brackets that may follow its punctuation.
-pub fn without_closing_marks(word: Str) -> Str {
-  unicode.split_suffix_where(word, c => closing_marks.chars.any(mark => mark == c)).0
+pub fn ends_sentence(text: Str) -> Bool { ends_in(text, sentence_marks) }
+
+// Looks past quotes and brackets. An abbreviation's full stop doesn't count.
+fn ends_in(text: Str, marks: [Text]) -> Bool {
+  bare = unicode.split_suffix_where(text, c => closing_marks.chars.any(mark => mark == c)).0
+  if not marks.any(mark => bare.ends_with(mark)) { return false }
+
+  (_, last_word) = unicode.split_suffix_where(bare, c => c != ' ')
+  (_, unquoted) =
+    unicode.split_prefix_where(last_word, c => opening_marks.chars.any(mark => mark == c))
+  not abbreviations.has(unquoted.lower_ascii())
 }
 
 fn fits(text: Str, width: Width) -> Bool { unicode.display_width(text) <= width }
@@ -36,7 +47,7 @@ fn fits(text: Str, width: Width) -> Bool { unicode.display_width(text) <= width 
 // The end of a clause is the best place to break, and next is any place that leaves no stub.
 fn merit_of_break(row: Str, rest: Str, width: Width) -> Int {
   if is_stub(row, width) { return 0 }
-  if clause_marks.any(mark => without_closing_marks(row).ends_with(mark)) { return 2 }
+  if ends_in(row, clause_marks) { return 2 }
   if is_stub(rest, width) { 0 } else { 1 }
 }
 

@@ -8,9 +8,6 @@ const unfinished_wait = 2s    // The extra wait for typing that seems to have st
 const backspace_wait = 500ms  // After a backspace, another may be coming for an earlier word.
 const max_fill_time = 6s      // How long a settled word waits for others to fill its row.
 
-const sentence_marks: List<Text> = [".", "!", "?", "…"]
-const abbreviations: List<Text> = ["mr.", "mrs.", "ms.", "dr.", "st.", "rev.", "fr.", "sr.", "v."]
-
 // Its methods take an index into the waiting words.
 pub data Typing { draft: read Draft, terms: Terms, now: Duration }
 
@@ -93,16 +90,11 @@ fn Typing.is_finished(self, index: Size) -> Bool {
   require index < @words().size
 
   word = @words()[index]
-  index < @words().size - 1 or not word.gap.is_empty() or ends_sentence(word.text)
+  index < @words().size - 1 or not word.gap.is_empty() or rows.ends_sentence(word.text)
 }
 
 fn space_count(text: Str) -> Int { text.bytes.count(byte => byte == ' ') }
 
 fn is_phrase_end(word: Word) -> Bool {
-  word.has_enter() or word.is_before_pause or ends_sentence(word.text)
-}
-
-fn ends_sentence(word: Str) -> Bool {
-  bare = rows.without_closing_marks(word)
-  sentence_marks.any(mark => bare.ends_with(mark)) and not abbreviations.has(bare.lower_ascii())
+  word.has_enter() or word.is_before_pause or rows.ends_sentence(word.text)
 }
