@@ -412,6 +412,43 @@ fn with_reports(lines: [Text], letter_stamps: [Int], limit_ms: Int) -> List<Text
   expected
 }
 
+// ## A program that reads slowly
+
+// Sends a recording that has more captions than the network holds, and then closes the sending
+// side. `read` gets the lines that come back.
+fn replay_long_recording(read: fn(net.Conn) -> List<Text>) -> List<Text> {
+  var commands = "START\n"
+  for index in 0..4000 {
+    stamp = index * 4000
+    commands.add("TYPE {stamp} Og\nBACK {stamp + 300} 2\nTYPE {stamp + 600} Go {index}. \n")
+  }
+
+  client = net.connect("127.0.0.1", scenarios.port)
+  (_, lines) = tasks.all(
+    () => {
+      client.add(commands.bytes)
+      Net.shutdown(client)
+    },
+    () => read(client),
+  )
+  lines
+}
+
+const long_recording_lines: List<Text> = ["READY width=32 speed=12 wait=1500"]
+  + List.filled_by(4000, index => "CAPTION {index + 1} {index * 4000 + 2100} typed Go {index}.")
+  + ["DONE"]
+
+test "a recording's captions don't change if the program is late to read them" with scenarios {
+  with_server(() => {
+    lines = replay_long_recording(client => {
+      _ = tasks.sleep(20s)
+      read_all(client)
+    })
+
+    expect lines == long_recording_lines
+  })
+}
+
 // ## A shutdown at any point
 
 // What the program sent last, before the server was told to stop.
