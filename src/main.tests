@@ -449,6 +449,14 @@ test "a recording's captions don't change if the program is late to read them" w
   })
 }
 
+type Stall = Duration where 0s <= it <= 50s
+
+test "a recording's captions are the same at any pace of reading" (stall: Stall) with scenarios {
+  with_server(() => {
+    expect replay_long_recording(client => read_all(client, pause: stall)) == long_recording_lines
+  })
+}
+
 // ## A shutdown at any point
 
 // What the program sent last, before the server was told to stop.
