@@ -61,7 +61,7 @@ fn Service.run(edit self, edit connection: Connection) {
 
   var heard_at = Clock.monotonic()
   loop {
-    @send_captions(edit connection, until: @clock.time(Clock.monotonic()))
+    @send_captions(edit connection, until: @clock.time())
     if @has_ended and @captioner.next_look is none { return }
 
     connection.mark_idle()
@@ -77,10 +77,16 @@ fn Service.run(edit self, edit connection: Connection) {
 
 // Returns whether anything arrived, even part of a line. It stops waiting when a caption may be
 // due.
-fn Service.wait_for_input(self, edit connection: Connection, give_up_at: MonotonicTime) -> Bool {
+fn Service.wait_for_input(
+  edit self,
+  edit connection: Connection,
+  give_up_at: MonotonicTime,
+) -> Bool {
+  connection.flush()  // The wait would do this, but the clock mustn't run while the program reads.
   now = Clock.monotonic()
-  timeout = if @captioner.next_look is some(at) { at - @clock.time(now) } else { give_up_at - now }
+  timeout = if @captioner.next_look is some(at) { at - @clock.time() } else { give_up_at - now }
   event = connection.wait_for_more_input_or(never_woken, timeout, () => false)
+  @clock.run_for(Clock.monotonic() - now)
   if event is :timed_out and @captioner.next_look is none { fail EndReason.idle }
   event is :input
 }
@@ -99,7 +105,7 @@ fn Service.obey(edit self, edit connection: Connection, command: Command) {
     :keys(stamp, keys) => {
       if @keystroke_count + keys.size > max_keystrokes { fail Problem.over_quota }
       @keystroke_count += keys.size
-      time = @clock.receive(stamp, Clock.monotonic())
+      time = @clock.receive(stamp)
       @send_captions(edit connection, until: time.received)
       for key in keys { @captioner.press(key, time) }
     }
