@@ -449,6 +449,17 @@ test "a recording's captions don't change if the program is late to read them" w
   })
 }
 
+test "a program that reads nothing for two minutes still gets every caption" with scenarios {
+  with_server(() => {
+    lines = replay_long_recording(client => {
+      _ = tasks.sleep(2m)
+      read_all(client)
+    })
+
+    expect lines == long_recording_lines
+  })
+}
+
 type Stall = Duration where 0s <= it <= 50s
 
 test "a recording's captions are the same at any pace of reading" (stall: Stall) with scenarios {
