@@ -460,7 +460,7 @@ test "a program that reads nothing for two minutes still gets every caption" wit
   })
 }
 
-type Stall = Duration where 0s <= it <= 50s
+type Stall = Duration where 0s <= it <= 4h - 1m
 
 test "a recording's captions are the same at any pace of reading" (stall: Stall) with scenarios {
   with_server(() => {
