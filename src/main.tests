@@ -426,7 +426,7 @@ fn replay_long_recording(read: fn(net.Conn) -> List<Text>) -> List<Text> {
   client = net.connect("127.0.0.1", scenarios.port)
   (_, lines) = tasks.all(
     () => {
-      client.add(commands.bytes)
+      tasks.idle_write_timeout(5h, () => client.add(commands.bytes))
       Net.shutdown(client)
     },
     () => read(client),
@@ -457,6 +457,15 @@ test "a program that reads nothing for two minutes still gets every caption" wit
     })
 
     expect lines == long_recording_lines
+  })
+}
+
+test "a program that reads nothing for over four hours is dropped" with scenarios {
+  with_server(() => {
+    client = net.connect("127.0.0.1", scenarios.port)
+    client.add("START\n{"TYPE 0 {"Go. ".repeat(1000)}\n".repeat(4)}OOPS\n".bytes)
+    wait(5h)
+    expect read_all(client) fails _
   })
 }
 

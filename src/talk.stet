@@ -14,7 +14,8 @@ const max_stall_at_shutdown = 3s   // A program that reads nothing for this long
 const never_woken = tasks.Notify.new()
 
 pub const options: listener.Options = listener.Options {
-  idle_timeout: max_silence,  // The listener times silences before START and within a line.
+  idle_timeout: max_silence,   // The listener times silences before START and within a line.
+  write_timeout: max_silence,  // The network may take an hour to show a slow reader's progress.
   shutdown_timeout: 4s,
   files_per_connection: 0,
   memory_per_connection: 40 << 20,  // measured, with the whole quota typed as one-letter words
