@@ -523,3 +523,24 @@ test "a program that has stopped reading doesn't hold up a shutdown" with scenar
     expect since.exit_codes() == [0] and checkpoint().at - since.at <= 4000
   })
 }
+
+// ## A typist who goes on after the service has been cut short
+
+// Reads until the server closes, and presses a key every 200 ms meanwhile.
+fn read_all_while_typing(client: net.Conn, pause: Duration) -> List<Text> {
+  tasks.cancel_when(
+    () => read_all(client, pause),
+    () => {
+      while tasks.sleep(200ms) is :woke { _ = Net.write(client, "TYPE 0 x\n") }
+    },
+  )
+}
+
+test "a key that's sent after an error doesn't lose the captions on their way" with scenarios {
+  with_server(() => {
+    client = net.connect("127.0.0.1", scenarios.port)
+    client.add("START\n{"TYPE 0 {"Go. ".repeat(1000)}\n".repeat(4)}OOPS\n".bytes)
+    lines = read_all_while_typing(client, pause: 20s)
+    expect captioned_words(lines).size == 4000 and lines.last() == "ERR bad-line"
+  })
+}
