@@ -493,6 +493,10 @@ table Stage   | last_input: Str           | last_line: Str {
 type BacklogSize = Int where 1 <= it <= 4000  // The longest fill the network's buffers a few times.
 type ReaderPause = Duration where 0s <= it <= 2s
 
+fn typing_of(words: [Text]) -> Text {
+  words.chunks(500).map(chunk => "TYPE 0 {chunk.join(" ")} \n").join("")
+}
+
 test "a shutdown sends any backlog to a program that keeps reading" (
   size: BacklogSize,
   pause: ReaderPause,
@@ -500,9 +504,8 @@ test "a shutdown sends any backlog to a program that keeps reading" (
 ) with scenarios {
   with_server(() => {
     words = List.filled_by(size, index => "{index}.")
-    typing = words.chunks(500).map(chunk => "TYPE 0 {chunk.join(" ")} \n").join("")
     client = net.connect("127.0.0.1", scenarios.port)
-    client.add("START wait=10000\n{typing}{stage.last_input}".bytes)
+    client.add("START wait=10000\n{typing_of(words)}{stage.last_input}".bytes)
     if stage is :closed { Net.shutdown(client) }
     wait(1s)
     (_, lines) = tasks.all(() => send_sigterm(), () => read_all(client, pause))
@@ -531,7 +534,7 @@ fn read_all_while_typing(client: net.Conn, pause: Duration) -> List<Text> {
   tasks.cancel_when(
     () => read_all(client, pause),
     () => {
-      while tasks.sleep(200ms) is :woke { _ = Net.write(client, "TYPE 0 x\n") }
+      while tasks.sleep(200ms) is :woke { _ = Net.write(client, "ENTER 0\n") }
     },
   )
 }
@@ -542,5 +545,35 @@ test "a key that's sent after an error doesn't lose the captions on their way" w
     client.add("START\n{"TYPE 0 {"Go. ".repeat(1000)}\n".repeat(4)}OOPS\n".bytes)
     lines = read_all_while_typing(client, pause: 20s)
     expect captioned_words(lines).size == 4000 and lines.last() == "ERR bad-line"
+  })
+}
+
+table Cause | last_input: Str | problem: Str    | slowest_read: Duration {
+  bad_line  | "OOPS\n"        | "bad-line"      | 1m
+  after_end | "END\nEND\n"    | "after-end"     | 1m
+  too_long  | ""              | "too-long"      | 1m
+  shutdown  | ""              | "shutting-down" | 2s
+}
+
+type Percent = Int where 0 <= it <= 100
+
+test "however a service is cut short, a program that goes on typing gets any backlog" (
+  size: BacklogSize,
+  slowness: Percent,
+  cause: Cause,
+) with scenarios {
+  with_server(() => {
+    words = List.filled_by(size, index => "{index}.")
+    client = net.connect("127.0.0.1", scenarios.port)
+    client.add("START wait=10000\n{typing_of(words)}{cause.last_input}".bytes)
+    if cause is :too_long { client.add("x".repeat(5000).bytes) }
+    wait(1s)
+    (_, lines) = tasks.all(
+      () => if cause is :shutdown { send_sigterm() },
+      () => read_all_while_typing(client, pause: cause.slowest_read * slowness / 100),
+    )
+    expect captioned_words(lines) == words
+    expect lines.filter(line => line.starts_with("ERR ")) == ["ERR {cause.problem}"]
+    expect lines.last() == "ERR {cause.problem}"
   })
 }
