@@ -1,9 +1,11 @@
 # Notes
 
 ## Open questions
-- **How long may a shutdown wait for a captioning program?** Here it goes on sending for as long as
-  the program reads, and takes about 3 s with no progress to mean that it has stopped. It goes on
-  reading lines that have arrived for about 3 s, so the tail of a huge recording may not be taken.
+- **How long may a shutdown wait for a captioning program?** Here it takes about 3 s with no progress
+  to mean that the program has stopped reading. But the network shows progress only in large steps, so
+  a slow reader with thousands of captions waiting is dropped too, against rule 7. A longer wait would
+  serve slower readers, and let one that has stopped hold up every shutdown for that long. Lines that
+  have arrived are also read for only about 3 s, so the tail of a huge recording may not be taken.
 - **Which is worse, a scrap or a lost word?** If a line goes on with "good", "go" may be a scrap of it
   or a word of its own. Here it's shown once a space or a stop follows it, however late, though that
   also shows scraps such as "sna". Before Enter it's always taken for a scrap, so "No" and Enter is

@@ -527,6 +527,19 @@ test "a program that has stopped reading doesn't hold up a shutdown" with scenar
   })
 }
 
+test "nor does one that has stopped reading within its last captions" (size: BacklogSize)
+    with scenarios {
+  last_input = each("", "OOPS\nEND\n")
+  with_server(() => {
+    client = net.connect("127.0.0.1", scenarios.port)
+    client.add("START\n{typing_of(List.filled(size, "Go."))}{last_input}".bytes)
+    wait(1s)
+    since = checkpoint()
+    send_sigterm()
+    expect since.exit_codes() == [0] and checkpoint().at - since.at <= 4000
+  })
+}
+
 // ## A typist who goes on after the service has been cut short
 
 // Reads until the server closes, and presses a key every 200 ms meanwhile.

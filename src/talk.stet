@@ -11,6 +11,7 @@ const max_prepared_lines = 5000
 const max_prepared_size = 500_000  // in bytes
 const max_silence = 4h             // The program may connect long before the service begins.
 const max_stall_at_shutdown = 3s   // A program that reads nothing for this long has stopped.
+const quiet_time = 500ms           // A typist who is still going presses a key sooner than this.
 const never_woken = tasks.Notify.new()
 
 pub const options: listener.Options = listener.Options {
@@ -44,16 +45,19 @@ pub fn handle_connection(edit connection: Connection) {
     // However the service is cut short, what was typed is sent. It can't wait for the reader now,
     // but each caption still says when to show it.
     service.send_remaining_captions(edit connection)
-    match e {
-      Problem(problem) => return send(edit connection, protocol.error_line(problem))
-      EndReason(:closed) => if connection.buffered_size() > 0 {
-        return send(edit connection, protocol.error_line(:bad_line))  // The last line was cut off.
-      }
-      EndReason(reason) => fail reason
+    problem: Problem? = match e {
+      Problem(problem) => problem
+      // Anything that's left is a line that was cut off.
+      EndReason(:closed) => if connection.buffered_size() > 0 { :bad_line } else { none }
+      EndReason(reason) => problem_for(reason) else fail reason
+    }
+
+    if problem is some(known) {
+      return send_last(edit connection, protocol.error_line(known))
     }
   }
 
-  send(edit connection, protocol.done_line)
+  send_last(edit connection, protocol.done_line)
 }
 
 // Returns once the typist has ended the service and the last caption has been sent.
@@ -138,6 +142,32 @@ fn send(edit connection: Connection, reply: Str) {
   })
 }
 
+fn send_last(edit connection: Connection, reply: Str) {
+  send(edit connection, reply)
+  connection.flush()
+  Net.shutdown(connection.socket)
+  tasks.uncanceled(forever, () => wait_until_safe_to_close(connection.socket))
+}
+
+// A key that came after the close would reset the connection, and lose what the program has yet to
+// read. So this throws keys away until the program closes, or is quiet and has received everything,
+// or has stopped reading.
+fn wait_until_safe_to_close(socket: net.Conn) {
+  var on_its_way = Net.unacked_bytes(socket), progressed_at = Clock.monotonic()
+  while Clock.monotonic() - progressed_at < max_stall() {
+    var keys = List<u8>()
+    outcome =
+      tasks.limit_waits(quiet_time, () => Net.read(socket, edit keys, protocol.max_line_size))
+    before = replace(edit on_its_way, Net.unacked_bytes(socket))
+    if outcome is :closed | :malformed or (keys.is_empty() and on_its_way == 0) { return }
+    if on_its_way < before { progressed_at = Clock.monotonic() }
+  }
+}
+
+fn max_stall() -> Duration {
+  if listener.is_draining() { max_stall_at_shutdown } else { max_silence }
+}
+
 fn send_and_yield(edit connection: Connection, reply: Str) {
   connection.send(reply)
   connection.mark_idle()
@@ -150,13 +180,13 @@ fn read_line(edit connection: Connection) -> Text {
 }
 
 pub fn send_goodbye(socket: net.Conn, reason: EndReason) {
-  problem: Problem = match reason {
-    :full => :busy
-    :idle => :idle
-    :draining => :shutting_down
-    :too_long => :too_long
-    :stopped(_) | :closed | :aborted => return
-  }
+  if problem_for(reason) is some(problem) { _ = Net.write(socket, protocol.error_line(problem)) }
+}
 
-  _ = Net.write(socket, protocol.error_line(problem))
+table problem_for(reason: EndReason) -> Problem? {
+  :full     => :busy
+  :idle     => :idle
+  :draining => :shutting_down
+  :too_long => :too_long
+  else      => none
 }
