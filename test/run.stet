@@ -16,10 +16,12 @@ fn main() {
   check_largest_backlog(port)
   check_largest_book(port)
   check_many_services(port)
+  check_costly_neighbor(port)
 
   if exec.stop(server, :term, 10s) is not :exited(0) { panic("the server didn't stop cleanly") }
 
   check_largest_shutdown(start_server(program, port), port)
+  check_costly_shutdown(start_server(program, port), port)
 }
 
 fn start_server(program: Str, port: net.Port) -> exec.Child {
@@ -117,6 +119,44 @@ fn check_many_services(port: net.Port) {
   for i, reply in replies {
     check(reply == ["CAPTION 1 1500 typed Hymn {i}.", "DONE"], "many services")
   }
+}
+
+// Each look at this typing takes a while, and there are a hundred before its first caption.
+fn costly_service() -> Text {
+  line = "a ".repeat(2000)
+  "HYMN\n" + "LINE {line}\n".repeat(120) + "TYPE 0 {line}\n"
+}
+
+// The limit goes by the costly service's own time, so it holds on a machine of any speed.
+fn check_costly_neighbor(port: net.Port) {
+  began = Clock.monotonic()
+  (lines, longest_wait) =
+    tasks.all(() => replay(port, costly_service(), "wait=10000"), () => longest_wait_at(port))
+  check(lines.last() == "DONE", "a costly service")
+  check(longest_wait < (Clock.monotonic() - began) / 3, "a service beside a costly one")
+}
+
+fn longest_wait_at(port: net.Port) -> Duration {
+  var longest = 0s
+  for _ in 0..10 {
+    asked_at = Clock.monotonic()
+    _ = tasks.sleep(20ms)
+    _ = replay(port, "TYPE 0 Amen.\n")
+    longest = max(longest, Clock.monotonic() - asked_at)
+  }
+
+  longest
+}
+
+// The dashes make each look cost more, so that the work outlasts the time for shutting down.
+fn check_costly_shutdown(take server: exec.Child, port: net.Port) {
+  client = net.connect("127.0.0.1", port)
+  client.add("START wait=10000\n{costly_service()}TYPE 0 {"- ".repeat(1900)}\n".bytes)
+  _ = tasks.sleep(1s)
+  (lines, exit) = tasks.all(() => read_all(client), () => exec.stop(server, :term, 1m))
+  words = lines.filter(line => line.starts_with("CAPTION")).sum(line => line.count(" a"))
+  check(words == 2000 and lines.last() == "ERR shutting-down", "a costly service at a shutdown")
+  check(exit is :exited(0), "stopping after a costly service")
 }
 
 // These programs read so slowly that their captions outlast the listener's time for shutting down.
