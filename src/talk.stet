@@ -125,6 +125,12 @@ fn Service.send_remaining_captions(edit self, edit connection: Connection) {
 }
 
 fn Service.send_captions(edit self, edit connection: Connection, until: Duration) {
+  // It takes one look at a time, and gives way to other services after each.
+  claim before Captioner.next_caption(captioner, now) { captioner.next_look == now }
+  claim if succeeds {
+    after Captioner.next_caption(_, _) returned _ { give_way called }
+  }
+
   while @captioner.next_caption(until) is some(caption) {
     send(edit connection, protocol.caption_lines(caption))
   }
@@ -171,8 +177,11 @@ fn max_stall() -> Duration {
 fn send_and_yield(edit connection: Connection, reply: Str) {
   connection.send(reply)
   connection.mark_idle()
-  _ = tasks.yield_now()  // A long backlog mustn't hold up other services.
+  give_way()
 }
+
+// A long backlog or a costly book mustn't hold up other services.
+fn give_way() { _ = tasks.yield_now() }
 
 // A byte that isn't UTF-8 becomes U+FFFD, so that the words around it are kept.
 fn read_line(edit connection: Connection) -> Text {
