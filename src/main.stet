@@ -24,7 +24,7 @@ claim never uses Draft.mark_captioned except [
 claim never uses Pacer.load except [Captioner.load_passage]
 
 // No service looks at its words without giving way to the others.
-claim never uses Captioner.next_caption except [talk.Service.send_captions]
+claim never uses Captioner.next_caption except [talk.Service.look]
 
 data Options is cli.Cli {
   listen: net.Address,  // where captioning programs connect

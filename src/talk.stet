@@ -125,28 +125,50 @@ fn Service.send_remaining_captions(edit self, edit connection: Connection) {
 }
 
 fn Service.send_captions(edit self, edit connection: Connection, until: Duration) {
+  while @captioner.next_look is some(at) and at <= until {
+    shield(edit connection, shielded => @look(edit shielded, at))
+  }
+}
+
+fn Service.look(edit self, edit connection: Connection, at: Duration) {
+  proved require @captioner.next_look == at
+
   // It takes one look at a time, and gives way to other services after each.
   claim before Captioner.next_caption(captioner, now) { captioner.next_look == now }
   claim if succeeds {
     after Captioner.next_caption(_, _) returned _ { give_way called }
   }
 
-  while @captioner.next_caption(until) is some(caption) {
-    send(edit connection, protocol.caption_lines(caption))
+  if @captioner.next_caption(at) is some(caption) {
+    write(edit connection, protocol.caption_lines(caption))
   }
+
+  give_way()
 }
 
-// A shutdown cancels this task, after which its writes soon fail and its waits would stop it. So
+// A shutdown cancels this task, after which its writes soon fail and its work would stop it. So
 // from then on they're shielded, for as long as the program keeps reading.
-fn send(edit connection: Connection, reply: Str) {
-  if not listener.is_draining() { return send_and_yield(edit connection, reply) }
+inline fn shield(edit connection: Connection, work: fn(edit Connection) fails EndReason) {
+  if not listener.is_draining() { return work(edit connection) }
 
   connection.write_timeout = max_stall_at_shutdown
   tasks.uncanceled(forever, () => {
-    send_and_yield(edit connection, reply)
+    work(edit connection)
     connection.flush()
   })
 }
+
+fn send(edit connection: Connection, reply: Str) {
+  shield(edit connection, shielded => write(edit shielded, reply))
+}
+
+fn write(edit connection: Connection, reply: Str) {
+  connection.send(reply)
+  connection.mark_idle()
+}
+
+// A long backlog or a costly book mustn't hold up other services.
+fn give_way() { _ = tasks.yield_now() }
 
 fn send_last(edit connection: Connection, reply: Str) {
   send(edit connection, reply)
@@ -173,15 +195,6 @@ fn wait_until_safe_to_close(socket: net.Conn) {
 fn max_stall() -> Duration {
   if listener.is_draining() { max_stall_at_shutdown } else { max_silence }
 }
-
-fn send_and_yield(edit connection: Connection, reply: Str) {
-  connection.send(reply)
-  connection.mark_idle()
-  give_way()
-}
-
-// A long backlog or a costly book mustn't hold up other services.
-fn give_way() { _ = tasks.yield_now() }
 
 // A byte that isn't UTF-8 becomes U+FFFD, so that the words around it are kept.
 fn read_line(edit connection: Connection) -> Text {
