@@ -44,7 +44,7 @@ pub fn handle_connection(edit connection: Connection) {
 
     // However the service is cut short, what was typed is sent. It can't wait for the reader now,
     // but each caption still says when to show it.
-    service.send_remaining_captions(edit connection)
+    service.send_captions(edit connection, until: none)
     problem: Problem? = match e {
       Problem(problem) => problem
       // Anything that's left is a line that was cut off.
@@ -118,16 +118,21 @@ fn Service.obey(edit self, edit connection: Connection, command: Command) {
   }
 }
 
-fn Service.send_remaining_captions(edit self, edit connection: Connection) {
-  claim if succeeds { @captioner.has_captioned_everything() }
+// Sends the captions that are due by `until`, or with none, all that remain.
+fn Service.send_captions(edit self, edit connection: Connection, until: Duration?) {
+  claim if succeeds and until is none { @captioner.has_captioned_everything() }
 
-  while @captioner.next_look is some(at) { @send_captions(edit connection, until: at) }
+  while not listener.is_draining() { @look(edit connection, @look_due(until) else return) }
+
+  // One shield has to cover them all, since a shutdown may stop this task between two.
+  shield(edit connection, shielded => {
+    while @look_due(until) is some(at) { @look(edit shielded, at) }
+  })
 }
 
-fn Service.send_captions(edit self, edit connection: Connection, until: Duration) {
-  while @captioner.next_look is some(at) and at <= until {
-    shield(edit connection, shielded => @look(edit shielded, at))
-  }
+fn Service.look_due(self, until: Duration?) -> Duration? {
+  at = try @captioner.next_look
+  if until is some(limit) and at > limit { none } else { at }
 }
 
 fn Service.look(edit self, edit connection: Connection, at: Duration) {
