@@ -10,6 +10,11 @@
   or a word of its own. Here it's shown once a space or a stop follows it, however late, though that
   also shows scraps such as "sna". Before Enter it's always taken for a scrap, so "No" and Enter is
   hidden by a line that goes on with "not", even after a silence.
+- **How long may typing wait on a tie?** While it goes on matching two lines that begin alike, nothing
+  is shown, and BEHIND only comes with the next caption. Two prayers that share their first sixteen
+  words leave the screen still for 20 s. A limit would show the words sooner, but lose the line.
+- **Should more full stops be taken for abbreviations?** Only Mr, Mrs, Ms, Dr, St, Rev, Fr, Sr and v
+  are. So "C. S. Lewis", "10 a.m. today" and "1 Cor. 13" are broken as if a sentence had ended.
 
 ## Rules that must always hold
 1. A caption that I've been shown never changes.
@@ -25,7 +30,8 @@
 ## Other rules
 - Captions go back on the connection that typed them.
 - A word settles once it's been left alone for the agreed wait. It gets up to 2 s more if nothing
-  follows it yet, if a prepared line may still come of it, or while the typist is backspacing.
+  follows it yet, or while the typist is backspacing. If a prepared line may still come of it, it
+  waits until the typing settles that, or stops for 2 s more than the wait.
 - A word can be corrected until it's captioned, even in a backlog. After that, the corrected word is
   captioned anew, whole, unless only a `. , ; : ! ?` at its end has changed.
 - A phrase ends at Enter, at the end of a sentence (but not at "St." or "Mrs."), or at 1.5 s without a
@@ -38,17 +44,21 @@
 - Matching ignores capitals and punctuation, but not accents or spelling. The last word may be cut
   short by Enter or a long silence, and then doesn't count toward being clear. If a space or a stop
   comes straight after it in the end, it's captioned anew.
-- Lines that differ only in capitals or punctuation are one line.
+- Lines that differ only in capitals or punctuation are one line, even "we'll" and "well".
 - The place in a hymn never settles a tie between distinct lines.
 - If the typing has already turned away from a line in mid-phrase, the line isn't substituted.
 - Typing the rest of a substituted line shows nothing more. From a word that differs, the typing is
-  shown as it stands, even if that repeats some of the line.
+  shown as it stands, even if that repeats some of the line. So it is from a word with a long silence
+  on both sides, which may begin something new.
 - A caption's delay runs from the first key of its earliest word, or of the next waiting word if that's
   longer. A word that's captioned anew counts from the key that changed it.
 - A prepared line's row goes by the typed words that the line has yet to show. If there are none, it's
   as late as the row before it was.
 - A repeated line is reported at its next place in the same piece, if it has one.
-- Lines may be added during the service. A blank one takes a number, and never matches.
+- Lines may be added during the service. A blank one takes a number, and never matches. The line after
+  it isn't "next", so it needs three words.
+- Only spaces part words, so text without them, such as Japanese, waits for Enter, a silence or 200
+  bytes.
 - Tabs and control characters act as spaces, and bytes that aren't UTF-8 show as U+FFFD.
 - A key stamped earlier than the last is still taken, in the order it arrived. One stamped ahead moves
   the service's clock forward for good.
