@@ -472,6 +472,7 @@ test "a program that reads nothing for over four hours is dropped" with scenario
 type Stall = Duration where 0s <= it <= 4h - 1m
 
 test "a recording's captions are the same at any pace of reading" (stall: Stall) with scenarios {
+  set_time_limit(120s)
   with_server(() => {
     expect replay_long_recording(client => read_all(client, pause: stall)) == long_recording_lines
   })
