@@ -591,3 +591,35 @@ test "however a service is cut short, a program that goes on typing gets any bac
     expect lines.last() == "ERR {cause.problem}"
   })
 }
+
+// ## Whole services, and all their captions
+
+// Returns the lines between READY and DONE.
+fn captions_for(commands: Str) -> List<Text> {
+  client = net.connect("127.0.0.1", scenarios.port)
+  client.add("START\n{commands}END\n".bytes)
+  lines = read_all(client)
+  expect lines[0].starts_with("READY ") and lines.last() == "DONE"
+  copy lines[1..lines.size - 1]
+}
+
+const promise = "HYMN\nLINE The Lord has promised good to me\nTYPE 0 the lord has promised \n"
+const promise_caption = "CAPTION 1 1500 1.1 The Lord has promised good to me"
+
+test "a short word after a pause is shown, though the line's next word begins with it"
+    with scenarios {
+  with_server(() => {
+    expect captions_for("{promise}TYPE 20000 Go\nENTER 20200\n")
+      == [promise_caption, "CAPTION 2 21500 typed Go"]
+    expect captions_for("{promise}TYPE 1500 Go\nENTER 1700\n")
+      == [promise_caption, "CAPTION 2 4167 typed Go"]
+  })
+}
+
+test "a scrap that's typed straight on stays hidden, and so does the line's own word"
+    with scenarios {
+  with_server(() => {
+    expect captions_for("{promise}TYPE 1499 Go\nENTER 1700\n") == [promise_caption]
+    expect captions_for("{promise}TYPE 20000 good\nENTER 20200\n") == [promise_caption]
+  })
+}
