@@ -20,6 +20,7 @@ data BoxWord {
   changed_at: Duration = 0s,
   shown_as: Text? = none,
   is_scrap: Bool = false,  // It was shown only as the start of a line's longer word.
+  is_after_pause: Bool,
 }
 
 data OpenLine { text: Text, first_word: Size }
@@ -28,11 +29,13 @@ pub type Audit {
   terms: Terms,
   pieces: List<Text>,
   words: List<BoxWord> = [],
-  accounted: Size = 0,           // how many of the words, from the first
-  line: OpenLine? = none,        // the substituted line that the typist may be going on with
-  place: Place? = none,          // the source of the latest passage
-  owed: Text = "",               // the rest of that passage
-  as_typed: List<BoxWord> = [],  // its words, unless it's a prepared line
+  last_stamp: Duration = 0s,
+  pauses: Set<Int> = Set.of([0]),  // how many words came before each
+  accounted: Size = 0,             // how many of the words, from the first
+  line: OpenLine? = none,          // the substituted line that the typist may be going on with
+  place: Place? = none,            // the source of the latest passage
+  owed: Text = "",                 // the rest of that passage
+  as_typed: List<BoxWord> = [],    // its words, unless it's a prepared line
   row_delay: Duration = 0s,
   was_behind: Bool = false,
 }
@@ -42,6 +45,7 @@ pub fn Audit.new(terms: Terms, take pieces: List<Text>) -> Audit { Audit { terms
 // ## The text box
 
 pub fn Audit.press(edit self, key: Key, time: KeyTime) {
+  if time.typed - replace(edit @last_stamp, time.typed) >= 1500ms { @pauses.add(@words.size) }
   match key {
     :enter => @add_gap("\n")
     :character(' ') => {
@@ -53,7 +57,10 @@ pub fn Audit.press(edit self, key: Key, time: KeyTime) {
     }
     :character(c) => {
       goes_on = @words.last() is some(last) and last.gap == "" and last.text.size < 200
-      if not goes_on { @words.push(BoxWord { typed_at: time.typed }) }
+      if not goes_on {
+        @words.push(BoxWord { typed_at: time.typed, is_after_pause: @pauses.has(@words.size) })
+      }
+
       @retype("{@words[@words.size - 1].text}{c}", time)
     }
     :backspace => {
@@ -75,6 +82,7 @@ fn Audit.retype(edit self, text: Str, time: KeyTime) {
   @words[index].changed_at = time.received
   was_shown = is_shown(@words[index])
   if replace(edit @words[index].is_scrap, false) { @words[index].shown_as = none }
+  if @words[index].text != text { @pauses.swap_remove(index + 1) }  // It was within this word.
   @words[index].text = text
   if was_shown and not is_shown(@words[index]) { @words[index].typed_at = time.typed }
   @accounted = min(@accounted, index)
@@ -173,8 +181,9 @@ fn is_cut_short(word: BoxWord, now: Duration) -> Bool {
   may_go_on(word) and (word.gap != "" or now - word.changed_at >= 2s)
 }
 
-// A space or a mark shows that a word is whole.
+// A pause before it, or a space or a mark after it, shows that a word is whole.
 fn may_go_on(word: BoxWord) -> Bool {
+  if word.is_after_pause { return false }
   not word.gap.starts_with(" ") and not marks.has(word.text[word.text.size - 1])
 }
 

@@ -135,6 +135,8 @@ table Stroke | keys: Str {
   full_stop  | "to go. "
   cut_short  | "to go\n"
   broken_off | "to go|"
+  lead_in    | "to "
+  short_word | "go\n"
   space      | " "
   dash       | "- "
   other      | "zeal "
@@ -247,6 +249,15 @@ test "every word and delay is accounted for, whatever follows a word that's brok
   for first in Stroke.all {
     for second in Stroke.all {
       check_service(terms, [:long_line, :broken_off, first, second], 200)
+    }
+  }
+}
+
+test "every word and delay is accounted for, whatever comes before a short word and Enter" {
+  terms = each(Terms {}, Terms { wait: 10s })  // The line comes before the word, or after it.
+  for first in Stroke.all {
+    for second in Stroke.all {
+      check_service(terms, [:long_line, :lead_in, first, second, :short_word], 200)
     }
   }
 }
