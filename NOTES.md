@@ -6,10 +6,9 @@
   a slow reader with thousands of captions waiting is dropped too, against rule 7. A longer wait would
   serve slower readers, and let one that has stopped hold up every shutdown for that long. Lines that
   have arrived are also read for only about 3 s, so the tail of a huge recording may not be taken.
-- **Which is worse, a scrap or a lost word?** If a line goes on with "good", "go" may be a scrap of it
-  or a word of its own. Here it's shown once a space or a stop follows it, however late, though that
-  also shows scraps such as "sna". Before Enter it's always taken for a scrap, so "No" and Enter is
-  hidden by a line that goes on with "not", even after a silence.
+- **Is a word begun after a pause if a space, or a slip that's erased, comes between them?** Here it
+  is, so a pause, " go" and Enter shows "go", though a line goes on with "good". Counting only from the
+  key just before the word would hide it.
 - **How long may typing wait on a tie?** While it goes on matching two lines that begin alike, nothing
   is shown, and BEHIND only comes with the next caption. Two prayers that share their first sixteen
   words leave the screen still for 20 s. A limit would show the words sooner, but lose the line.
@@ -26,6 +25,8 @@
 7. However my service ends, while I'm still reading, I get every word that the typist left standing.
 8. Where my clock starts makes no difference: moving every stamp by the same amount moves the
    captions' times by that amount, and changes nothing else.
+9. A word that the typist begins after a pause, and leaves standing, is always shown, either as typed
+   or as that same whole word of a prepared line.
 
 ## Other rules
 - Captions go back on the connection that typed them.
@@ -44,6 +45,8 @@
 - Matching ignores capitals and punctuation, but not accents or spelling. The last word may be cut
   short by Enter or a long silence, and then doesn't count toward being clear. If a space or a stop
   comes straight after it in the end, it's captioned anew.
+- A word is never taken to be cut short if it's the first, or if a pause (1.5 s or more without a key)
+  parts it from the word before.
 - Lines that differ only in capitals or punctuation are one line, even "we'll" and "well".
 - The place in a hymn never settles a tie between distinct lines.
 - If the typing has already turned away from a line in mid-phrase, the line isn't substituted.
@@ -58,7 +61,7 @@
 - Lines may be added during the service. A blank one takes a number, and never matches. The line after
   it isn't "next", so it needs three words.
 - Only spaces part words, so text without them, such as Japanese, waits for Enter, a silence or 200
-  bytes.
+  bytes. For matching too, each 200 bytes of it is a word.
 - Tabs and control characters act as spaces, and bytes that aren't UTF-8 show as U+FFFD.
 - A key stamped earlier than the last is still taken, in the order it arrived. One stamped ahead moves
   the service's clock forward for good.

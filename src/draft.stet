@@ -19,6 +19,7 @@ pub data Word {
   gap: Text = "",        // the spaces and newlines after it, which each take a backspace
   typed_at: Duration,    // its first key, or the one that made it need another caption
   changed_at: Duration,  // when the latest key that changed it was received
+  is_after_pause: Bool,  // It's the first word, or a pause parts it from the one before.
   is_before_pause: Bool = false,
   captioned_as: Text? = none,  // what it said when it was captioned, if it's been changed since
 }
@@ -73,6 +74,15 @@ pub fn Draft.press(edit self, key: Key, time: KeyTime) {
     }
   }
 
+  // A word whose first key follows a pause is marked, and stays so however it's corrected.
+  claim every index, word in @words {
+    if (old @words).get(index) is some(before) {
+      word.is_after_pause == before.is_after_pause
+    } else {
+      word.is_after_pause or time.typed - old @last_key.typed < 1.5s
+    }
+  }
+
   if time.typed - @last_key.typed >= pause and edit @words.last() is some(word) {
     word.is_before_pause = true
   }
@@ -100,7 +110,8 @@ fn Draft.add_character(edit self, c: Char, time: KeyTime) {
   proved require c != ' '
 
   if not (@words.last() is some(last) and last.gap.is_empty() and last.text.size < max_word_size) {
-    @words.push(Word { typed_at: time.typed, changed_at: time.received })
+    is_after_pause = @words.last()?.is_before_pause else true
+    @words.push(Word { typed_at: time.typed, changed_at: time.received, is_after_pause })
   }
 
   @change_last_word(time, added: c)

@@ -155,12 +155,17 @@ fn typed_wordings(words: [Word]) -> Text {
 }
 
 // A word that breaks off at a letter, with no space after it, may be only the start of the line's.
+// But one that was begun after a pause may be something new, so it has to match in full.
 fn typed_wording(word: Word) -> Text {
-  claim if word.gap.starts_with(" ") { result == wording.of(word.text) }
+  claim if word.gap.starts_with(" ") or word.is_after_pause { result == wording.of(word.text) }
 
   whole = wording.of(word.text)
-  ends_in_letter = not unicode.split_suffix_where(word.text, c => wording.is_letter(c)).1.is_empty()
-  if ends_in_letter and not word.gap.starts_with(" ") { whole.trim_end() } else { whole }
+  if word.gap.starts_with(" ") or word.is_after_pause { return whole }
+  if ends_in_letter(word) { whole.trim_end() } else { whole }
+}
+
+fn ends_in_letter(word: Word) -> Bool {
+  not unicode.split_suffix_where(word.text, c => wording.is_letter(c)).1.is_empty()
 }
 
 // Punctuation by itself agrees with every line, so a run of it has to be stopped some other way.

@@ -76,6 +76,22 @@ test "a word that seemed cut short is shown if it turns out to be whole" {
   expect captions_for("The Lord has promised good|.") == [line]
 }
 
+test "a word after a pause is no scrap, even if a space or a slip comes first" {
+  keys = each(" |Go", "| Go", " |Fo<<Go", " |Good\n|<<<")
+  expect captions_for("the lord has promised{keys}\n")
+    == ["The Lord has promised good to me,", "Go"]
+}
+
+test "a word after a pause settles a tie only if it's whole" {
+  for (word, caption) in [("li", "li"), ("light", "The Lord is my light and my salvation.")] {
+    var service = prepared_service()
+    service.write("the lord is my ")
+    service.wait(2s)
+    service.write("{word}\n")
+    expect service.finish().last() == caption
+  }
+}
+
 test "a slip that's corrected doesn't lose the line" {
   expect captions_for("through many dnagers <<<<<<<angers toils\n")
     == ["Through many dangers, toils and snares,"]
