@@ -623,3 +623,33 @@ test "a scrap that's typed straight on stays hidden, and so does the line's own 
     expect captions_for("{promise}TYPE 20000 good\nENTER 20200\n") == [promise_caption]
   })
 }
+
+// Types a prayer that has two versions, a word at a time.
+fn lamb_of_god(ms_per_word: Int) -> Text {
+  opening = "LINE Lamb of God, you take away the sin of the world,"
+  var commands = "READING\n{opening} have mercy on us.\n{opening} grant us peace.\n"
+  for index, word in prayer.words().list() { commands.add("TYPE {index * ms_per_word} {word} \n") }
+
+  commands
+}
+
+const prayer = "lamb of god you take away the sin of the world have mercy on us"
+
+test "after eight seconds on a tie, the words are captioned as typed" with scenarios {
+  with_server(() => {
+    lines = captions_for(lamb_of_god(1000))
+    expect lines[0].starts_with("CAPTION 1 9500 typed lamb of god")
+    expect lines.all(line => line.words().list() is ["CAPTION", _, _, "typed", ..])
+    expect captioned_words(lines).join(" ") == prayer
+  })
+}
+
+test "a tie that's broken sooner still brings its line" with scenarios {
+  with_server(() => {
+    expect captions_for(lamb_of_god(500)) == [
+      "CAPTION 1 7000 1.1 Lamb of God,",
+      "CAPTION 2 8500 1.1 you take away the sin of the",
+      "CAPTION 3 10834 1.1 world, have mercy on us.",
+    ]
+  })
+}
