@@ -64,7 +64,12 @@ pub fn Audit.press(edit self, key: Key, time: KeyTime) {
       @retype("{@words[@words.size - 1].text}{c}", time)
     }
     :backspace => {
-      if @words.is_empty() or @words[@words.size - 1].gap.pop() is not none { return }
+      edit last = @words.last() else return
+      if last.gap.pop() is not none {
+        if last.gap == "" { last.changed_at = time.received }
+        return
+      }
+
       text = copy @words[@words.size - 1].text
       @retype(text.first_bytes(text.size - 1), time)
       @words.retain(word => word.text != "")
@@ -106,7 +111,7 @@ pub fn Audit.check(edit self, look: Look) {
   }
 
   @accounted = look.captioned
-  caption = look.caption else return
+  caption = look.caption else return @check_still_screen(look.at)
   if @owed == "" { @begin_passage(caption, first) }
   expect caption.at == look.at and caption.place == @place
   expect caption.text != "" and @owed.starts_with(caption.text)
@@ -183,15 +188,36 @@ fn is_cut_short(word: BoxWord, now: Duration) -> Bool {
 
 // A pause before it, or a space or a mark after it, shows that a word is whole.
 fn may_go_on(word: BoxWord) -> Bool {
-  if word.is_after_pause { return false }
-  not word.gap.starts_with(" ") and not marks.has(word.text[word.text.size - 1])
+  not word.is_after_pause and not word.gap.starts_with(" ") and not ends_in_mark(word)
 }
+
+fn ends_in_mark(word: BoxWord) -> Bool { marks.has(word.text[word.text.size - 1]) }
 
 // This is all the punctuation that an audited service has.
 const marks = ascii_set(" ,.!-")
 
 fn plain_words(text: Str) -> List<Text> {
   text.split_in(marks).filter(word => word != "").map(word => word.lower_ascii())
+}
+
+// ## A still screen
+
+// The reader is ready, and gets nothing. Only one particular line may keep a word waiting for long.
+fn Audit.check_still_screen(self, now: Duration) {
+  waiting = @words[@accounted..]
+  first = waiting.first() else return
+  if now - first.changed_at < @terms.wait + 8s or @line_says(@accounted, now) { return }
+
+  expect List.filled_by(waiting.size, last => @count_lines_begun_by(waiting[..=last])).has(1)
+}
+
+// Counts distinct lines. A word with nothing after it may yet become any that it starts.
+fn Audit.count_lines_begun_by(self, typed: [BoxWord]) -> Int {
+  last = typed[typed.size - 1]
+  is_open = may_go_on(last) or (last.gap == "" and not ends_in_mark(last))
+  start = typed.flat_map(word => plain_words(word.text)).join(" ") + if is_open { "" } else { " " }
+  lines = @pieces.join("\n").lines().map(line => plain_words(line).join(" ") + " ")
+  Set.of(lines.filter(line => line.starts_with(start))).size
 }
 
 // ## The delay

@@ -58,6 +58,49 @@ test "a short hesitation doesn't lose the line" {
   expect service.finish() == ["The Lord is my shepherd; I shall not want."]
 }
 
+// Times are in tenths of a second, as the captioner's looks are.
+type WaitTenths = Int where 0 <= it <= 100
+type KeyTenths = Int where 1 <= it <= 4
+type SharedWords = Int where 3 <= it <= 20
+type BusySeconds = Int where 2 <= it <= 30
+
+test "a tie brings its line just if it's broken within eight seconds, or while the reader is busy" (
+  wait: WaitTenths,
+  pace: KeyTenths,
+  shared_words: SharedWords,
+  busy: BusySeconds,
+) {
+  word = each("holy ", "hpo<<oly ")
+  interval = 100ms * pace
+  before_fork = each(interval, 1500ms)
+  opening = "holy ".repeat(shared_words)
+  var service = Rehearsal(Terms { width: 200, speed: 1, wait: 100ms * wait })
+  service.prepare("{opening}mighty one\n{opening}lord")
+  service.write("{"x".repeat(busy)}\n", 0s)
+  service.write(word, interval)
+  settled_at = service.now - interval + 100ms * wait
+  service.write(word.repeat(shared_words - 1), interval)
+  service.write("m", before_fork)
+  broken_at = service.now
+  service.write("ighty\n", interval)
+
+  shown = service.finish()[1..].join(" ")
+  give_up_at = max(settled_at + 8s, service.captions[0].at + 1s * busy)
+  if broken_at < give_up_at {
+    expect shown == "{opening}mighty one"
+  } else {
+    expect service.captions[1].at == give_up_at and service.captions[1].place is none
+    expect shown == "{opening}mighty"
+  }
+}
+
+test "typing that starts just one line may wait longer, until it's clear" {
+  var service = prepared_service()
+  service.write("through many dangers toils\n", 900ms)
+  expect service.finish() == ["Through many dangers, toils and snares,"]
+  expect service.captions[0].at == 24900ms
+}
+
 test "typing that turns away from a line is shown as it was typed" {
   expect captions_for("The Lord has promised rain.") == ["The Lord has promised rain."]
   expect captions_for("The Lord has promised go on\n") == ["The Lord has promised go on"]
