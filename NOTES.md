@@ -9,9 +9,6 @@
 - **Is a word begun after a pause if a space, or a slip that's erased, comes between them?** Here it
   is, so a pause, " go" and Enter shows "go", though a line goes on with "good". Counting only from the
   key just before the word would hide it.
-- **How long may typing wait on a tie?** While it goes on matching two lines that begin alike, nothing
-  is shown, and BEHIND only comes with the next caption. Two prayers that share their first sixteen
-  words leave the screen still for 20 s. A limit would show the words sooner, but lose the line.
 - **Should more full stops be taken for abbreviations?** Only Mr, Mrs, Ms, Dr, St, Rev, Fr, Sr and v
   are. So "C. S. Lewis", "10 a.m. today" and "1 Cor. 13" are broken as if a sentence had ended.
 
@@ -27,12 +24,15 @@
    captions' times by that amount, and changes nothing else.
 9. A word that the typist begins after a pause, and leaves standing, is always shown, either as typed
    or as that same whole word of a prepared line.
+10. When I'm ready to read, a tie between lines never keeps a settled word from me for more than 8
+    seconds.
 
 ## Other rules
 - Captions go back on the connection that typed them.
 - A word settles once it's been left alone for the agreed wait. It gets up to 2 s more if nothing
   follows it yet, or while the typist is backspacing. If a prepared line may still come of it, it
   waits until the typing settles that, or stops for 2 s more than the wait.
+- Waiting words are looked at every 100 ms, so each limit on a wait takes effect at the next look.
 - A word can be corrected until it's captioned, even in a backlog. After that, the corrected word is
   captioned anew, whole, unless only a `. , ; : ! ?` at its end has changed.
 - A phrase ends at Enter, at the end of a sentence (but not at "St." or "Mrs."), or at 1.5 s without a
@@ -48,6 +48,10 @@
 - A word is never taken to be cut short if it's the first, or if a pause (1.5 s or more without a key)
   parts it from the word before.
 - Lines that differ only in capitals or punctuation are one line, even "we'll" and "well".
+- A tie is given up once the reader is ready and its first word has been left alone for 8 s more than
+  the wait. That's so even if the latest word is a slip, which a correction might have made break the
+  tie. But a word that's still being typed, and starts just one of the lines, has broken it.
+- Typing that matches just one line, and isn't yet clear, has no such limit.
 - The place in a hymn never settles a tie between distinct lines.
 - If the typing has already turned away from a line in mid-phrase, the line isn't substituted.
 - Typing the rest of a substituted line shows nothing more. From a word that differs, the typing is

@@ -32,6 +32,7 @@ pub fn recognize(book: Book, typing: Typing, position: Position) -> Verdict {
   // `longest` will do if the typing goes on to agree with its line. If the typing turns away, only
   // a match that had reached the end of a phrase or of its line still stands.
   var typed = "", longest: Match? = none, ended: Match? = none
+  var gives_up = typing.is_out_of_time_for_tie()  // unless the typing singles out a line
   for index, word in typing.words() {
     invariant typed == wording_of(typing.words()[..index])
     invariant if longest is some(found) { is_sound(book, typing.words(), found) }
@@ -44,9 +45,12 @@ pub fn recognize(book: Book, typing: Typing, position: Position) -> Verdict {
         return :matched(found)
       }
 
+      // A slip may yet be corrected, but that mustn't keep a tie going.
+      if gives_up and not may_break_tie(book, typed, word) { return :no_match }
       return if typing.is_settled(index) { :no_match } else { :undecided }
     }
 
+    if matches is :one(_) { gives_up = false }
     if matches is :one(line_index) and typing.is_settled(index) {
       line = book.lines[line_index]
       is_whole = is_all_of(line, typed)
@@ -59,11 +63,17 @@ pub fn recognize(book: Book, typing: Typing, position: Position) -> Verdict {
 
     if word.has_enter() or index == typing.words().size - 1 {
       if longest is some(found) { return :matched(found) }
-      return if has_stopped(typing, index) { :no_match } else { :undecided }
+      return if gives_up or has_stopped(typing, index) { :no_match } else { :undecided }
     }
   }
 
   :no_match
+}
+
+// A word after a pause matches nothing until it's whole, but its start may already fit just one
+// line. `typed` is the wording that ends with it.
+fn may_break_tie(book: Book, typed: Str, word: Word) -> Bool {
+  word.gap.is_empty() and ends_in_letter(word) and book.find(typed.trim_end(), none) is :one(_)
 }
 
 // A typist often types on after a line has been substituted. This finds how many waiting words only

@@ -94,6 +94,35 @@ test "a tie brings its line just if it's broken within eight seconds, or while t
   }
 }
 
+test "when a tie's time is up, only a word that may yet be one line's is waited for" {
+  (start, rest, first_caption) = each(
+    ("li", "ght", (11500ms, "The Lord is my light and my salvation.")),
+    ("il", "<<light", (9500ms, "the")),
+    ("li\n", "<ght", (9500ms, "the")),
+  )
+  var service = prepared_service()
+  for words in ["the ", "lord is ", "my "] {
+    service.write(words, 0s)
+    service.wait(3s)
+  }
+
+  service.write(start, 0s)
+  service.wait(1s)
+  service.write("{rest}\n", 0s)
+  _ = service.finish()
+  expect service.captions[0].at == first_caption.0 and service.captions[0].text == first_caption.1
+}
+
+test "a shared opening that's prepared as a line of its own makes no tie" {
+  opening = "Lamb of God, you take away the sin of the world,"
+  ending = each("have mercy on us.", "grant us peace.")
+  var service = Rehearsal(Terms { width: 60 })
+  service.prepare("{opening}\nhave mercy on us.\n{opening}\ngrant us peace.")
+  service.write("{opening} {ending}", 240ms)
+  expect service.finish() == [opening, ending]
+  expect service.captions.all(caption => caption.place is not none and caption.lag is :on_time)
+}
+
 test "typing that starts just one line may wait longer, until it's clear" {
   var service = prepared_service()
   service.write("through many dangers toils\n", 900ms)

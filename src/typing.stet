@@ -7,6 +7,7 @@ import ./terms { Terms }
 const unfinished_wait = 2s    // The extra wait for typing that seems to have stopped partway.
 const backspace_wait = 500ms  // After a backspace, another may be coming for an earlier word.
 const max_fill_time = 6s      // How long a settled word waits for others to fill its row.
+const max_tie_time = 8s       // How long it waits to learn which of several lines it begins.
 
 // Its methods take an index into the waiting words.
 pub data Typing { draft: read Draft, terms: Terms, now: Duration }
@@ -28,6 +29,11 @@ pub fn Typing.is_abandoned(self, index: Size) -> Bool {
   require index < @words().size
 
   @age(index) >= @terms.wait + unfinished_wait
+}
+
+// Whether the first word has waited too long for the typing to choose between lines.
+pub fn Typing.is_out_of_time_for_tie(self) -> Bool {
+  not @words().is_empty() and @age(0) >= @terms.wait + max_tie_time
 }
 
 pub fn Typing.begins_phrase(self) -> Bool {
