@@ -653,3 +653,21 @@ test "a tie that's broken sooner still brings its line" with scenarios {
     ]
   })
 }
+
+test "initials, references and times of day don't end a caption" with scenarios {
+  with_server(() => {
+    for text in ["As C. S. Lewis wrote.", "Read 1 Cor. 13 at 10 a.m. today."] {
+      expect captions_for("TYPE 0 {text}\n") == ["CAPTION 1 1500 typed {text}"]
+    }
+  })
+}
+
+test "a sentence may end in I, and needs Enter if it ends in an abbreviation" with scenarios {
+  with_server(() => {
+    expect captions_for("TYPE 0 It was I. We met at 10 a.m.\nENTER 100\nTYPE 200 Amen.\n") == [
+      "CAPTION 1 1500 typed It was I.",
+      "CAPTION 2 3000 typed We met at 10 a.m.",
+      "CAPTION 3 4500 typed Amen.",
+    ]
+  })
+}
