@@ -330,6 +330,37 @@ test "a title's full stop moves no break, whether it's typed or prepared" (
     == breaks_in("{start}x{end}", width, is_prepared)
 }
 
+// These are README.md's, without their last stops.
+const abbreviated = """
+  Mr Mrs Ms Dr St Rev Fr Sr
+  A B C D E F G H J K L M N O P Q R S T U V W X Y Z
+  a.m p.m pp vv ch
+  Gen Deut Ps Prov Isa Jer Matt Rom Cor Gal Eph Phil Col Thess Heb
+  """
+
+test "no abbreviation's full stop moves a break, in any capitals, typed or prepared" {
+  width: Width = each(16, 32, 200)
+  is_prepared = each(false, true)
+  for word in abbreviated.words() {
+    for spelling in [copy word, word.lower_ascii(), word.upper_ascii(), "({word}"] {
+      (start, end) = ("we read {spelling}", " and then we all go home")
+      expect breaks_in("{start}.{end}", width, is_prepared)
+        == breaks_in("{start}x{end}", width, is_prepared)
+    }
+  }
+}
+
+test "any other word's full stop ends a caption" {
+  letters = "abcdefghijklmnopqrstuvwxyz".char_list()
+  listed = abbreviated.words().map(word => word.lower_ascii())
+  words = letters.flat_map(first => letters.map(second => "{first}{second}"))
+    + listed.flat_map(word => ["{word}e", "e{word}"])
+    + ["I", "i", "1", "é", "C.S", "Mark", "Job"]
+  for word in words.filter(word => not listed.has(word)) {
+    expect captions_for("So {word}. Go.") == ["So {word}.", "Go."]
+  }
+}
+
 // Returns the size of each caption.
 fn breaks_in(text: Str, width: Width, is_prepared: Bool) -> List<Int> {
   var service = Rehearsal(Terms { width })
