@@ -9,8 +9,6 @@
 - **Is a word begun after a pause if a space, or a slip that's erased, comes between them?** Here it
   is, so a pause, " go" and Enter shows "go", though a line goes on with "good". Counting only from the
   key just before the word would hide it.
-- **Should more full stops be taken for abbreviations?** Only Mr, Mrs, Ms, Dr, St, Rev, Fr, Sr and v
-  are. So "C. S. Lewis", "10 a.m. today" and "1 Cor. 13" are broken as if a sentence had ended.
 
 ## Rules that must always hold
 1. A caption that I've been shown never changes.
@@ -35,10 +33,12 @@
 - Waiting words are looked at every 100 ms, so each limit on a wait takes effect at the next look.
 - A word can be corrected until it's captioned, even in a backlog. After that, the corrected word is
   captioned anew, whole, unless only a `. , ; : ! ?` at its end has changed.
-- A phrase ends at Enter, at the end of a sentence (but not at "St." or "Mrs."), or at 1.5 s without a
-  key. Typed text always breaks there. Settled words wait at most 6 s for their row to fill.
-- A phrase that's too wide breaks after a clause if it can (again not at "St."), and avoids leaving
-  under a third of a row. A word is only split if it's wider than a row, or longer than 200 bytes.
+- A phrase ends at Enter, at the end of a sentence (but not at one of README.md's abbreviations), or at
+  1.5 s without a key. Typed text always breaks there. Settled words wait at most 6 s for their row to
+  fill.
+- A phrase that's too wide breaks after a clause if it can (again not at an abbreviation), and avoids
+  leaving under a third of a row. A word is only split if it's wider than a row, or longer than 200
+  bytes.
 - A prepared line is only looked for at the start of a phrase, or straight after another one.
 - A match is clear at four whole words. Straight after a prepared line, three do for the same piece and
   two for its next line. A shorter line needs all its words, and the phrase has to end there.

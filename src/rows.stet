@@ -4,9 +4,17 @@ import ./terms { Width }
 
 const sentence_marks: List<Text> = [".", "!", "?", "…"]
 const clause_marks: List<Text> = [",", ";", ":", ".", "!", "?", "—", "–", " -"]
-const abbreviations: List<Text> = ["mr.", "mrs.", "ms.", "dr.", "st.", "rev.", "fr.", "sr.", "v."]
 const opening_marks = "\"'([‘“«"
 const closing_marks = "\"')]’”»"
+
+// Every letter but "i" may be an initial.
+const abbreviation_list = """
+  mr. mrs. ms. dr. st. rev. fr. sr.
+  a. b. c. d. e. f. g. h. j. k. l. m. n. o. p. q. r. s. t. u. v. w. x. y. z.
+  a.m. p.m. pp. vv. ch.
+  gen. deut. ps. prov. isa. jer. matt. rom. cor. gal. eph. phil. col. thess. heb.
+  """
+const abbreviations: Set<Text> = Set.of(abbreviation_list.words().map(word => copy word))
 
 // Returns the size in bytes of the first row of some text, whose words have one space between them.
 pub fn first_row_size(text: Str, width: Width) -> Size {
