@@ -1,11 +1,6 @@
 # Notes
 
 ## Open questions
-- **How long may a shutdown wait for a captioning program?** Here it takes about 3 s with no progress
-  to mean that the program has stopped reading. But the network shows progress only in large steps, so
-  a slow reader with thousands of captions waiting is dropped too, against rule 7. A longer wait would
-  serve slower readers, and let one that has stopped hold up every shutdown for that long. Lines that
-  have arrived are also read for only about 3 s, so the tail of a huge recording may not be taken.
 - **Is a word begun after a pause if a space, or a slip that's erased, comes between them?** Here it
   is, so a pause, " go" and Enter shows "go", though a line goes on with "good". Counting only from the
   key just before the word would hide it.
@@ -18,6 +13,9 @@
 5. When the captions fall behind, I'm told by how much.
 6. I get time to read each caption before the next one comes.
 7. However my service ends, while I'm still reading, I get every word that the typist left standing.
+   The owner accepts two limits at a shutdown. About 3 s without progress means that I've stopped
+   reading, so a slow reader with thousands of captions waiting may be dropped. And the tail of a huge
+   recording may not be taken.
 8. Where my clock starts makes no difference: moving every stamp by the same amount moves the
    captions' times by that amount, and changes nothing else.
 9. A word that the typist begins after a pause, and leaves standing, is always shown, either as typed
