@@ -1,9 +1,8 @@
 # Notes
 
 ## Open questions
-- **Is a word begun after a pause if a space, or a slip that's erased, comes between them?** Here it
-  is, so a pause, " go" and Enter shows "go", though a line goes on with "good". Counting only from the
-  key just before the word would hide it.
+- **Should a home that comes back be able to tell that the name now means a later service?** Here it
+  can't. `WATCH` goes by the name alone, so `after=N` then counts the later service's captions.
 
 ## Rules that must always hold
 1. A caption that I've been shown never changes.
@@ -22,9 +21,14 @@
    or as that same whole word of a prepared line.
 10. When I'm ready to read, a tie between lines never keeps a settled word from me for more than 8
     seconds.
+11. At home I get every word from where I joined, once and in order, however slowly I read. That's
+    still so if I come back, at the same width, after the last number that I got.
+12. Nothing that a home does, even not reading, changes or holds up the captions of the typist or of
+    another home.
+13. Rules 2, 5, 6 and 8 hold for me at home, on my own terms.
 
 ## Other rules
-- Captions go back on the connection that typed them.
+- Captions go back on the connection that typed them, and to each home that's watching its service.
 - A word settles once it's been left alone for the agreed wait. It gets up to 2 s more if nothing
   follows it yet, or while the typist is backspacing. If a prepared line may still come of it, it
   waits until the typing settles that, or stops for 2 s more than the wait.
@@ -44,7 +48,7 @@
   short by Enter or a long silence, and then doesn't count toward being clear. If a space or a stop
   comes straight after it in the end, it's captioned anew.
 - A word is never taken to be cut short if it's the first, or if a pause (1.5 s or more without a key)
-  parts it from the word before.
+  parts it from the word before. A space or an erased slip after a pause doesn't undo the pause.
 - Lines that differ only in capitals or punctuation are one line, even "we'll" and "well".
 - A tie is given up once the reader is ready and its first word has been left alone for 8 s more than
   the wait. That's so even if the latest word is a slip, which a correction might have made break the
@@ -71,3 +75,15 @@
   the whole line that would pass them.
 - When the server is full, a connection that hasn't sent START may lose its place to a newcomer. A
   service that's only silent keeps its place.
+
+## Other rules for homes
+- A name that no service could have, as in `WATCH a_b`, is a bad setting.
+- A service with 100 homes answers `ERR busy` before it looks at whether `after` is too far.
+- A home that comes back starts afresh: it has no caption still to read, and hasn't been told BEHIND.
+- A home's further line is a bad line even if it's empty, too long or cut off by a close.
+- A home that has closed its connection looks like one that has only closed its sending side. So it
+  keeps its place until a caption has been sent to it.
+- The service's clock stands still while its typist holds the server up by not reading, so the homes
+  wait too. That stops once the server has seen the typist's close, or a reason for an ERR.
+- A home gets DONE if the server took the typist's END, even if the typist then got an ERR. At a
+  shutdown it gets `ERR shutting-down`, even if the service had ended.
