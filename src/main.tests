@@ -671,3 +671,36 @@ test "a sentence may end in I, and needs Enter if it ends in an abbreviation" wi
     ]
   })
 }
+
+// ## Naming a service
+
+test "a name is taken for as long as its service goes on" with scenarios {
+  with_server(() => {
+    expect send("a", "START name=grace\n") == "READY width=32 speed=12 wait=1500\n"
+    expect send_last("b", "START name=Grace\n") == "ERR name-taken\n"
+    expect send_last("c", "START name=a_b\n") == "ERR bad-setting\n"
+    begin("d", "name=hope")
+    expect send("a", "TYPE 0 Amen.\nEND\n") == ""
+    expect send_last("e", "START name=grace\n") == "ERR name-taken\n"
+  })
+}
+
+test "a name is free as soon as its typist has been sent DONE or ERR" with scenarios {
+  (ending, last_line) = each(("END\n", "DONE\n"), ("OOPS\n", "ERR bad-line\n"))
+  with_server(() => {
+    begin("a", "name=grace")
+    expect send_last("a", ending) == last_line
+    begin("b", "name=grace")
+    wait(1m)
+    expect send_last("c", "START name=grace\n") == "ERR name-taken\n"
+  })
+}
+
+test "of typists who ask for one name at once, just one gets it" with scenarios {
+  with_server(() => {
+    replies =
+      simulate(only: [], () => tasks.map_index(3, i => send("typist-{i}", "START name=grace\n")))
+    expect replies.count(reply => reply.starts_with("READY ")) == 1
+    expect replies.count(reply => reply == "ERR name-taken\n") == 2
+  })
+}

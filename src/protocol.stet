@@ -5,6 +5,10 @@ import ./terms { Speed, Terms, Wait, Width }
 
 pub const max_line_size = 4096
 const max_stamp_ms = 10_000_000_000_000  // This leaves room for Unix times.
+const max_name_size = 40
+
+// A service's name is in lower case, and one that has none can't be watched.
+pub data Start { terms: Terms = Terms {}, name: Text? = none }
 
 pub type Command = piece | line(Text) | keys(stamp: Duration, keys: List<Key>) | end
 
@@ -12,6 +16,7 @@ pub type Command = piece | line(Text) | keys(stamp: Duration, keys: List<Key>) |
 pub table Problem | word: Str {
   expected_start  | "expected-start"
   bad_setting     | "bad-setting"
+  name_taken      | "name-taken"
   bad_line        | "bad-line"
   no_piece        | "no-piece"
   after_end       | "after-end"
@@ -23,16 +28,26 @@ pub table Problem | word: Str {
 }
 
 // Reads a connection's first line, such as `START width=40 speed=10`.
-pub fn parse_start(line: Str) -> Terms fails Problem {
+pub fn parse_start(line: Str) -> Start fails Problem {
   words = line.words().list()
   if words is not ["START", ..] { fail Problem.expected_start }
 
-  var terms = Terms {}
+  var start = Start {}
   for setting in words[1..] {
-    terms = with_setting(terms, setting) else fail Problem.bad_setting
+    if setting.strip_prefix("name=") is some(name) {
+      start.name = parse_name(name)
+    } else {
+      start.terms = with_setting(start.terms, setting) else fail Problem.bad_setting
+    }
   }
 
-  terms
+  start
+}
+
+fn parse_name(name: Str) -> Text fails Problem {
+  is_plain = name.bytes.all(byte => byte.is_letter() or byte.is_digit() or byte == '-')
+  if not is_plain or not (1 <= name.size <= max_name_size) { fail Problem.bad_setting }
+  name.lower_ascii()
 }
 
 fn with_setting(terms: Terms, setting: Str) -> Terms? {

@@ -1,9 +1,10 @@
-// Handles one connection, which carries one service. Connections share nothing.
+// Handles one connection, which carries one service.
 import net
 import tasks
 import server/listener { Connection, EndReason }
 import ./captioner { Captioner }
-import ./protocol { Command, Problem }
+import ./directory { Services }
+import ./protocol { Command, Problem, Start }
 import ./service_clock { ServiceClock }
 
 const max_keystrokes = 500_000  // That's over thirteen hours at 120 words a minute.
@@ -33,31 +34,37 @@ type Service {
 
 pub fn handle_connection(edit connection: Connection) {
   connection.mark_idle()
-  terms = protocol.parse_start(read_line(edit connection)) catch Problem(problem) {
+  line = read_line(edit connection)
+  last_line = serve_typist(edit connection, protocol.parse_start(line)) catch Problem(problem) {
     return send(edit connection, protocol.error_line(problem))
   }
 
-  send(edit connection, protocol.ready_line(terms))
-  var service = Service { captioner: Captioner(terms) }
+  send_last(edit connection, last_line)
+}
+
+// Fails with a Problem if the service can't start. Otherwise it sends all but the last line, and
+// returns that, so that the name is free by the time the typist reads it.
+fn serve_typist(edit connection: Connection, start: Start) -> Text {
+  _lease = Services.open(start.name)
+  send(edit connection, protocol.ready_line(start.terms))
+  var service = Service { captioner: Captioner(start.terms) }
+  var problem: Problem? = none
   service.run(edit connection) catch e {
     if e is EndReason(:aborted) { fail EndReason.aborted }
 
     // However the service is cut short, what was typed is sent. It can't wait for the reader now,
     // but each caption still says when to show it.
     service.send_captions(edit connection, until: none)
-    problem: Problem? = match e {
-      Problem(problem) => problem
+    problem = match e {
+      Problem(known) => known
       // Anything that's left is a line that was cut off.
       EndReason(:closed) => if connection.buffered_size() > 0 { :bad_line } else { none }
       EndReason(reason) => problem_for(reason) else fail reason
     }
-
-    if problem is some(known) {
-      return send_last(edit connection, protocol.error_line(known))
-    }
   }
 
-  send_last(edit connection, protocol.done_line)
+  connection.flush()
+  if problem is some(known) { protocol.error_line(known) } else { protocol.done_line }
 }
 
 // Returns once the typist has ended the service and the last caption has been sent.

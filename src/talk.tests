@@ -2,14 +2,17 @@
 import server/scenarios { wait, write_bytes }
 
 fn serve_only_two() -> u8 {
-  _ = listener.serve(
-    "127.0.0.1",
-    scenarios.port,
-    listener.Options { ..options, max_connections: 2 },
-    _ => {},
-    connection => handle_connection(edit connection),
-    send_goodbye,
-  )
+  with Services = directory.Directory() {
+    _ = listener.serve(
+      "127.0.0.1",
+      scenarios.port,
+      listener.Options { ..options, max_connections: 2 },
+      _ => {},
+      connection => handle_connection(edit connection),
+      send_goodbye,
+    )
+  }
+
   0
 }
 
