@@ -12,6 +12,7 @@ import server/listener
 import ./captioner { Captioner }
 import ./directory { Directory, Services }
 import ./draft { Draft }
+import ./home { Home }
 import ./pacer { Pacer }
 import ./talk
 
@@ -22,7 +23,7 @@ claim never uses Draft.mark_captioned except [
   Captioner.skip_word_already_shown,
 ]
 
-claim never uses Pacer.load except [Captioner.load_passage]
+claim never uses Pacer.load except [Captioner.load_passage, Home.load]
 
 // No service looks at its words without giving way to the others.
 claim never uses Captioner.next_caption except [talk.Service.look]

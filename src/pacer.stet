@@ -15,7 +15,8 @@ pub type Caption {
   pub readonly number: Int,
   pub readonly at: Duration,  // when to show it, on the keystrokes' clock
   pub readonly text: Text,
-  pub readonly place: Place?,  // the prepared line that it's from, or none if it's as typed
+  pub readonly place: Place?,    // the prepared line that it's from, or none if it's as typed
+  pub readonly delay: Duration,  // how long the typing had been kept waiting by then
   pub readonly lag: Lag,
 }
 
@@ -81,14 +82,26 @@ pub fn Pacer.release(edit self, now: Duration, delay: Duration) -> Caption? {
 
   if @is_empty() or now < @free_at { return none }
 
+  text = @cut_row()
+  @free_at = now + reading_time(text, @terms.speed)
+  was_behind = replace(edit @is_behind, delay > @terms.wait + usual_delay)
+  lag: Lag = if @is_behind { :behind(delay) } else if was_behind { :caught_up } else { :on_time }
+  Caption { number: @released_count, at: now, text, place: @place, delay, lag }
+}
+
+// Passes over the next row. It takes its number, but no time.
+pub fn Pacer.skip_row(edit self) {
+  proved require not @unsent.is_empty()
+
+  _ = @cut_row()
+}
+
+fn Pacer.cut_row(edit self) -> Text {
   size = rows.first_row_size(@unsent, @terms.width)
   text = copy @unsent[..size]
   @unsent = copy @unsent[size..].trim_prefix(" ")
   @released_count += 1
-  @free_at = now + reading_time(text, @terms.speed)
-  was_behind = replace(edit @is_behind, delay > @terms.wait + usual_delay)
-  lag: Lag = if @is_behind { :behind(delay) } else if was_behind { :caught_up } else { :on_time }
-  Caption { number: @released_count, at: now, text, place: @place, lag }
+  text
 }
 
 fn reading_time(text: Str, speed: Speed) -> Duration {

@@ -2,10 +2,10 @@ test "a row waits until the one before has been read" {
   var pacer = Pacer(Terms { width: 20, speed: 5 })
   pacer.load("The Lord is my shepherd; I shall not want.")
   expect pacer.release(1s, 0s)
-    == Caption { number: 1, at: 1s, text: "The Lord is my", place: none, lag: :on_time }
+    == Caption { number: 1, at: 1s, text: "The Lord is my", place: none, delay: 0s, lag: :on_time }
   expect pacer.release(3799ms, 0s) is none
   expect pacer.release(3800ms, 0s)
-    == Caption { number: 2, at: 3800ms, text: "shepherd;", place: none, lag: :on_time }
+    == Caption { number: 2, at: 3800ms, text: "shepherd;", place: none, delay: 0s, lag: :on_time }
   expect pacer.release(1m, 0s)?.text == "I shall not want."
   expect pacer.release(2m, 0s) is none
 }
