@@ -1,24 +1,127 @@
-// The services that are going on. It's all that connections share.
+// The services that are going on or still being watched. It's all that connections share.
+import tasks
+import ./feed { Ending, Feed, Status }
+import ./pacer { Caption }
 import ./protocol { Problem }
+import ./service_clock { ServiceClock }
+import ./terms { Terms }
 
-pub shared port Services = Directory { open, close }
+const max_homes = 100
+const feed_changed = tasks.Notify.new()
+
+pub shared port Services = Directory {
+  open,
+  add_caption,
+  set_clock,
+  finish,
+  close,
+  join,
+  status,
+  revision,
+  caption,
+  leave,
+}
 
 // A typist's hold on its service's name, which it gives up however its connection ends.
-pub unique type Lease { id: Int } cleanup Services.close(id)
+pub unique type Lease { pub readonly id: Int } cleanup close_now(id)
 
+// A home's place at one service, and how that stood when it joined.
+pub unique type Seat {
+  id: Int,
+  pub readonly service_id: Int,
+  pub readonly terms: Terms,
+  pub readonly joined_at: Duration,
+  pub readonly missed_count: Size,  // of the service's captions
+} cleanup Services.leave(service_id, id)
+
+// It's kept until its typist and all its homes have gone.
+data Listing { feed: Feed, has_typist: Bool = true, seats: Set<Int> = Set() }
+
+// An id is never used twice, so no home hears of a later service with the same name.
 pub type Directory {
   last_id: Int = 0,
   names: Map<Text, Int> = Map(),  // the id of each name's service
+  listings: Map<Int, Listing> = Map(),
 }
 
 pub fn Directory.new() -> Directory { Directory {} }
 
-pub fn Directory.open(edit self, name: Text?) -> Lease fails Problem {
+// What to wait on for a service's feed to change.
+pub fn changes_to(id: Int) -> tasks.Notify { feed_changed.derive(id) }
+
+// ## For typists
+
+pub fn Directory.open(edit self, name: Text?, terms: Terms) -> Lease fails Problem {
   if name is some(wanted) and @names.has(wanted) { fail Problem.name_taken }
 
   @last_id += 1
   if name is some(wanted) { @names[wanted] = @last_id }
+  @listings[@last_id] = Listing { feed: Feed(terms) }
   Lease { id: @last_id }
 }
 
-pub fn Directory.close(edit self, id: Int) { @names.retain((_, holder) => holder != id) }
+pub fn Directory.add_caption(edit self, id: Int, take caption: Caption) {
+  @change(id, feed => feed.add(caption))
+}
+
+pub fn Directory.set_clock(edit self, id: Int, clock: ServiceClock, running_since: MonotonicTime?) {
+  @change(id, feed => feed.set_clock(clock, running_since))
+}
+
+pub fn Directory.finish(edit self, id: Int, ending: Ending, now: MonotonicTime) {
+  @change(id, feed => feed.finish(ending, now))
+}
+
+fn close_now(id: Int) { Services.close(id, Clock.monotonic()) }
+
+// A cleanup may be run twice.
+pub fn Directory.close(edit self, id: Int, now: MonotonicTime) {
+  edit listing = @listings.get(id) else return
+  listing.has_typist = false
+  @names.retain((_, holder) => holder != id)
+  @finish(id, :cut_off, now)
+  @drop_if_deserted(id)
+}
+
+// ## For homes
+
+pub fn Directory.join(edit self, name: Str, now: MonotonicTime) -> Seat fails Problem {
+  service_id = @names.get(name) else fail Problem.no_service
+  if @listing(service_id).seats.size >= max_homes { fail Problem.busy }
+
+  @last_id += 1
+  @listing(service_id).seats.add(@last_id)
+  feed = @listing(service_id).feed
+  joined_at = feed.status(now).time
+  missed_count = feed.count_due_by(joined_at)
+  Seat { id: @last_id, service_id, terms: feed.terms, joined_at, missed_count }
+}
+
+pub fn Directory.status(self, id: Int, now: MonotonicTime) -> Status {
+  @listing(id).feed.status(now)
+}
+
+pub fn Directory.revision(self, id: Int) -> Int { @listing(id).feed.revision }
+
+pub fn Directory.caption(self, id: Int, index: Int) -> Caption? {
+  @listing(id).feed.captions.get(index)
+}
+
+pub fn Directory.leave(edit self, service_id: Int, seat_id: Int) {
+  edit listing = @listings.get(service_id) else return
+  listing.seats.swap_remove(seat_id)
+  @drop_if_deserted(service_id)
+}
+
+fn Directory.listing(self, id: Int) -> edit Listing {
+  @listings.get(id) else panic("a service is listed while it has a lease or a seat")
+}
+
+fn Directory.change(edit self, id: Int, apply: fn(edit Feed)) {
+  apply(edit @listing(id).feed)
+  changes_to(id).wake_all()
+}
+
+fn Directory.drop_if_deserted(edit self, id: Int) {
+  if not @listing(id).has_typist and @listing(id).seats.is_empty() { @listings.swap_remove(id) }
+}

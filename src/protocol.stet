@@ -17,6 +17,7 @@ pub table Problem | word: Str {
   expected_start  | "expected-start"
   bad_setting     | "bad-setting"
   name_taken      | "name-taken"
+  no_service      | "no-service"
   bad_line        | "bad-line"
   no_piece        | "no-piece"
   after_end       | "after-end"

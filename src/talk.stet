@@ -26,6 +26,7 @@ pub const options: listener.Options = listener.Options {
 
 type Service {
   captioner: Captioner,
+  feed_id: Int?,  // where it keeps its captions and its clock for homes, if it has a name
   clock: ServiceClock = ServiceClock(),
   keystroke_count: Size = 0,
   prepared_size: Size = 0,
@@ -45,9 +46,13 @@ pub fn handle_connection(edit connection: Connection) {
 // Fails with a Problem if the service can't start. Otherwise it sends all but the last line, and
 // returns that, so that the name is free by the time the typist reads it.
 fn serve_typist(edit connection: Connection, start: Start) -> Text {
-  _lease = Services.open(start.name)
+  lease = Services.open(start.name, start.terms)
   send(edit connection, protocol.ready_line(start.terms))
-  var service = Service { captioner: Captioner(start.terms) }
+  var service = Service {
+    captioner: Captioner(start.terms),
+    feed_id: start.name.map(_ => lease.id),
+  }
+
   var problem: Problem? = none
   service.run(edit connection) catch e {
     if e is EndReason(:aborted) { fail EndReason.aborted }
@@ -63,6 +68,7 @@ fn serve_typist(edit connection: Connection, start: Start) -> Text {
     }
   }
 
+  service.finish_feed()
   connection.flush()
   if problem is some(known) { protocol.error_line(known) } else { protocol.done_line }
 }
@@ -97,8 +103,10 @@ fn Service.wait_for_input(
   connection.flush()  // The wait would do this, but the clock mustn't run while the program reads.
   now = Clock.monotonic()
   timeout = if @captioner.next_look is some(at) { at - @clock.time() } else { give_up_at - now }
+  @share_clock(running_since: now)
   event = connection.wait_for_more_input_or(never_woken, timeout, () => false)
   @clock.run_for(Clock.monotonic() - now)
+  @share_clock(running_since: none)
   if event is :timed_out and @captioner.next_look is none { fail EndReason.idle }
   event is :input
 }
@@ -118,6 +126,7 @@ fn Service.obey(edit self, edit connection: Connection, command: Command) {
       if @keystroke_count + keys.size > max_keystrokes { fail Problem.over_quota }
       @keystroke_count += keys.size
       time = @clock.receive(stamp)
+      @share_clock(running_since: none)
       @send_captions(edit connection, until: time.received)
       for key in keys { @captioner.press(key, time) }
     }
@@ -152,10 +161,23 @@ fn Service.look(edit self, edit connection: Connection, at: Duration) {
   }
 
   if @captioner.next_caption(at) is some(caption) {
+    if @feed_id is some(id) { Services.add_caption(id, caption) }
     write(edit connection, protocol.caption_lines(caption))
   }
 
   give_way()
+}
+
+fn Service.share_clock(self, running_since: MonotonicTime?) {
+  if @feed_id is some(id) { Services.set_clock(id, @clock, running_since) }
+}
+
+// Tells the homes that there will be no more captions.
+fn Service.finish_feed(self) {
+  proved require @captioner.has_captioned_everything()
+
+  id = @feed_id else return
+  Services.finish(id, if @has_ended { :done } else { :cut_off }, Clock.monotonic())
 }
 
 // A shutdown cancels this task, after which its writes soon fail and its work would stop it. So

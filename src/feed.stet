@@ -1,0 +1,63 @@
+// What a named service keeps for its homes: all its captions, its clock and how it ended. Homes
+// only read it, each at its own place, so none of them can hold it up.
+import ./pacer { Caption }
+import ./service_clock { ServiceClock }
+import ./terms { Terms }
+
+pub type Ending = done | cut_off
+
+// All that a home has to know at one moment, but for the captions.
+pub data Status {
+  time: Duration,
+  is_clock_running: Bool,
+  ending: Ending?,  // Once there's an ending, there will be no more captions.
+  revision: Int,    // It changes whenever the feed does.
+}
+
+pub type Feed {
+  pub readonly terms: Terms,
+  pub readonly captions: List<Caption> = [],
+  pub readonly revision: Int = 0,
+  clock: ServiceClock = ServiceClock(),
+  running_since: MonotonicTime? = none,  // when `clock` was right, if it's been running since
+  ending: Ending? = none,
+}
+  // A caption is never changed or taken back.
+  claim every method {
+    @captions.size >= old @captions.size and @captions[..old @captions.size] == old @captions
+  }
+
+pub fn Feed.new(terms: Terms) -> Feed { Feed { terms } }
+
+pub fn Feed.add(edit self, take caption: Caption) {
+  @captions.push(caption)
+  @revision += 1
+}
+
+pub fn Feed.set_clock(edit self, clock: ServiceClock, running_since: MonotonicTime?) {
+  @clock = clock
+  @running_since = running_since
+  @revision += 1
+}
+
+// The first ending stands, and the clock runs on from it.
+pub fn Feed.finish(edit self, ending: Ending, now: MonotonicTime) {
+  @ending = @ending else ending
+  @set_clock(@clock, @running_since else now)
+}
+
+pub fn Feed.status(self, now: MonotonicTime) -> Status {
+  var clock = @clock
+  if @running_since is some(since) { clock.run_for(now - since) }
+  Status {
+    time: clock.time(),
+    is_clock_running: @running_since is not none,
+    ending: @ending,
+    revision: @revision,
+  }
+}
+
+// How many captions are due by `time`. A service that's been cut short has later ones too.
+pub fn Feed.count_due_by(self, time: Duration) -> Size {
+  @captions.partition_point(caption => caption.at <= time)
+}
