@@ -4,7 +4,7 @@ import tasks
 import unicode
 import server/scenarios { checkpoint, send_sigterm, wait, write_bytes, write_bytes_until }
 
-fn with_server(scenario: fn()) {
+pub fn with_server(scenario: fn()) {
   scenarios.run(main, settings: ["--listen", "127.0.0.1:8090"], scenario)
 }
 

@@ -10,6 +10,10 @@ const max_name_size = 40
 // A service's name is in lower case, and one that has none can't be watched.
 pub data Start { terms: Terms = Terms {}, name: Text? = none }
 
+// What a home leaves out is as the service has it.
+pub data Watch { name: Text, width: Width? = none, speed: Speed? = none }
+
+pub type Opening = start(Start) | watch(Watch)
 pub type Command = piece | line(Text) | keys(stamp: Duration, keys: List<Key>) | end
 
 // Why the server ends a connection early.
@@ -22,19 +26,27 @@ pub table Problem | word: Str {
   no_piece        | "no-piece"
   after_end       | "after-end"
   over_quota      | "over-quota"
+  cut_off         | "cut-off"
   too_long        | "too-long"
   idle            | "idle"
   busy            | "busy"
   shutting_down   | "shutting-down"
 }
 
-// Reads a connection's first line, such as `START width=40 speed=10`.
-pub fn parse_start(line: Str) -> Start fails Problem {
+// Reads a connection's first line, such as `START width=40 speed=10` or `WATCH grace speed=4`.
+pub fn parse_opening(line: Str) -> Opening fails Problem {
   words = line.words().list()
-  if words is not ["START", ..] { fail Problem.expected_start }
+  match words {
+    ["START", ..] => :start(parse_start(words[1..]))
+    ["WATCH", name, ..] => :watch(parse_watch(name, words[2..]))
+    ["WATCH"] => fail Problem.bad_setting
+    else => fail Problem.expected_start
+  }
+}
 
+fn parse_start(settings: [Str]) -> Start fails Problem {
   var start = Start {}
-  for setting in words[1..] {
+  for setting in settings {
     if setting.strip_prefix("name=") is some(name) {
       start.name = parse_name(name)
     } else {
@@ -43,6 +55,15 @@ pub fn parse_start(line: Str) -> Start fails Problem {
   }
 
   start
+}
+
+fn parse_watch(name: Str, settings: [Str]) -> Watch fails Problem {
+  var watch = Watch { name: parse_name(name) }
+  for setting in settings {
+    watch = with_home_setting(watch, setting) else fail Problem.bad_setting
+  }
+
+  watch
 }
 
 fn parse_name(name: Str) -> Text fails Problem {
@@ -58,6 +79,16 @@ fn with_setting(terms: Terms, setting: Str) -> Terms? {
     "width" => Terms { ..terms, width: try Width.of(value) }
     "speed" => Terms { ..terms, speed: try Speed.of(value) }
     "wait" => Terms { ..terms, wait: try Wait.of(Duration.from_ms(value)) }
+    else => none
+  }
+}
+
+fn with_home_setting(watch: Watch, setting: Str) -> Watch? {
+  (name, digits) = setting.cut('=')
+  value = try (try digits).parse_digits(10)
+  match name {
+    "width" => Watch { ..watch, width: try Width.of(value) }
+    "speed" => Watch { ..watch, speed: try Speed.of(value) }
     else => none
   }
 }

@@ -1,21 +1,31 @@
-expect parse_start("START") == Start { terms: Terms { width: 32, speed: 12, wait: 1.5s } }
+expect parse_opening("START") == :start(Start { terms: Terms { width: 32, speed: 12, wait: 1.5s } })
 
-expect parse_start("START wait=0 width=10 speed=100")
-  == Start { terms: Terms { width: 10, speed: 100, wait: 0s } }
+expect parse_opening("START wait=0 width=10 speed=100")
+  == :start(Start { terms: Terms { width: 10, speed: 100, wait: 0s } })
 
-expect parse_start(each("", "start", "TYPE 0 a")) fails :expected_start
+expect parse_opening(each("", "start", "TYPE 0 a")) fails :expected_start
 
 test "a setting that's unknown or out of range is refused" {
   setting = each("width=9", "width=201", "speed=0", "wait=10001", "wait=-1", "width", "color=1")
-  expect parse_start("START {setting}") fails :bad_setting
+  expect parse_opening("START {setting}") fails :bad_setting
 }
 
 test "a name is 1 to 40 ASCII letters, digits or hyphens, and its capitals are ignored" {
-  expect parse_start("START name=St-Marks-9").name == "st-marks-9"
-  expect parse_start("START name={"a".repeat(40)}").name == "a".repeat(40)
+  expect parse_opening("START name=St-Marks-9") == :start(Start { name: "st-marks-9" })
+  expect parse_opening("START name={"a".repeat(40)}") == :start(Start { name: "a".repeat(40) })
   for name in ["", "a_b", "café", "a=b", "a".repeat(41)] {
-    expect parse_start("START name={name}") fails :bad_setting
+    expect parse_opening("START name={name}") fails :bad_setting
   }
+}
+
+expect parse_opening("WATCH Grace") == :watch(Watch { name: "grace" })
+
+expect parse_opening("WATCH a speed=1 width=200")
+  == :watch(Watch { name: "a", width: 200, speed: 1 })
+
+test "a home has to give a name, and only its own settings" {
+  rest = each("", "a_b", "width=14", "a width=201", "a speed=0", "a wait=0", "a name=a", "a b")
+  expect parse_opening("WATCH {rest}") fails :bad_setting
 }
 
 expect parse_command("TYPE 5  é") == :keys(5ms, [:character(' '), :character('é')])

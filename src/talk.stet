@@ -1,11 +1,16 @@
-// Handles one connection, which carries one service.
+// Handles one connection, which is a typist's or a home's. The homes' side is in watch.stet.
+part watch
+
 import net
 import tasks
 import server/listener { Connection, EndReason }
 import ./captioner { Captioner }
 import ./directory { Services }
-import ./protocol { Command, Problem, Start }
+import ./feed { Status }
+import ./home { Home }
+import ./protocol { Command, Problem, Start, Watch }
 import ./service_clock { ServiceClock }
+import ./terms { Terms }
 
 const max_keystrokes = 500_000  // That's over thirteen hours at 120 words a minute.
 const max_prepared_lines = 5000
@@ -35,12 +40,14 @@ type Service {
 
 pub fn handle_connection(edit connection: Connection) {
   connection.mark_idle()
-  line = read_line(edit connection)
-  last_line = serve_typist(edit connection, protocol.parse_start(line)) catch Problem(problem) {
-    return send(edit connection, protocol.error_line(problem))
+  {
+    match protocol.parse_opening(read_line(edit connection)) {
+      :start(start) => send_last(edit connection, serve_typist(edit connection, start))
+      :watch(watch) => send_last(edit connection, serve_home(edit connection, watch))
+    }
+  } catch Problem(problem) {
+    send(edit connection, protocol.error_line(problem))
   }
-
-  send_last(edit connection, last_line)
 }
 
 // Fails with a Problem if the service can't start. Otherwise it sends all but the last line, and

@@ -1,0 +1,93 @@
+// Runs a home's connection. It only reads its service's feed, and the service never waits for it.
+part of talk
+
+const batch_size = 64  // A home that has many captions to get through gives way after this many.
+
+type Viewer { service_id: Int, home: Home }
+
+// Fails with a Problem if the home can't watch. Otherwise it sends all but the last line, and
+// returns that, so that its place is free by the time the home reads it.
+fn serve_home(edit connection: Connection, watch: Watch) -> Text {
+  seat = Services.join(watch.name, Clock.monotonic())
+  terms = Terms {
+    ..seat.terms,
+    width: watch.width else seat.terms.width,
+    speed: watch.speed else seat.terms.speed,
+  }
+
+  var viewer = Viewer { service_id: seat.service_id, home: Home(terms, seat.joined_at) }
+  while viewer.skip_batch(seat.missed_count) { let_others_run() }
+
+  // A home may be as quiet and as slow as it likes.
+  connection.idle_timeout = forever
+  connection.write_timeout = forever
+  send(edit connection, protocol.ready_line(terms))
+  viewer.run(edit connection)
+  if viewer.status().ending == :done { protocol.done_line } else { protocol.error_line(:cut_off) }
+}
+
+// Passes over some of the captions that came before the home joined. Returns false if that was all.
+fn Viewer.skip_batch(edit self, missed_count: Size) -> Bool {
+  for _ in 0..batch_size {
+    if @home.is_empty() and @home.loaded_count >= missed_count { return false }
+    @refill()
+    if @home.is_empty() { return false }
+    @home.skip()
+  }
+
+  true
+}
+
+// Returns once the service is over and the home has been sent its last caption.
+fn Viewer.run(edit self, edit connection: Connection) {
+  loop {
+    status = @status()
+    if @send_batch(edit connection, until: status.time) { continue }
+    if @home.is_empty() and status.ending is not none { return }
+    @wait_for_turn(edit connection, status)
+  }
+}
+
+// Sends some of the captions that are due by `until`, or with none, of all that are known. If there
+// aren't any, it returns false without waiting.
+fn Viewer.send_batch(edit self, edit connection: Connection, until: Duration?) -> Bool {
+  var lines = ""
+  for _ in 0..batch_size {
+    @refill()
+    lines.add(protocol.caption_lines(@home.next_caption(until) else break))
+  }
+
+  if lines.is_empty() { return false }
+  connection.send(lines)
+  connection.flush()
+  connection.mark_idle()
+  let_others_run()
+  true
+}
+
+// Waits until a caption may be due, or the feed has changed.
+fn Viewer.wait_for_turn(self, edit connection: Connection, status: Status) {
+  timeout = if status.is_clock_running and @home.next_at() is some(at) {
+    at - status.time
+  } else {
+    forever
+  }
+
+  _ = connection.wait_for_more_input_or(
+    directory.changes_to(@service_id),
+    timeout,
+    () => @has_news(status),
+  )
+}
+
+fn Viewer.refill(edit self) {
+  if not @home.is_empty() { return }
+  if Services.caption(@service_id, @home.loaded_count) is some(caption) { @home.load(caption) }
+}
+
+fn Viewer.status(self) -> Status { Services.status(@service_id, Clock.monotonic()) }
+
+fn Viewer.has_news(self, since: Status) -> Bool { Services.revision(@service_id) != since.revision }
+
+// With `give_way`, a hundred busy homes would each take a millisecond before the typist's turn.
+fn let_others_run() { _ = tasks.sleep(0s) }

@@ -1,0 +1,112 @@
+// These tests run the real main on a simulated network and clock, with a typist and its homes.
+import server/scenarios { wait }
+import ./client { Client, refusal }
+import ./main { with_server }
+
+const greeting = "TYPE 0 Please stand. We sing the first hymn."
+
+const greeting_captions: List<Text> = [
+  "CAPTION 1 1500 typed Please stand.",
+  "CAPTION 2 3000 typed We sing the first hymn.",
+]
+
+// Starts a service named grace, on the usual terms.
+fn with_typist(scenario: fn(edit Client)) {
+  with_server(() => {
+    var typist = Client("START name=grace")
+    expect typist.next_line() == "READY width=32 speed=12 wait=1500"
+    scenario(edit typist)
+  })
+}
+
+test "each home gets the captions on its own terms, when the clock reaches them" with scenarios {
+  with_typist(typist => {
+    var first = Client("WATCH GRACE"), second = Client("WATCH grace width=14 speed=4")
+    expect first.next_line() == "READY width=32 speed=12 wait=1500"
+    expect second.next_line() == "READY width=14 speed=4 wait=1500"
+
+    began = Clock.monotonic()
+    typist.say("{greeting}\nEND")
+    expect first.rest() == greeting_captions + ["DONE"]
+    expect typist.rest() == greeting_captions + ["DONE"]
+    expect 3s <= Clock.monotonic() - began < 3.2s
+    expect second.rest() == [
+      "CAPTION 1 1500 typed Please stand.",
+      "CAPTION 2 4750 typed We sing the",
+      "CAPTION 3 7500 typed first hymn.",
+      "DONE",
+    ]
+    expect 7.5s <= Clock.monotonic() - began < 7.7s
+  })
+}
+
+test "a home's terms default to the service's" with scenarios {
+  with_server(() => {
+    _typist = Client.ready("START name=hope width=20 speed=5 wait=700")
+    var home = Client("WATCH hope speed=9")
+    expect home.next_line() == "READY width=20 speed=9 wait=700"
+  })
+}
+
+test "a prepared line is broken for a home, and keeps its source" with scenarios {
+  with_typist(typist => {
+    var home = Client.ready("WATCH grace width=16")
+    typist.say("HYMN\nLINE That saved a wretch like me!\nTYPE 0 that saved a wretch \nEND")
+    expect home.rest()
+      == ["CAPTION 1 1500 1.1 That saved a", "CAPTION 2 3000 1.1 wretch like me!", "DONE"]
+  })
+}
+
+test "a key that moves the clock forward brings a home's waiting captions" with scenarios {
+  with_typist(typist => {
+    var home = Client.ready("WATCH grace speed=1")
+    typist.say(greeting)
+    expect home.lines_within(5s) == [greeting_captions[0]]
+    typist.say("ENTER 14000")
+    expect home.lines_within(400ms) == []
+    expect home.lines_within(200ms)
+      == ["BEHIND 14500", "CAPTION 2 14500 typed We sing the first hymn."]
+  })
+}
+
+test "a home reads on after its typist has gone, and never hears of the next service"
+    with scenarios {
+  with_typist(typist => {
+    var home = Client.ready("WATCH grace")
+    began = Clock.monotonic()
+    typist.say("TYPE 0 Go in peace. Amen.")
+    typist.stop_sending()
+    expect typist.rest().last() == "DONE"
+    expect refusal("WATCH grace") == ["ERR no-service"]
+
+    successor = Client.ready("START name=grace")
+    successor.say("TYPE 0 Welcome.")
+    expect home.rest()
+      == ["CAPTION 1 1500 typed Go in peace.", "CAPTION 2 3000 typed Amen.", "ERR cut-off"]
+    expect 3s <= Clock.monotonic() - began < 3.2s
+  })
+}
+
+test "a bad setting is refused, and then an unknown name" with scenarios {
+  with_typist(_ => {
+    expect refusal("START name=Grace") == ["ERR name-taken"]
+    expect refusal("WATCH hope") == ["ERR no-service"]
+    for line in ["START name=a_b", "WATCH", "WATCH grace wait=0", "WATCH hope width=9"] {
+      expect refusal(line) == ["ERR bad-setting"]
+    }
+  })
+}
+
+test "a service has room for 100 homes at once" with scenarios {
+  with_typist(_ => {
+    homes = List.filled_by(100, _ => Client.ready("WATCH grace"))
+    expect refusal("WATCH grace") == ["ERR busy"]
+    _other_typist = Client.ready("START name=hope")
+    _other_home = Client.ready("WATCH hope")
+
+    homes[0].reset()
+    wait(1s)
+    _newcomer = Client.ready("WATCH grace")
+    expect refusal("WATCH grace") == ["ERR busy"]
+  })
+}
