@@ -10,8 +10,8 @@ const max_name_size = 40
 // A service's name is in lower case, and one that has none can't be watched.
 pub data Start { terms: Terms = Terms {}, name: Text? = none }
 
-// What a home leaves out is as the service has it.
-pub data Watch { name: Text, width: Width? = none, speed: Speed? = none }
+// A home's width and speed default to the service's. `after` is the last number that it got.
+pub data Watch { name: Text, width: Width? = none, speed: Speed? = none, after: Int? = none }
 
 pub type Opening = start(Start) | watch(Watch)
 pub type Command = piece | line(Text) | keys(stamp: Duration, keys: List<Key>) | end
@@ -89,6 +89,7 @@ fn with_home_setting(watch: Watch, setting: Str) -> Watch? {
   match name {
     "width" => Watch { ..watch, width: try Width.of(value) }
     "speed" => Watch { ..watch, speed: try Speed.of(value) }
+    "after" => Watch { ..watch, after: try Int.of(value) }
     else => none
   }
 }

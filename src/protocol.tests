@@ -23,6 +23,9 @@ expect parse_opening("WATCH Grace") == :watch(Watch { name: "grace" })
 expect parse_opening("WATCH a speed=1 width=200")
   == :watch(Watch { name: "a", width: 200, speed: 1 })
 
+expect parse_opening("WATCH a after=0") == :watch(Watch { name: "a", after: 0 })
+expect parse_opening(each("WATCH a after=-1", "WATCH a after=", "START after=0")) fails :bad_setting
+
 test "a home has to give a name, and only its own settings" {
   rest = each("", "a_b", "width=14", "a width=201", "a speed=0", "a wait=0", "a name=a", "a b")
   expect parse_opening("WATCH {rest}") fails :bad_setting

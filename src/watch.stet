@@ -16,7 +16,8 @@ fn serve_home(edit connection: Connection, watch: Watch) -> Text {
   }
 
   var viewer = Viewer { service_id: seat.service_id, home: Home(terms, seat.joined_at) }
-  while viewer.skip_batch(seat.missed_count) { let_others_run() }
+  while viewer.skip_batch(watch.after, seat.missed_count) { let_others_run() }
+  if watch.after is some(number) and viewer.home.last_number() < number { fail Problem.bad_setting }
 
   // A home may be as quiet and as slow as it likes.
   connection.idle_timeout = forever
@@ -26,10 +27,16 @@ fn serve_home(edit connection: Connection, watch: Watch) -> Text {
   if viewer.status().ending == :done { protocol.done_line } else { protocol.error_line(:cut_off) }
 }
 
-// Passes over some of the captions that came before the home joined. Returns false if that was all.
-fn Viewer.skip_batch(edit self, missed_count: Size) -> Bool {
+// Passes over some of the captions that come before the home's first. Returns false if that was all
+// of them, or all that there are.
+fn Viewer.skip_batch(edit self, after: Int?, missed_count: Size) -> Bool {
   for _ in 0..batch_size {
-    if @home.is_empty() and @home.loaded_count >= missed_count { return false }
+    is_at_first = match after {
+      some(number) => @home.last_number() >= number
+      none => @home.is_empty() and @home.loaded_count >= missed_count
+    }
+
+    if is_at_first { return false }
     @refill()
     if @home.is_empty() { return false }
     @home.skip()

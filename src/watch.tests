@@ -110,3 +110,61 @@ test "a service has room for 100 homes at once" with scenarios {
     expect refusal("WATCH grace") == ["ERR busy"]
   })
 }
+
+// ## Joining late, and coming back
+
+fn time_of(caption: Str) -> Int {
+  caption.words().list()[2].to_int() else panic("a caption's time is a number")
+}
+
+test "a late home begins with the next caption, or after the number that it gives" with scenarios {
+  with_typist(typist => {
+    typist.say(greeting)
+    for caption in greeting_captions { expect typist.next_line() == caption }
+
+    var first = Client.ready("WATCH grace width=14")
+    var second = Client.ready("WATCH grace width=14 after=2")
+    expect refusal("WATCH grace width=14 after=4") == ["ERR bad-setting"]
+    [caption] = second.lines_within(100ms) else panic("one caption comes at once")
+    expect caption == "CAPTION 3 {time_of(caption)} typed first hymn."
+    expect 3000 <= time_of(caption) < 3200
+
+    typist.say("TYPE 60000  Amen.\nEND")
+    expect first.rest() == ["CAPTION 4 61500 typed Amen.", "DONE"]
+    expect second.rest() == ["CAPTION 4 61500 typed Amen.", "DONE"]
+  })
+}
+
+test "after=0 gives the whole service, from the clock when the home joined" with scenarios {
+  with_typist(typist => {
+    expect refusal("WATCH grace after=1") == ["ERR bad-setting"]
+    typist.say(greeting)
+    wait(20s)
+    expect refusal("WATCH grace after=3") == ["ERR bad-setting"]
+    var up_to_date = Client.ready("WATCH grace after=2"), home = Client.ready("WATCH grace after=0")
+    typist.say("END")
+    lines = home.rest()
+    at = time_of(lines[1])
+    expect 19_900 < at < 20_200
+    expect lines == [
+      "BEHIND {at}",
+      "CAPTION 1 {at} typed Please stand.",
+      "BEHIND {at + 1500}",
+      "CAPTION 2 {at + 1500} typed We sing the first hymn.",
+      "DONE",
+    ]
+    expect up_to_date.rest() == ["DONE"]
+  })
+}
+
+test "a home is numbered rightly however many captions it has missed" with scenarios {
+  count = each(31, 32, 33, 500)
+  with_typist(typist => {
+    typist.say("TYPE 0 {"Hosanna Amen. ".repeat(count / 2)}")
+    typist.say("TYPE 0 {"Hosanna Amen. ".repeat(count - count / 2)}\nENTER 10000000")
+    expect typist.lines_within(1s).count(line => line.starts_with("CAPTION")) == count
+    var home = Client.ready("WATCH grace width=10")
+    typist.say("TYPE 20000000 Go.\nEND")
+    expect home.rest() == ["CAPTION {count * 2 + 1} 20001500 typed Go.", "DONE"]
+  })
+}
