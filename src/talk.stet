@@ -90,7 +90,7 @@ fn Service.run(edit self, edit connection: Connection) {
     if @has_ended and @captioner.next_look is none { return }
 
     connection.mark_idle()
-    if connection.buffered().has('\n') or connection.buffered_size() > protocol.max_line_size + 1 {
+    if has_line(connection) {
       command = protocol.parse_command(read_line(edit connection)) else fail Problem.bad_line
       @obey(edit connection, command)
       heard_at = Clock.monotonic()
@@ -235,6 +235,11 @@ fn wait_until_safe_to_close(socket: net.Conn) {
 
 fn max_stall() -> Duration {
   if listener.is_draining() { max_stall_at_shutdown } else { max_silence }
+}
+
+// Whether a whole line has arrived, or too much for one.
+fn has_line(connection: Connection) -> Bool {
+  connection.buffered().has('\n') or connection.buffered_size() > protocol.max_line_size + 1
 }
 
 // A byte that isn't UTF-8 becomes U+FFFD, so that the words around it are kept.

@@ -2,8 +2,13 @@
 part of talk
 
 const batch_size = 64  // A home that has many captions to get through gives way after this many.
+const reset_check_interval = 500ms
 
-type Viewer { service_id: Int, home: Home }
+type Viewer {
+  service_id: Int,
+  home: Home,
+  has_closed: Bool = false,  // It has closed its sending side, so its captions needn't wait.
+}
 
 // Fails with a Problem if the home can't watch. Otherwise it sends all but the last line, and
 // returns that, so that its place is free by the time the home reads it.
@@ -23,7 +28,11 @@ fn serve_home(edit connection: Connection, watch: Watch) -> Text {
   connection.idle_timeout = forever
   connection.write_timeout = forever
   send(edit connection, protocol.ready_line(terms))
-  viewer.run(edit connection)
+  viewer.run(edit connection) catch Problem(problem) {
+    viewer.send_waiting_captions(edit connection)
+    return protocol.error_line(problem)
+  }
+
   if viewer.status().ending == :done { protocol.done_line } else { protocol.error_line(:cut_off) }
 }
 
@@ -49,10 +58,23 @@ fn Viewer.skip_batch(edit self, after: Int?, missed_count: Size) -> Bool {
 fn Viewer.run(edit self, edit connection: Connection) {
   loop {
     status = @status()
-    if @send_batch(edit connection, until: status.time) { continue }
+    if @send_batch(edit connection, until: if @has_closed { none } else { status.time }) {
+      continue
+    }
+
     if @home.is_empty() and status.ending is not none { return }
-    @wait_for_turn(edit connection, status)
+
+    connection.mark_idle()
+    if @has_closed {
+      @wait_for_news(edit connection, status)
+    } else {
+      @wait_for_turn(edit connection, status)
+    }
   }
+}
+
+fn Viewer.send_waiting_captions(edit self, edit connection: Connection) {
+  while @send_batch(edit connection, until: none) {}
 }
 
 // Sends some of the captions that are due by `until`, or with none, of all that are known. If there
@@ -72,8 +94,8 @@ fn Viewer.send_batch(edit self, edit connection: Connection, until: Duration?) -
   true
 }
 
-// Waits until a caption may be due, or the feed has changed.
-fn Viewer.wait_for_turn(self, edit connection: Connection, status: Status) {
+// Waits until a caption may be due, the feed has changed or the home has sent something.
+fn Viewer.wait_for_turn(edit self, edit connection: Connection, status: Status) {
   timeout = if status.is_clock_running and @home.next_at() is some(at) {
     at - status.time
   } else {
@@ -84,7 +106,24 @@ fn Viewer.wait_for_turn(self, edit connection: Connection, status: Status) {
     directory.changes_to(@service_id),
     timeout,
     () => @has_news(status),
+  ) catch :closed {
+    if connection.buffered_size() > 0 { fail Problem.bad_line }
+    @has_closed = true
+    return
+  }
+
+  if has_line(connection) { fail Problem.bad_line }
+}
+
+// A home that has closed may have gone altogether. If so, its next caption brings a reset, which no
+// wait would notice, and then it mustn't keep its place.
+fn Viewer.wait_for_news(self, edit connection: Connection, status: Status) {
+  _ = connection.wait_for(
+    directory.changes_to(@service_id),
+    reset_check_interval,
+    () => @has_news(status),
   )
+  if Net.peek(connection.socket) is :broken { fail EndReason.aborted }
 }
 
 fn Viewer.refill(edit self) {

@@ -168,3 +168,72 @@ test "a home is numbered rightly however many captions it has missed" with scena
     expect home.rest() == ["CAPTION {count * 2 + 1} 20001500 typed Go.", "DONE"]
   })
 }
+
+// ## What a home sends
+
+test "a home that closes its sending side gets each caption as soon as it's known" with scenarios {
+  with_typist(typist => {
+    var home = Client.ready("WATCH grace speed=1")
+    home.stop_sending()
+    typist.say(greeting)
+    expect home.lines_within(1400ms) == []
+    expect home.lines_within(2s) == [
+      "CAPTION 1 1500 typed Please stand.",
+      "BEHIND 14500",
+      "CAPTION 2 14500 typed We sing the first hymn.",
+    ]
+    typist.say("TYPE 60000  Amen.\nEND")
+    expect home.rest() == ["CAUGHT-UP", "CAPTION 3 61500 typed Amen.", "DONE"]
+    expect typist.rest() == greeting_captions + ["CAPTION 3 61500 typed Amen.", "DONE"]
+  })
+}
+
+test "a home can't type" with scenarios {
+  with_typist(typist => {
+    var home = Client.ready("WATCH grace"), neighbor = Client.ready("WATCH grace")
+    home.say("TYPE 0 Hello.")
+    expect home.rest() == ["ERR bad-line"]
+    typist.say("END")
+    expect typist.rest() == ["DONE"] and neighbor.rest() == ["DONE"]
+  })
+}
+
+test "any further line ends a home, after its waiting captions" with scenarios {
+  (sent, then_closes) =
+    each(("END\n", false), ("\n", false), ("x".repeat(5000), false), ("EN", true))
+  with_typist(typist => {
+    var home = Client.ready("WATCH grace speed=1")
+    typist.say(greeting)
+    expect home.lines_within(5s) == [greeting_captions[0]]
+    home.socket.add(sent.bytes)
+    if then_closes { home.stop_sending() }
+    expect home.lines_within(1s)
+      == ["BEHIND 14500", "CAPTION 2 14500 typed We sing the first hymn.", "ERR bad-line"]
+  })
+}
+
+test "silence never ends a home, even within a line" with scenarios {
+  sent = each("", "TY")
+  with_typist(typist => {
+    var home = Client.ready("WATCH grace")
+    home.socket.add(sent.bytes)
+    for _ in 0..3 {
+      wait(3h)
+      typist.say("HYMN")
+    }
+
+    typist.say("{greeting}\nEND")
+    expect home.rest() == greeting_captions + ["DONE"]
+  })
+}
+
+// The simulated network shows no reset after a close until a write fails. So test/run.stet checks
+// that one caption is enough.
+test "homes that have closed altogether give up their places once captions come" with scenarios {
+  with_typist(typist => {
+    for _ in 0..100 { Net.close(Client.ready("WATCH grace").socket) }
+    typist.say(greeting)
+    wait(4s)
+    _homes = List.filled_by(100, _ => Client.ready("WATCH grace"))
+  })
+}

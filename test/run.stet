@@ -17,6 +17,7 @@ fn main() {
   check_largest_book(port)
   check_many_services(port)
   check_costly_neighbor(port)
+  check_departed_homes(port)
 
   if exec.stop(server, :term, 10s) is not :exited(0) { panic("the server didn't stop cleanly") }
 
@@ -178,6 +179,23 @@ fn check_largest_shutdown(take server: exec.Child, port: net.Port) {
     },
   )
   check(exit is :exited(0), "stopping after the most captions")
+}
+
+// Only a caption can show that these homes have closed altogether.
+fn check_departed_homes(port: net.Port) {
+  typist = begin(port, "START name=departed wait=0")
+  for _ in 0..100 { Net.close(begin(port, "WATCH departed")) }
+  typist.add("TYPE 0 Amen.\n".bytes)
+  _ = tasks.sleep(2s)
+  _homes = List.filled_by(100, _ => begin(port, "WATCH departed"))
+}
+
+// Connects, sends a first line and reads the READY that has to follow it.
+fn begin(port: net.Port, first_line: Str) -> net.Conn {
+  client = net.connect("127.0.0.1", port)
+  client.add("{first_line}\n".bytes)
+  check(client.next() is some(reply) and reply.starts_with("READY "), first_line)
+  client
 }
 
 // Sends a whole service and closes the sending side. Returns the lines that come after READY.
