@@ -54,6 +54,11 @@ pub fn Client.rest(edit self, pause: Duration = 0s) -> List<Text> {
   @lines_within(0s)
 }
 
+// Reads up to the close, for a test that's about another connection.
+pub fn Client.ignore_rest(self) {
+  while @socket.next() is not none {}
+}
+
 fn Client.receive(edit self, timeout: Duration) {
   outcome = tasks.limit_waits(timeout, () => Net.read(@socket, edit @unread, 64 << 10))
   expect outcome is :ok(_) | :closed | :timed_out

@@ -292,7 +292,7 @@ fn read_all(client: net.Conn, pause: Duration = 0s) -> List<Text> {
   bytes.utf8_lossy().lines().map(line => copy line)
 }
 
-fn captioned_words(lines: [Text]) -> List<Text> {
+pub fn captioned_words(lines: [Text]) -> List<Text> {
   lines
     .filter(line => line.starts_with("CAPTION "))
     .flat_map(line => line.words().list()[4..].map(word => word.lower_ascii()))
@@ -494,7 +494,7 @@ table Stage   | last_input: Str           | last_line: Str {
 type BacklogSize = Int where 1 <= it <= 4000  // The longest fill the network's buffers a few times.
 type ReaderPause = Duration where 0s <= it <= 2s
 
-fn typing_of(words: [Text]) -> Text {
+pub fn typing_of(words: [Text]) -> Text {
   words.chunks(500).map(chunk => "TYPE 0 {chunk.join(" ")} \n").join("")
 }
 

@@ -6,7 +6,7 @@ import tasks
 import server/listener { Connection, EndReason }
 import ./captioner { Captioner }
 import ./directory { Services }
-import ./feed { Status }
+import ./feed { Ending, Status }
 import ./home { Home }
 import ./protocol { Command, Problem, Start, Watch }
 import ./service_clock { ServiceClock }
@@ -196,6 +196,20 @@ inline fn shield(edit connection: Connection, work: fn(edit Connection) fails En
   tasks.uncanceled(forever, () => {
     work(edit connection)
     connection.flush()
+  })
+}
+
+// Takes steps until one returns false, even through a shutdown.
+inline fn keep_going(
+  edit connection: Connection,
+  step: fn(edit Connection) -> Bool fails EndReason,
+) {
+  while not listener.is_draining() {
+    if not step(edit connection) { return }
+  }
+
+  shield(edit connection, shielded => {
+    while step(edit shielded) {}
   })
 }
 

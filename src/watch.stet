@@ -21,19 +21,28 @@ fn serve_home(edit connection: Connection, watch: Watch) -> Text {
   }
 
   var viewer = Viewer { service_id: seat.service_id, home: Home(terms, seat.joined_at) }
-  while viewer.skip_batch(watch.after, seat.missed_count) { let_others_run() }
+  keep_going(edit connection, _ => viewer.skip_batch(watch.after, seat.missed_count))
   if watch.after is some(number) and viewer.home.last_number() < number { fail Problem.bad_setting }
 
   // A home may be as quiet and as slow as it likes.
   connection.idle_timeout = forever
   connection.write_timeout = forever
   send(edit connection, protocol.ready_line(terms))
-  viewer.run(edit connection) catch Problem(problem) {
-    viewer.send_waiting_captions(edit connection)
-    return protocol.error_line(problem)
+  ending = viewer.run(edit connection) catch e {
+    match e {
+      Problem(problem) => {
+        keep_going(edit connection, same => viewer.send_batch(edit same, until: none))
+        return protocol.error_line(problem)
+      }
+      EndReason(:draining) => {
+        shield(edit connection, shielded => viewer.send_all_that_remain(edit shielded))
+        return protocol.error_line(:shutting_down)
+      }
+      EndReason(reason) => fail reason
+    }
   }
 
-  if viewer.status().ending == :done { protocol.done_line } else { protocol.error_line(:cut_off) }
+  if ending is :done { protocol.done_line } else { protocol.error_line(:cut_off) }
 }
 
 // Passes over some of the captions that come before the home's first. Returns false if that was all
@@ -51,30 +60,38 @@ fn Viewer.skip_batch(edit self, after: Int?, missed_count: Size) -> Bool {
     @home.skip()
   }
 
+  let_others_run()
   true
 }
 
 // Returns once the service is over and the home has been sent its last caption.
-fn Viewer.run(edit self, edit connection: Connection) {
-  loop {
+fn Viewer.run(edit self, edit connection: Connection) -> Ending {
+  while not listener.is_draining() {
     status = @status()
-    if @send_batch(edit connection, until: if @has_closed { none } else { status.time }) {
-      continue
-    }
-
-    if @home.is_empty() and status.ending is not none { return }
-
-    connection.mark_idle()
-    if @has_closed {
+    until: Duration? = if @has_closed { none } else { status.time }
+    if @send_batch(edit connection, until) {
+      // It may have sent something while it was being written to.
+      if not @has_closed { @listen(edit connection, @status(), timeout: 0s) }
+    } else if @home.is_empty() and status.ending is some(ending) {
+      return ending
+    } else if @has_closed {
       @wait_for_news(edit connection, status)
     } else {
-      @wait_for_turn(edit connection, status)
+      @listen(edit connection, status, timeout: @time_to_next_caption(status))
     }
   }
+
+  fail EndReason.draining
 }
 
-fn Viewer.send_waiting_captions(edit self, edit connection: Connection) {
-  while @send_batch(edit connection, until: none) {}
+// At a shutdown, the typist's last words may not have been captioned yet.
+fn Viewer.send_all_that_remain(edit self, edit connection: Connection) {
+  loop {
+    status = @status()
+    if @send_batch(edit connection, until: none) { continue }
+    if status.ending is not none { return }
+    _ = directory.changes_to(@service_id).wait_until(forever, () => @has_news(status))
+  }
 }
 
 // Sends some of the captions that are due by `until`, or with none, of all that are known. If there
@@ -94,14 +111,14 @@ fn Viewer.send_batch(edit self, edit connection: Connection, until: Duration?) -
   true
 }
 
-// Waits until a caption may be due, the feed has changed or the home has sent something.
-fn Viewer.wait_for_turn(edit self, edit connection: Connection, status: Status) {
-  timeout = if status.is_clock_running and @home.next_at() is some(at) {
-    at - status.time
-  } else {
-    forever
-  }
+fn Viewer.time_to_next_caption(self, status: Status) -> Duration {
+  at = @home.next_at() else return forever
+  if status.is_clock_running { at - status.time } else { forever }
+}
 
+// Waits until the feed has changed, or the home has sent something.
+fn Viewer.listen(edit self, edit connection: Connection, status: Status, timeout: Duration) {
+  connection.mark_idle()
   _ = connection.wait_for_more_input_or(
     directory.changes_to(@service_id),
     timeout,

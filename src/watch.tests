@@ -1,7 +1,7 @@
 // These tests run the real main on a simulated network and clock, with a typist and its homes.
-import server/scenarios { wait }
+import server/scenarios { checkpoint, send_sigterm, wait }
 import ./client { Client, refusal }
-import ./main { with_server }
+import ./main { captioned_words, typing_of, with_server }
 
 const greeting = "TYPE 0 Please stand. We sing the first hymn."
 
@@ -212,6 +212,18 @@ test "any further line ends a home, after its waiting captions" with scenarios {
   })
 }
 
+test "a line ends a home that sent it while it was too busy to read" with scenarios {
+  with_typist(typist => {
+    words = List.filled_by(4000, index => "{index}.")
+    var home = Client.ready("WATCH grace")
+    typist.say("{typing_of(words)}ENTER 100000000\nEND")
+    typist.ignore_rest()
+    home.say("OOPS")
+    lines = home.rest()
+    expect captioned_words(lines) == words and lines.last() == "ERR bad-line"
+  })
+}
+
 test "silence never ends a home, even within a line" with scenarios {
   sent = each("", "TY")
   with_typist(typist => {
@@ -235,5 +247,75 @@ test "homes that have closed altogether give up their places once captions come"
     typist.say(greeting)
     wait(4s)
     _homes = List.filled_by(100, _ => Client.ready("WATCH grace"))
+  })
+}
+
+// ## A shutdown
+
+test "a shutdown sends a home its remaining captions at once, with the last words" with scenarios {
+  (has_closed, typist_ending) = (each(false, true), each("HYMN", "END", "OOPS"))
+  with_typist(typist => {
+    var home = Client.ready("WATCH grace speed=1")
+    if has_closed { home.stop_sending() }
+    typist.say("{greeting}\n{typist_ending}")
+    wait(200ms)
+    since = checkpoint()
+    send_sigterm()
+    expect since.exit_codes() == [0] and checkpoint().at - since.at < 1500
+
+    // A home that has closed has already had all of a service that was cut short.
+    is_over = has_closed and typist_ending == "OOPS"
+    expect home.rest() == [
+      "CAPTION 1 1500 typed Please stand.",
+      "BEHIND 14500",
+      "CAPTION 2 14500 typed We sing the first hymn.",
+      if is_over { "ERR cut-off" } else { "ERR shutting-down" },
+    ]
+  })
+}
+
+type BacklogSize = Int where 1 <= it <= 4000  // The longest fill the network's buffers a few times.
+type ReaderPause = Duration where 0s <= it <= 2s
+
+// What a home did last, before the server was told to stop.
+table Stage   | last_input: Str | last_line: Str {
+  resting     | ""              | "ERR shutting-down"
+  within_line | "TY"            | "ERR shutting-down"
+  closed      | ""              | "ERR shutting-down"
+  refused     | "OOPS\n"        | "ERR bad-line"
+}
+
+test "a shutdown sends any backlog to a home that keeps reading" (
+  size: BacklogSize,
+  pause: ReaderPause,
+  stage: Stage,
+  is_due: Bool,
+) with scenarios {
+  with_server(() => {
+    words = List.filled_by(size, index => "{index}.")
+    var typist = Client.ready("START name=grace wait=10000"), home = Client.ready("WATCH grace")
+    typist.say("{typing_of(words)}ENTER {if is_due { 100_000_000 } else { 0 }}")
+    _ = typist.lines_within(1s)
+    home.socket.add(stage.last_input.bytes)
+    if stage is :closed { home.stop_sending() }
+    wait(1s)
+
+    (lines, _, _) =
+      tasks.all(() => home.rest(pause), () => typist.ignore_rest(), () => send_sigterm())
+    expect captioned_words(lines) == if stage is :refused and not is_due { [] } else { words }
+    expect lines.filter(line => line.starts_with("ERR ")).size == 1
+    expect lines.last() == stage.last_line
+  })
+}
+
+test "a home that has stopped reading doesn't hold up a shutdown" (size: BacklogSize, is_due: Bool)
+    with scenarios {
+  with_typist(typist => {
+    _home = Client.ready("WATCH grace")
+    typist.say("{typing_of(List.filled(size, "Go."))}ENTER {if is_due { 100_000_000 } else { 0 }}")
+    _ = typist.lines_within(1s)
+    since = checkpoint()
+    _ = tasks.all(() => typist.rest(), () => send_sigterm())
+    expect since.exit_codes() == [0] and checkpoint().at - since.at <= 4000
   })
 }
