@@ -8,6 +8,7 @@ import ./captioner { Captioner }
 import ./directory { Services }
 import ./feed { Ending, Status }
 import ./home { Home }
+import ./pacer { Caption }
 import ./protocol { Command, Problem, Start, Watch }
 import ./service_clock { ServiceClock }
 import ./terms { Terms }
@@ -36,6 +37,8 @@ type Service {
   keystroke_count: Size = 0,
   prepared_size: Size = 0,
   has_ended: Bool = false,
+  sent_count: Int = 0,     // how many captions the typist has been sent
+  is_muted: Bool = false,  // Its captions go only to the homes.
 }
 
 pub fn handle_connection(edit connection: Connection) {
@@ -62,11 +65,14 @@ fn serve_typist(edit connection: Connection, start: Start) -> Text {
 
   var problem: Problem? = none
   service.run(edit connection) catch e {
-    if e is EndReason(:aborted) { fail EndReason.aborted }
+    if e is EndReason(:aborted) {
+      service.finish_without_typist(edit connection)
+      fail EndReason.aborted
+    }
 
     // However the service is cut short, what was typed is sent. It can't wait for the reader now,
     // but each caption still says when to show it.
-    service.send_captions(edit connection, until: none)
+    service.send_last_captions(edit connection)
     problem = match e {
       Problem(known) => known
       // Anything that's left is a line that was cut off.
@@ -87,6 +93,7 @@ fn Service.run(edit self, edit connection: Connection) {
   var heard_at = Clock.monotonic()
   loop {
     @send_captions(edit connection, until: @clock.time())
+    if @is_muted { fail EndReason.aborted }
     if @has_ended and @captioner.next_look is none { return }
 
     connection.mark_idle()
@@ -111,9 +118,12 @@ fn Service.wait_for_input(
   now = Clock.monotonic()
   timeout = if @captioner.next_look is some(at) { at - @clock.time() } else { give_up_at - now }
   @share_clock(running_since: now)
-  event = connection.wait_for_more_input_or(never_woken, timeout, () => false)
-  @clock.run_for(Clock.monotonic() - now)
-  @share_clock(running_since: none)
+  event = connection.wait_for_more_input_or(never_woken, timeout, () => false) catch reason {
+    @stop_clock(running_since: now)
+    fail reason
+  }
+
+  @stop_clock(running_since: now)
   if event is :timed_out and @captioner.next_look is none { fail EndReason.idle }
   event is :input
 }
@@ -169,10 +179,74 @@ fn Service.look(edit self, edit connection: Connection, at: Duration) {
 
   if @captioner.next_caption(at) is some(caption) {
     if @feed_id is some(id) { Services.add_caption(id, caption) }
-    write(edit connection, protocol.caption_lines(caption))
+    @send_caption(edit connection, caption) catch reason {
+      // The homes still need the keys in hand.
+      if @feed_id is none { fail reason }
+      @is_muted = true
+    }
   }
 
   give_way()
+}
+
+fn Service.send_caption(edit self, edit connection: Connection, caption: Caption) {
+  if @is_muted { return }
+  write(edit connection, protocol.caption_lines(caption))
+  @sent_count += 1
+}
+
+// The homes get these first, so that they needn't wait for the typist to read them.
+fn Service.send_last_captions(edit self, edit connection: Connection) {
+  claim if succeeds { @captioner.has_captioned_everything() }
+
+  id = @feed_id else return @send_captions(edit connection, until: none)
+  @caption_rest_for_homes(edit connection)
+  @is_muted = false
+  keep_going(edit connection, same => {
+    @send_caption(edit same, Services.caption(id, @sent_count) else return false)
+    give_way()
+    true
+  })
+}
+
+fn Service.finish_without_typist(edit self, edit connection: Connection) {
+  if @feed_id is none { return }
+
+  @is_muted = true
+  @obey_unread_lines(edit connection) catch _ {}  // There's nobody to tell why it stopped.
+  @caption_rest_for_homes(edit connection)
+}
+
+// A broken connection refuses to read lines, even those that had already arrived.
+fn Service.obey_unread_lines(edit self, edit connection: Connection) {
+  var unread = copy connection.buffered()
+  while tasks.yield_now() {
+    end = unread.find('\n') else {
+      if unread.size > protocol.max_line_size + 1 { fail Problem.too_long }
+      outcome = Net.read_some(connection.socket, edit unread, protocol.max_line_size)
+      if outcome is :ok(size) and size > 0 { continue }
+      return
+    }
+
+    line = unread[..end].strip_suffix("\r") else unread[..end]
+    if line.size > protocol.max_line_size { fail Problem.too_long }
+    @obey(edit connection, protocol.parse_command(line.utf8_lossy()) else fail Problem.bad_line)
+    unread.remove_range(0, end + 1)
+  }
+}
+
+fn Service.caption_rest_for_homes(edit self, edit connection: Connection) {
+  claim if succeeds { @captioner.has_captioned_everything() }
+
+  @is_muted = true
+  @share_clock(running_since: Clock.monotonic())
+  @send_captions(edit connection, until: none)
+  @finish_feed()
+}
+
+fn Service.stop_clock(edit self, running_since: MonotonicTime) {
+  @clock.run_for(Clock.monotonic() - running_since)
+  @share_clock(running_since: none)
 }
 
 fn Service.share_clock(self, running_since: MonotonicTime?) {

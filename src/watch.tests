@@ -250,6 +250,97 @@ test "homes that have closed altogether give up their places once captions come"
   })
 }
 
+// ## However the typist's connection ends
+
+table Exit      | last_input: Str | last_line: Str {
+  end           | "END\n"         | "DONE"
+  closed        | ""              | "ERR cut-off"
+  closed_at_end | "END\n"         | "DONE"
+  reset         | ""              | "ERR cut-off"
+  reset_at_end  | "END\n"         | "DONE"
+  cut_off       | "TYPE"          | "ERR cut-off"
+  bad_line      | "OOPS\n"        | "ERR cut-off"
+  after_end     | "END\nEND\n"    | "DONE"
+}
+
+fn Client.leave(self, exit: Exit) {
+  @socket.add(exit.last_input.bytes)
+  _ = tasks.sleep(10ms)
+  if exit is :closed | :closed_at_end | :cut_off { @stop_sending() }
+  if exit is :reset | :reset_at_end { @reset() }
+}
+
+test "however the typist leaves, the clock runs on and a home reads the rest at its own pace"
+    with scenarios {
+  (exit, delay) = (each(Exit.all), each(0s, 1s, 2900ms))
+  with_typist(typist => {
+    var home = Client.ready("WATCH grace speed=4")
+    began = Clock.monotonic()
+    typist.say(greeting)
+    _ = tasks.sleep(delay)
+    typist.leave(exit)
+    expect home.rest()
+      == [greeting_captions[0], "CAPTION 2 4750 typed We sing the first hymn.", exit.last_line]
+    expect 4750ms <= Clock.monotonic() - began < 4900ms
+    _successor = Client.ready("START name=grace")
+  })
+}
+
+test "a typist's long silence isn't taken off the clock when it leaves" with scenarios {
+  exit = each(Exit.all)
+  with_typist(typist => {
+    var home = Client.ready("WATCH grace speed=1")
+    began = Clock.monotonic()
+    typist.say(greeting)
+    _ = tasks.sleep(10s)
+    typist.leave(exit)
+    expect home.rest().size == 4
+    expect 14.5s <= Clock.monotonic() - began < 14.7s
+  })
+}
+
+test "a typist who is silent for four hours cuts its homes off" with scenarios {
+  with_typist(_ => {
+    var home = Client.ready("WATCH grace")
+    wait(4h + 1s)
+    expect home.rest() == ["ERR cut-off"]
+  })
+}
+
+test "a home gets the words that had arrived when a write to the typist failed" with scenarios {
+  with_typist(typist => {
+    words = List.filled_by(4000, index => "{index}.")
+    var home = Client.ready("WATCH grace")
+    home.stop_sending()
+
+    // The server is stuck on the captions that come before "Go.", until it gives up on the typist.
+    typist.say("{typing_of(words)}TYPE 100000000 Go. \nTYPE 100000000 Amen.\r")
+    wait(1s)
+    typist.say("TYPE 100000000  Bye.\nEND")
+    wait(5h)
+    lines = home.rest()
+    expect captioned_words(lines) == words + ["go.", "amen.", "bye."] and lines.last() == "DONE"
+  })
+}
+
+test "homes don't wait for a typist to read its last captions, but its name does" with scenarios {
+  with_typist(typist => {
+    words = List.filled_by(4000, index => "{index}.")
+    var home = Client.ready("WATCH grace")
+    home.stop_sending()
+    typist.say("{typing_of(words)}OOPS")
+    lines = home.lines_within(2s)
+    expect captioned_words(lines) == words and lines.last() == "ERR cut-off"
+    expect refusal("START name=grace") == ["ERR name-taken"]
+
+    var latecomer = Client.ready("WATCH grace")
+    expect captioned_words(latecomer.lines_within(2s)).size == 1
+
+    expect typist.rest() == lines[..lines.size - 1] + ["ERR bad-line"]
+    expect refusal("WATCH grace") == ["ERR no-service"]
+  })
+}
+
 // ## A shutdown
 
 test "a shutdown sends a home its remaining captions at once, with the last words" with scenarios {
@@ -317,5 +408,19 @@ test "a home that has stopped reading doesn't hold up a shutdown" (size: Backlog
     since = checkpoint()
     _ = tasks.all(() => typist.rest(), () => send_sigterm())
     expect since.exit_codes() == [0] and checkpoint().at - since.at <= 4000
+  })
+}
+
+test "a typist that has stopped reading keeps no words from a home at a shutdown" with scenarios {
+  last_input = each("HYMN", "ENTER 100000000", "OOPS")
+  with_typist(typist => {
+    words = List.filled_by(4000, index => "{index}.")
+    var home = Client.ready("WATCH grace speed=1")
+    typist.say("{typing_of(words)}{last_input}")
+    wait(1s)
+    since = checkpoint()
+    (lines, _) = tasks.all(() => home.rest(), () => send_sigterm())
+    expect captioned_words(lines) == words and lines.last() == "ERR shutting-down"
+    expect since.exit_codes() == [0] and checkpoint().at - since.at <= 5000
   })
 }
