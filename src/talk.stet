@@ -117,13 +117,16 @@ fn Service.wait_for_input(
   connection.flush()  // The wait would do this, but the clock mustn't run while the program reads.
   now = Clock.monotonic()
   timeout = if @captioner.next_look is some(at) { at - @clock.time() } else { give_up_at - now }
-  @share_clock(running_since: now)
+
+  // Input that has already arrived is no wait, even if busy homes get their turns first.
+  running_since: MonotonicTime? = if Net.peek(connection.socket) is :quiet { now } else { none }
+  @share_clock(running_since)
   event = connection.wait_for_more_input_or(never_woken, timeout, () => false) catch reason {
-    @stop_clock(running_since: now)
+    @stop_clock(running_since)
     fail reason
   }
 
-  @stop_clock(running_since: now)
+  @stop_clock(running_since)
   if event is :timed_out and @captioner.next_look is none { fail EndReason.idle }
   event is :input
 }
@@ -244,8 +247,8 @@ fn Service.caption_rest_for_homes(edit self, edit connection: Connection) {
   @finish_feed()
 }
 
-fn Service.stop_clock(edit self, running_since: MonotonicTime) {
-  @clock.run_for(Clock.monotonic() - running_since)
+fn Service.stop_clock(edit self, running_since: MonotonicTime?) {
+  if running_since is some(since) { @clock.run_for(Clock.monotonic() - since) }
   @share_clock(running_since: none)
 }
 

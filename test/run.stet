@@ -18,6 +18,7 @@ fn main() {
   check_many_services(port)
   check_costly_neighbor(port)
   check_departed_homes(port)
+  check_busy_homes(port)
 
   if exec.stop(server, :term, 10s) is not :exited(0) { panic("the server didn't stop cleanly") }
 
@@ -188,6 +189,29 @@ fn check_departed_homes(port: net.Port) {
   typist.add("TYPE 0 Amen.\n".bytes)
   _ = tasks.sleep(2s)
   _homes = List.filled_by(100, _ => begin(port, "WATCH departed"))
+}
+
+// Each sentence takes three lines, so its caption is late if the clock runs between two of them.
+fn check_busy_homes(port: net.Port) {
+  count = 20_000
+  typist = begin(port, "START name=busy")
+  homes = List.filled_by(100, _ => begin(port, "WATCH busy width=10"))
+  recording =
+    List.filled_by(count, i => ["Go", " on", ". "].map(keys => "TYPE {i * 5000} {keys}\n").join(""))
+  expected = List.filled_by(count, i => "CAPTION {i + 1} {i * 5000 + 1500} typed Go on.") + ["DONE"]
+  (lines, _, sizes) = tasks.all(
+    () => read_all(typist),
+    () => typist.add("{recording.join("")}END\n".bytes),
+    () => tasks.map(homes, home => count_bytes(home)),
+  )
+  check(lines == expected, "a typist beside busy homes")
+  check(sizes.all(size => size == expected.sum(line => line.size + 1)), "busy homes")
+}
+
+fn count_bytes(client: net.Conn) -> Int {
+  var count = 0
+  while client.next() is some(piece) { count += piece.size }
+  count
 }
 
 // Connects, sends a first line and reads the READY that has to follow it.
