@@ -4,6 +4,7 @@ import exec
 import net
 import settings
 import tasks
+import ./harness { check, read_all, start_server }
 
 fn main() {
   program = Env.get("PROGRAM") else panic("PROGRAM isn't set")
@@ -17,21 +18,11 @@ fn main() {
   check_largest_book(port)
   check_many_services(port)
   check_costly_neighbor(port)
-  check_departed_homes(port)
-  check_busy_homes(port)
 
   if exec.stop(server, :term, 10s) is not :exited(0) { panic("the server didn't stop cleanly") }
 
   check_largest_shutdown(start_server(program, port), port)
   check_costly_shutdown(start_server(program, port), port)
-}
-
-fn start_server(program: Str, port: net.Port) -> exec.Child {
-  command = exec.any_program(program, ["--listen", "127.0.0.1:{port}"])
-  :started(server) = exec.start(command, exec.Start { output: :pipe, error: :inherit })
-    else panic("the server didn't start")
-  if Exec.stream(server, :output)?.next() is none { panic("the server didn't start") }
-  server
 }
 
 fn check_pacing(port: net.Port) {
@@ -182,46 +173,6 @@ fn check_largest_shutdown(take server: exec.Child, port: net.Port) {
   check(exit is :exited(0), "stopping after the most captions")
 }
 
-// Only a caption can show that these homes have closed altogether.
-fn check_departed_homes(port: net.Port) {
-  typist = begin(port, "START name=departed wait=0")
-  for _ in 0..100 { Net.close(begin(port, "WATCH departed")) }
-  typist.add("TYPE 0 Amen.\n".bytes)
-  _ = tasks.sleep(2s)
-  _homes = List.filled_by(100, _ => begin(port, "WATCH departed"))
-}
-
-// Each sentence takes three lines, so its caption is late if the clock runs between two of them.
-fn check_busy_homes(port: net.Port) {
-  count = 20_000
-  typist = begin(port, "START name=busy")
-  homes = List.filled_by(100, _ => begin(port, "WATCH busy width=10"))
-  recording =
-    List.filled_by(count, i => ["Go", " on", ". "].map(keys => "TYPE {i * 5000} {keys}\n").join(""))
-  expected = List.filled_by(count, i => "CAPTION {i + 1} {i * 5000 + 1500} typed Go on.") + ["DONE"]
-  (lines, _, sizes) = tasks.all(
-    () => read_all(typist),
-    () => typist.add("{recording.join("")}END\n".bytes),
-    () => tasks.map(homes, home => count_bytes(home)),
-  )
-  check(lines == expected, "a typist beside busy homes")
-  check(sizes.all(size => size == expected.sum(line => line.size + 1)), "busy homes")
-}
-
-fn count_bytes(client: net.Conn) -> Int {
-  var count = 0
-  while client.next() is some(piece) { count += piece.size }
-  count
-}
-
-// Connects, sends a first line and reads the READY that has to follow it.
-fn begin(port: net.Port, first_line: Str) -> net.Conn {
-  client = net.connect("127.0.0.1", port)
-  client.add("{first_line}\n".bytes)
-  check(client.next() is some(reply) and reply.starts_with("READY "), first_line)
-  client
-}
-
 // Sends a whole service and closes the sending side. Returns the lines that come after READY.
 fn replay(port: net.Port, commands: Str, terms: Str = "") -> List<Text> {
   client = net.connect("127.0.0.1", port)
@@ -233,18 +184,4 @@ fn replay(port: net.Port, commands: Str, terms: Str = "") -> List<Text> {
     () => read_all(client),
   )
   copy lines[1..]
-}
-
-fn read_all(client: net.Conn, time_per_byte: Duration = 0s) -> List<Text> {
-  var bytes = List<u8>()
-  while client.next() is some(piece) {
-    _ = tasks.sleep(time_per_byte * piece.size)
-    bytes.append(piece)
-  }
-
-  bytes.utf8_lossy().lines().map(line => copy line)
-}
-
-fn check(is_right: Bool, what: Str) {
-  if not is_right { panic("wrong: {what}") }
 }

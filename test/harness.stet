@@ -1,0 +1,26 @@
+// What the scripts share.
+import exec
+import net
+import tasks
+
+pub fn start_server(program: Str, port: net.Port) -> exec.Child {
+  command = exec.any_program(program, ["--listen", "127.0.0.1:{port}"])
+  :started(server) = exec.start(command, exec.Start { output: :pipe, error: :inherit })
+    else panic("the server didn't start")
+  if Exec.stream(server, :output)?.next() is none { panic("the server didn't start") }
+  server
+}
+
+pub fn read_all(client: net.Conn, time_per_byte: Duration = 0s) -> List<Text> {
+  var bytes = List<u8>()
+  while client.next() is some(piece) {
+    _ = tasks.sleep(time_per_byte * piece.size)
+    bytes.append(piece)
+  }
+
+  bytes.utf8_lossy().lines().map(line => copy line)
+}
+
+pub fn check(is_right: Bool, what: Str) {
+  if not is_right { panic("wrong: {what}") }
+}
