@@ -75,6 +75,8 @@
   the whole line that would pass them.
 - When the server is full, a connection that hasn't sent START may lose its place to a newcomer. A
   service that's only silent keeps its place.
+- There's room for one service for each 80 MB of the server's memory, and the next START gets
+  `ERR busy`. Homes don't count toward that.
 
 ## Other rules for homes
 - A name that no service could have, as in `WATCH a_b`, is a bad setting.

@@ -39,12 +39,13 @@ data Listing { feed: Feed, has_typist: Bool = true, seats: Set<Int> = Set() }
 
 // An id is never used twice, so no home hears of a later service with the same name.
 pub type Directory {
+  max_services: Int,
   last_id: Int = 0,
   names: Map<Text, Int> = Map(),  // the id of each name's service
   listings: Map<Int, Listing> = Map(),
 }
 
-pub fn Directory.new() -> Directory { Directory {} }
+pub fn Directory.new(max_services: Int) -> Directory { Directory { max_services } }
 
 // What to wait on for a service's feed to change.
 pub fn changes_to(id: Int) -> tasks.Notify { feed_changed.derive(id) }
@@ -53,6 +54,7 @@ pub fn changes_to(id: Int) -> tasks.Notify { feed_changed.derive(id) }
 
 pub fn Directory.open(edit self, name: Text?, terms: Terms) -> Lease fails Problem {
   if name is some(wanted) and @names.has(wanted) { fail Problem.name_taken }
+  if @listings.count((_, listing) => listing.has_typist) >= @max_services { fail Problem.busy }
 
   @last_id += 1
   if name is some(wanted) { @names[wanted] = @last_id }

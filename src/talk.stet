@@ -15,10 +15,11 @@ import ./terms { Terms }
 
 const max_keystrokes = 500_000  // That's over thirteen hours at 120 words a minute.
 const max_prepared_lines = 5000
-const max_prepared_size = 500_000  // in bytes
-const max_silence = 4h             // The program may connect long before the service begins.
-const max_stall_at_shutdown = 3s   // A program that reads nothing for this long has stopped.
-const quiet_time = 500ms           // A typist who is still going presses a key sooner than this.
+const max_prepared_size = 500_000    // in bytes
+const max_silence = 4h               // The program may connect long before the service begins.
+const max_stall_at_shutdown = 3s     // A program that reads nothing for this long has stopped.
+const quiet_time = 500ms             // A typist who is still going presses a key sooner than this.
+const memory_per_service = 40 << 20  // measured, with the whole quota typed as one-letter words
 const never_woken = tasks.Notify.new()
 
 pub const options: listener.Options = listener.Options {
@@ -26,8 +27,17 @@ pub const options: listener.Options = listener.Options {
   write_timeout: max_silence,  // The network may take an hour to show a slow reader's progress.
   shutdown_timeout: 4s,
   files_per_connection: 0,
-  memory_per_connection: 40 << 20,  // measured, with the whole quota typed as one-letter words
+  // That's for a home. A typist also needs a place for a service.
+  memory_per_connection: 256 << 10,
   limits: tasks.Limits { cpu: :per_slice(10s), memory: 128 << 20 },
+}
+
+// How many services fit in this machine's memory.
+pub fn max_services() -> Int {
+  listener.Options {
+    ..options,
+    memory_per_connection: memory_per_service,
+  }.effective_max_connections()
 }
 
 type Service {

@@ -1,12 +1,14 @@
 // Silences may be long, so these check who gets a place when the server is full.
 import server/scenarios { wait, write_bytes }
 
-fn serve_only_two() -> u8 {
-  with Services = directory.Directory() {
+fn serve_only_two() -> u8 { serve(max_connections: 2, max_services: 2) }
+
+fn serve(max_connections: Int, max_services: Int) -> u8 {
+  with Services = directory.Directory(max_services) {
     _ = listener.serve(
       "127.0.0.1",
       scenarios.port,
-      listener.Options { ..options, max_connections: 2 },
+      listener.Options { ..options, max_connections },
       _ => {},
       connection => handle_connection(edit connection),
       send_goodbye,
@@ -42,4 +44,18 @@ test "a silent service keeps its place, and a newcomer is told that the server i
       expect exchange(name, after) == "CAPTION 1 1500 typed Amen.\n"
     }
   })
+}
+
+test "homes take no service's place, even once their own service has ended" with scenarios {
+  scenarios.run(
+    () => serve(max_connections: 10, max_services: 1),
+    () => {
+      expect exchange("typist", "START name=grace\n").starts_with("READY ")
+      expect exchange("home", "WATCH grace speed=1\n").starts_with("READY ")
+      expect exchange("early", "START\n") == "ERR busy\n"
+      expect exchange("typist", "TYPE 0 {"Go in peace. ".repeat(9)}\nOOPS\n")
+        .ends_with("ERR bad-line\n")
+      expect exchange("late", "START\n").starts_with("READY ")
+    },
+  )
 }

@@ -3,9 +3,13 @@ import exec
 import net
 import tasks
 
-pub fn start_server(program: Str, port: net.Port) -> exec.Child {
+pub fn start_server(
+  program: Str,
+  port: net.Port,
+  take settings: List<exec.EnvVar> = [],
+) -> exec.Child {
   command = exec.any_program(program, ["--listen", "127.0.0.1:{port}"])
-  :started(server) = exec.start(command, exec.Start { output: :pipe, error: :inherit })
+  :started(server) = exec.start(command, exec.Start { output: :pipe, error: :inherit, settings })
     else panic("the server didn't start")
   if Exec.stream(server, :output)?.next() is none { panic("the server didn't start") }
   server

@@ -9,7 +9,9 @@ import ./harness { check, read_all, start_server }
 fn main() {
   program = Env.get("PROGRAM") else panic("PROGRAM isn't set")
   port = settings.port("PORT") else panic("PORT isn't set")
-  server = start_server(program, port)
+
+  // This is only enough for six services, which mustn't limit their homes.
+  server = start_server(program, port, [exec.EnvVar { name: "STET_MEMORY", value: "512M" }])
 
   check_departed_homes(port)
   check_busy_homes(port)
