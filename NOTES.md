@@ -3,6 +3,9 @@
 ## Open questions
 - **Should a home that comes back be able to tell that the name now means a later service?** Here it
   can't. `WATCH` goes by the name alone, so `after=N` then counts the later service's captions.
+- **Should a named service have a quota of captions?** `after=0` needs them all kept, and repeating a
+  long prepared line can make millions. Here there's no quota. If the server's memory can't hold them,
+  that service's homes get those that were kept and `ERR cut-off`, despite rule 11. Its typist goes on.
 
 ## Rules that must always hold
 1. A caption that I've been shown never changes.

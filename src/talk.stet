@@ -3,6 +3,7 @@ part watch
 
 import net
 import tasks
+import server/config
 import server/listener { Connection, EndReason }
 import ./captioner { Captioner }
 import ./directory { Services }
@@ -20,6 +21,7 @@ const max_silence = 4h               // The program may connect long before the 
 const max_stall_at_shutdown = 3s     // A program that reads nothing for this long has stopped.
 const quiet_time = 500ms             // A typist who is still going presses a key sooner than this.
 const memory_per_service = 40 << 20  // measured, with the whole quota typed as one-letter words
+const memory_per_caption = 100       // in a feed, besides its text
 const never_woken = tasks.Notify.new()
 
 pub const options: listener.Options = listener.Options {
@@ -42,7 +44,8 @@ pub fn max_services() -> Int {
 
 type Service {
   captioner: Captioner,
-  feed_id: Int?,  // where it keeps its captions and its clock for homes, if it has a name
+  feed_id: Int?,       // where it keeps its captions and its clock for homes, if it has a name
+  feed_size: Int = 0,  // in bytes
   clock: ServiceClock = ServiceClock(),
   keystroke_count: Size = 0,
   prepared_size: Size = 0,
@@ -191,7 +194,7 @@ fn Service.look(edit self, edit connection: Connection, at: Duration) {
   }
 
   if @captioner.next_caption(at) is some(caption) {
-    if @feed_id is some(id) { Services.add_caption(id, caption) }
+    @keep_for_homes(caption)
     @send_caption(edit connection, caption) catch reason {
       // The homes still need the keys in hand.
       if @feed_id is none { fail reason }
@@ -200,6 +203,18 @@ fn Service.look(edit self, edit connection: Connection, at: Duration) {
   }
 
   give_way()
+}
+
+// No quota bounds a feed, since two keys can bring a long prepared line again. So a feed stops when
+// there's no room for it to double, which spares the smaller ones and its own typist.
+fn Service.keep_for_homes(edit self, caption: Caption) {
+  id = @feed_id else return
+  Services.add_caption(id, caption)
+  @feed_size += memory_per_caption + caption.text.size
+  if config.has_memory_for_growth(@feed_size * 2) { return }
+
+  Services.finish(id, :cut_off, Clock.monotonic())
+  @feed_id = none
 }
 
 fn Service.send_caption(edit self, edit connection: Connection, caption: Caption) {
@@ -212,14 +227,17 @@ fn Service.send_caption(edit self, edit connection: Connection, caption: Caption
 fn Service.send_last_captions(edit self, edit connection: Connection) {
   claim if succeeds { @captioner.has_captioned_everything() }
 
-  id = @feed_id else return @send_captions(edit connection, until: none)
-  @caption_rest_for_homes(edit connection)
-  @is_muted = false
-  keep_going(edit connection, same => {
-    @send_caption(edit same, Services.caption(id, @sent_count) else return false)
-    give_way()
-    true
-  })
+  if @feed_id is some(id) {
+    @caption_rest_for_homes(edit connection)
+    @is_muted = false
+    keep_going(edit connection, same => {
+      @send_caption(edit same, Services.caption(id, @sent_count) else return false)
+      give_way()
+      true
+    })
+  }
+
+  @send_captions(edit connection, until: none)
 }
 
 fn Service.finish_without_typist(edit self, edit connection: Connection) {
@@ -249,11 +267,16 @@ fn Service.obey_unread_lines(edit self, edit connection: Connection) {
 }
 
 fn Service.caption_rest_for_homes(edit self, edit connection: Connection) {
-  claim if succeeds { @captioner.has_captioned_everything() }
+  claim if succeeds { @feed_id is none or @captioner.has_captioned_everything() }
 
   @is_muted = true
   @share_clock(running_since: Clock.monotonic())
-  @send_captions(edit connection, until: none)
+  keep_going(edit connection, same => {
+    if @feed_id is none { return false }
+    @look(edit same, @captioner.next_look else return false)
+    true
+  })
+
   @finish_feed()
 }
 
@@ -268,7 +291,7 @@ fn Service.share_clock(self, running_since: MonotonicTime?) {
 
 // Tells the homes that there will be no more captions.
 fn Service.finish_feed(self) {
-  proved require @captioner.has_captioned_everything()
+  proved require @feed_id is none or @captioner.has_captioned_everything()
 
   id = @feed_id else return
   Services.finish(id, if @has_ended { :done } else { :cut_off }, Clock.monotonic())

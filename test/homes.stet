@@ -10,11 +10,13 @@ fn main() {
   program = Env.get("PROGRAM") else panic("PROGRAM isn't set")
   port = settings.port("PORT") else panic("PORT isn't set")
 
-  // This is only enough for six services, which mustn't limit their homes.
-  server = start_server(program, port, [exec.EnvVar { name: "STET_MEMORY", value: "512M" }])
+  // This is only enough for three services, which mustn't limit their homes.
+  server = start_server(program, port, [exec.EnvVar { name: "STET_MEMORY", value: "256M" }])
 
   check_departed_homes(port)
   check_busy_homes(port)
+  check_largest_backlog(port)
+  check_service_too_large_to_keep(port)
 
   check(exec.stop(server, :term, 10s) is :exited(0), "stopping")
 }
@@ -44,6 +46,41 @@ fn check_busy_homes(port: net.Port) {
   check(lines == expected, "a typist beside busy homes")
   check(sizes.all(size => size == expected.sum(line => line.size + 1)), "busy homes")
 }
+
+// The quota of keystrokes allows no more captions of typed text than this.
+fn check_largest_backlog(port: net.Port) {
+  typist = begin(port, "START name=largest")
+  home = begin(port, "WATCH largest width=10 speed=1")
+  Net.shutdown(home)
+  typist.add("{"TYPE 0 {". ".repeat(2000)}\n".repeat(125)}TYPE 1000000000 \n".bytes)
+  while typist.next() is some(piece) and not piece.contains("CAPTION 250000 ") {}
+
+  latecomer = begin(port, "WATCH largest after=250000")
+  typist.add("END\n".bytes)
+  check(read_all(latecomer) == ["DONE"], "coming back after the most captions")
+  lines = read_all(home)
+  check(count_captions(lines) == 250_000 and lines.last() == "DONE", "the largest backlog")
+}
+
+// Each time, two keys bring eleven captions.
+fn check_service_too_large_to_keep(port: net.Port) {
+  (neighbor, neighbor_home) = (begin(port, "START name=small"), begin(port, "WATCH small"))
+  typist = begin(port, "START name=huge width=10")
+  home = begin(port, "WATCH huge")
+  Net.shutdown(home)
+  typist.add("HYMN\nLINE a {"-".repeat(100)}\n{"TYPE 0 a\nENTER 0\n".repeat(60_000)}".bytes)
+  Net.shutdown(typist)
+  lines = read_all(typist)
+  check(count_captions(lines) == 660_000 and lines.last() == "DONE", "a huge service's typist")
+
+  neighbor.add("TYPE 0 Amen.\nEND\n".bytes)
+  check(read_all(neighbor_home) == ["CAPTION 1 1500 typed Amen.", "DONE"], "beside a huge service")
+  kept = read_all(home)
+  check(count_captions(kept) > 250_000 and kept.last() == "ERR cut-off", "a huge service's home")
+  check(kept.size < lines.size and kept[..kept.size - 1] == lines[..kept.size - 1], "what was kept")
+}
+
+fn count_captions(lines: [Text]) -> Int { lines.count(line => line.starts_with("CAPTION ")) }
 
 fn count_bytes(client: net.Conn) -> Int {
   var count = 0
