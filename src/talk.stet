@@ -339,26 +339,31 @@ fn send_last(edit connection: Connection, reply: Str) {
   send(edit connection, reply)
   connection.flush()
   Net.shutdown(connection.socket)
-  tasks.uncanceled(forever, () => wait_until_safe_to_close(connection.socket))
+  write_timeout = connection.write_timeout else options.write_timeout
+  tasks.uncanceled(forever, () => wait_until_safe_to_close(connection.socket, write_timeout))
 }
 
 // A key that came after the close would reset the connection, and lose what the program has yet to
-// read. So this throws keys away until the program closes, or is quiet and has received everything,
-// or has stopped reading.
-fn wait_until_safe_to_close(socket: net.Conn) {
+// read. The system also gives up on that within minutes of a close. So this throws keys away until
+// the program is quiet and has received everything, or has gone, or has stopped reading.
+fn wait_until_safe_to_close(socket: net.Conn, write_timeout: Duration) {
   var on_its_way = Net.unacked_bytes(socket), progressed_at = Clock.monotonic()
-  while Clock.monotonic() - progressed_at < max_stall() {
+  while Clock.monotonic() - progressed_at < max_stall(write_timeout) {
     var keys = List<u8>()
     outcome =
       tasks.limit_waits(quiet_time, () => Net.read(socket, edit keys, protocol.max_line_size))
     before = replace(edit on_its_way, Net.unacked_bytes(socket))
-    if outcome is :closed | :malformed or (keys.is_empty() and on_its_way == 0) { return }
+    if outcome is :malformed or (keys.is_empty() and on_its_way == 0) { return }
     if on_its_way < before { progressed_at = Clock.monotonic() }
+    if outcome is :closed {
+      if listener.is_draining() or Net.peek(socket) is :broken { return }
+      _ = tasks.sleep(quiet_time)
+    }
   }
 }
 
-fn max_stall() -> Duration {
-  if listener.is_draining() { max_stall_at_shutdown } else { max_silence }
+fn max_stall(write_timeout: Duration) -> Duration {
+  if listener.is_draining() { max_stall_at_shutdown } else { write_timeout }
 }
 
 // Whether a whole line has arrived, or too much for one.

@@ -28,3 +28,11 @@ pub fn read_all(client: net.Conn, time_per_byte: Duration = 0s) -> List<Text> {
 pub fn check(is_right: Bool, what: Str) {
   if not is_right { panic("wrong: {what}") }
 }
+
+// Connects, sends a first line and reads the READY that has to follow it.
+pub fn begin(port: net.Port, first_line: Str) -> net.Conn {
+  client = net.connect("127.0.0.1", port)
+  client.add("{first_line}\n".bytes)
+  check(client.next() is some(reply) and reply.starts_with("READY "), first_line)
+  client
+}

@@ -4,7 +4,7 @@ import exec
 import net
 import settings
 import tasks
-import ./harness { check, read_all, start_server }
+import ./harness { begin, check, read_all, start_server }
 
 fn main() {
   program = Env.get("PROGRAM") else panic("PROGRAM isn't set")
@@ -86,12 +86,4 @@ fn count_bytes(client: net.Conn) -> Int {
   var count = 0
   while client.next() is some(piece) { count += piece.size }
   count
-}
-
-// Connects, sends a first line and reads the READY that has to follow it.
-fn begin(port: net.Port, first_line: Str) -> net.Conn {
-  client = net.connect("127.0.0.1", port)
-  client.add("{first_line}\n".bytes)
-  check(client.next() is some(reply) and reply.starts_with("READY "), first_line)
-  client
 }

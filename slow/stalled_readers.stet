@@ -1,0 +1,29 @@
+// Linux gives up on what a closed connection has yet to deliver after about five minutes without
+// progress. This checks that a reader who stalls for longer still gets its last captions.
+//
+//     stet build && PROGRAM=tmp/main PORT=7071 stet run slow/stalled_readers.stet
+import exec
+import net
+import settings
+import tasks
+import ../test/harness { begin, check, read_all, start_server }
+
+fn main() {
+  program = Env.get("PROGRAM") else panic("PROGRAM isn't set")
+  port = settings.port("PORT") else panic("PORT isn't set")
+  server = start_server(program, port)
+
+  typist = begin(port, "START name=grace")
+  home = begin(port, "WATCH grace")
+  Net.shutdown(home)
+  typist.add("TYPE 0 {"Go. ".repeat(1000)}\n".repeat(8).bytes)
+  Net.shutdown(typist)
+  _ = tasks.sleep(8m)
+
+  for (lines, last_line) in [(read_all(typist), "DONE"), (read_all(home), "ERR cut-off")] {
+    captions = lines.count(line => line.starts_with("CAPTION "))
+    check(captions == 8000 and lines.last() == last_line, "a reader that stalled")
+  }
+
+  check(exec.stop(server, :term, 10s) is :exited(0), "stopping")
+}
