@@ -44,6 +44,7 @@ pub type Directory {
   names: Map<Text, Int> = Map(),  // the id of each name's service
   listings: Map<Int, Listing> = Map(),
 }
+  claim every _, listing in @listings { listing.seats.size <= 100 }
 
 pub fn Directory.new(max_services: Int) -> Directory { Directory { max_services } }
 
@@ -88,6 +89,8 @@ pub fn Directory.close(edit self, id: Int, now: MonotonicTime) {
 // ## For homes
 
 pub fn Directory.join(edit self, name: Str, now: MonotonicTime) -> Seat fails Problem {
+  claim @keeps_services_of(old self)
+
   service_id = @names.get(name) else fail Problem.no_service
   if @listing(service_id).seats.size >= max_homes { fail Problem.busy }
 
@@ -110,9 +113,20 @@ pub fn Directory.caption(self, id: Int, index: Int) -> Caption? {
 }
 
 pub fn Directory.leave(edit self, service_id: Int, seat_id: Int) {
+  claim @keeps_services_of(old self)
+
   edit listing = @listings.get(service_id) else return
   listing.seats.swap_remove(seat_id)
   @drop_if_deserted(service_id)
+}
+
+// Every name stands, and so does every feed whose typist is still there.
+spec fn Directory.keeps_services_of(self, before: Directory) -> Bool {
+  identical(@names, before.names) and every id, listing in before.listings {
+    if listing.has_typist {
+      @listings.get(id) is some(kept) and identical(kept.feed, listing.feed)
+    }
+  }
 }
 
 fn Directory.listing(self, id: Int) -> edit Listing {

@@ -44,8 +44,8 @@ pub fn max_services() -> Int {
 
 type Service {
   captioner: Captioner,
-  feed_id: Int?,       // where it keeps its captions and its clock for homes, if it has a name
-  feed_size: Int = 0,  // in bytes
+  feed_id: Int?,        // where it keeps its captions and its clock for homes, if it has a name
+  feed_size: Size = 0,  // in bytes
   clock: ServiceClock = ServiceClock(),
   keystroke_count: Size = 0,
   prepared_size: Size = 0,
@@ -210,7 +210,8 @@ fn Service.look(edit self, edit connection: Connection, at: Duration) {
 fn Service.keep_for_homes(edit self, caption: Caption) {
   id = @feed_id else return
   Services.add_caption(id, caption)
-  @feed_size += memory_per_caption + caption.text.size
+  @feed_size = Size.of(@feed_size + memory_per_caption + caption.text.size)
+    else panic("no machine holds 2^56 bytes")
   if config.has_memory_for_growth(@feed_size * 2) { return }
 
   Services.finish(id, :cut_off, Clock.monotonic())

@@ -13,6 +13,15 @@ type Viewer {
 // Fails with a Problem if the home can't watch. Otherwise it sends all but the last line, and
 // returns that, so that its place is free by the time the home reads it.
 fn serve_home(edit connection: Connection, watch: Watch) -> Text {
+  // Nothing that a home sends can reach a feed.
+  claim never uses Services except [
+    Services.join,
+    Services.leave,
+    Services.status,
+    Services.revision,
+    Services.caption,
+  ]
+
   seat = Services.join(watch.name, Clock.monotonic())
   terms = Terms {
     ..seat.terms,

@@ -1,7 +1,10 @@
 // These tests run the real main on a simulated network and clock, with a typist and its homes.
+import unicode
 import server/scenarios { checkpoint, send_sigterm, wait }
 import ./client { Client, refusal }
 import ./main { captioned_words, typing_of, with_server }
+import ./rows
+import ./terms { Speed, Width }
 
 const greeting = "TYPE 0 Please stand. We sing the first hymn."
 
@@ -422,5 +425,184 @@ test "a typist that has stopped reading keeps no words from a home at a shutdown
     (lines, _) = tasks.all(() => home.rest(), () => send_sigterm())
     expect captioned_words(lines) == words and lines.last() == "ERR shutting-down"
     expect since.exit_codes() == [0] and checkpoint().at - since.at <= 5000
+  })
+}
+
+// ## The rules that must hold
+
+type Silence = Int where 0 <= it <= 20_000  // in milliseconds
+type ClockStart = Int where 0 <= it <= 10_000_000_000_000 - 200_000
+type WordSize = Int where 1 <= it <= 50
+type Saying = words(WordSize, WordSize) | whole_line
+type Sayings = List<(Silence, Saying)> where it.size <= 8
+
+const prepared_line = "praise god from whom all blessings flow"
+
+// Returns a service's commands, and the stamp of each letter that's typed.
+fn recording_of(sayings: Sayings, clock_start: ClockStart) -> (Text, List<Int>) {
+  var commands = "HYMN\nLINE {prepared_line}\n"
+  var stamp: Int = clock_start
+  var letter_stamps = List<Int>()
+  for (silence, saying) in sayings {
+    stamp += silence
+    text = if saying is :words(a, b) {
+      "{"x".repeat(a)} {"y".repeat(b)}"
+    } else {
+      copy prepared_line
+    }
+
+    commands.add("TYPE {stamp} {text}\nENTER {stamp}\n")
+    letter_stamps.grow_by(text.size - text.count(" "), stamp)
+  }
+
+  (commands, letter_stamps)
+}
+
+// A slow model of a home that watches from the start, given the lines that the typist got.
+fn lines_for_home(
+  typist_lines: [Text],
+  letter_stamps: [Int],
+  width: Width,
+  speed: Speed,
+) -> List<Text> {
+  var lines = List<Text>(), number = 0, read_at = 0, was_behind = false, letters_shown = 0
+  for line in typist_lines.filter(line => line.starts_with("CAPTION ")) {
+    words = line.words().list()
+    service_delay = time_of(line) - letter_stamps[letters_shown]
+    letters_shown += words[4..].sum(word => word.size)
+
+    var text = words[4..].join(" ")
+    while text != "" {
+      row = copy text[..rows.first_row_size(text, width)]
+      text = copy text[row.size..].trim_start()
+      at = max(time_of(line), read_at)
+      read_at = at + max(1500, (unicode.display_width(row) * 1000).ceil_div(speed))
+      delay = service_delay + at - time_of(line)
+      if delay > 11_500 {
+        lines.push("BEHIND {delay}")
+      } else if was_behind {
+        lines.push("CAUGHT-UP")
+      }
+
+      was_behind = delay > 11_500
+      number += 1
+      lines.push("CAPTION {number} {at} {words[3]} {row}")
+    }
+  }
+
+  expect letters_shown == letter_stamps.size
+  lines
+}
+
+test "a home gets what the model says, on any terms, any clock and any ending" (
+  sayings: Sayings,
+  clock_start: ClockStart,
+  width: Width,
+  speed: Speed,
+  exit: Exit,
+  has_closed: Bool,
+) with scenarios {
+  (commands, letter_stamps) = recording_of(sayings, clock_start)
+  with_typist(typist => {
+    var alone = Client.ready("START")
+    alone.say("{commands}END")
+    service_lines = alone.rest()
+
+    // The first width is always narrow enough to break most captions.
+    widths: List<Width> = [10 + width % 10, width]
+    var homes =
+      widths.map(each_width => Client.ready("WATCH grace width={each_width} speed={speed}"))
+    if has_closed { homes[0].stop_sending() }
+    typist.socket.add(commands.bytes)
+    typist.leave(exit)
+    for index, edit home in homes {
+      expect home.rest()
+        == lines_for_home(service_lines, letter_stamps, widths[index], speed) + [exit.last_line]
+    }
+
+    if exit is not :reset | :reset_at_end {
+      lines = typist.rest()
+      expect lines[..lines.size - 1] + ["DONE"] == service_lines
+    }
+  })
+}
+
+fn numbered_texts(lines: [Text]) -> List<Text> {
+  lines
+    .filter(line => line.starts_with("CAPTION "))
+    .map(line => line.words().list())
+    .map(words => "{words[1]} {words[3..].join(" ")}")
+}
+
+type Visits = List<(Silence, Silence)> where it.size <= 5  // how long it stays, and stays away
+
+// Returns all the lines that a home got over several connections. The last stays to the end.
+fn watch_in_visits(settings: Str, visits: Visits) -> List<Text> {
+  var lines = List<Text>()
+  for (stay, absence) in visits {
+    var home = Client.ready("WATCH grace {settings} after={numbered_texts(lines).size}")
+    lines.append(home.lines_within(Duration.from_ms(stay)))
+    home.reset()
+    _ = tasks.sleep(Duration.from_ms(absence))
+  }
+
+  var home = Client.ready("WATCH grace {settings} after={numbered_texts(lines).size}")
+  lines + home.rest()
+}
+
+test "homes that keep coming back get every word once and in order, and the typist is unaffected" (
+  sayings: Sayings,
+  visits: [Visits; 3],
+  speed: Speed,
+) with scenarios {
+  (commands, letter_stamps) = recording_of(sayings, 0)
+  with_typist(typist => {
+    var alone = Client.ready("START")
+    alone.say("{commands}END")
+    service_lines = alone.rest()
+
+    typist.socket.add(commands.bytes)
+    (_, seen) = tasks.all(
+      () => {
+        _ = tasks.sleep(5m)
+        typist.say("END")
+      },
+      () => tasks.map(visits, own => watch_in_visits("width=12 speed={speed}", own)),
+    )
+    expect typist.rest() == service_lines
+    for lines in seen {
+      expect numbered_texts(lines)
+        == numbered_texts(lines_for_home(service_lines, letter_stamps, 12, speed))
+      expect lines.last() == "DONE"
+    }
+  })
+}
+
+test "homes that join, speak and drop at the same time don't disturb the others" with scenarios {
+  with_typist(typist => {
+    var steady = Client.ready("WATCH grace")
+    simulate(only: [], () => tasks.each_index(4, i => {
+      if i == 0 { return typist.say(greeting) }
+      home = Client.ready("WATCH grace width=10 after=0")
+      if i == 1 { home.say("END") } else if i == 2 { home.reset() } else { home.stop_sending() }
+    }))
+
+    typist.say("END")
+    expect typist.rest() == greeting_captions + ["DONE"]
+    expect steady.rest() == greeting_captions + ["DONE"]
+  })
+}
+
+test "a home that reads nothing for a day holds up nobody, and still gets every word"
+    with scenarios {
+  with_typist(typist => {
+    words = List.filled_by(4000, index => "{index}.")
+    var stalled = Client.ready("WATCH grace"), neighbor = Client.ready("WATCH grace")
+    typist.say("{typing_of(words)}ENTER 100000000\nEND")
+    lines = typist.lines_within(1s)
+    expect captioned_words(lines) == words and lines.last() == "DONE"
+    expect neighbor.lines_within(1s) == lines
+    wait(24h)
+    expect stalled.rest() == lines
   })
 }
