@@ -10,6 +10,9 @@ pub type Home {
   source_at: Duration = 0s,            // the time of the latest of those
   source_delay: Duration = 0s,
 }
+  claim every method {
+    @pacer.terms == old @pacer.terms and @joined_at == old @joined_at
+  }
 
 pub fn Home.new(terms: Terms, joined_at: Duration) -> Home {
   Home { pacer: Pacer(terms), joined_at }
@@ -26,6 +29,9 @@ pub fn Home.load(edit self, source: Caption) {
 
   claim @pacer.unsent == source.text and @pacer.place == source.place
   claim @source_at == source.at and @source_delay == source.delay
+  claim @pacer.released_count == old @pacer.released_count
+    and @pacer.free_at == old @pacer.free_at
+    and @pacer.is_behind == old @pacer.is_behind
 
   @pacer.load(source.text, source.place)
   @loaded_count += 1
@@ -50,6 +56,11 @@ pub fn Home.next_caption(edit self, until: Duration?) -> Caption? {
   claim (result is not none)
     == ((old self).next_at() is some(at) and (until is none or (until is some(now) and at <= now)))
   claim if result is none { identical(self, old self) }
+  claim @source_at == old @source_at and @source_delay == old @source_delay
+  claim @pacer.place == old @pacer.place
+  claim if result is some(caption) {
+    @pacer.released_count == caption.number and @pacer.is_behind == (caption.lag is :behind(_))
+  }
 
   // It fits the home, follows the one before, and loses nothing but the space at a break.
   claim if result is some(caption) {
