@@ -53,7 +53,11 @@ fn check_largest_backlog(port: net.Port) {
   home = begin(port, "WATCH largest width=10 speed=1")
   Net.shutdown(home)
   typist.add("{"TYPE 0 {". ".repeat(2000)}\n".repeat(125)}TYPE 1000000000 \n".bytes)
-  while typist.next() is some(piece) and not piece.contains("CAPTION 250000 ") {}
+  var latest = ""
+  while not latest.contains("CAPTION 250000 ") {
+    piece = typist.next() else panic("wrong: the largest backlog's typist")
+    latest = latest.last_bytes(20) + piece.utf8_lossy()
+  }
 
   latecomer = begin(port, "WATCH largest after=250000")
   typist.add("END\n".bytes)
