@@ -29,6 +29,8 @@ pub const options: listener.Options = listener.Options {
   write_timeout: max_silence,  // The network may take an hour to show a slow reader's progress.
   shutdown_timeout: 4s,
   files_per_connection: 0,
+  // Busy connections mustn't hold up a typist who is starting, or a home that's coming back.
+  queues_new_callers: false,
   // That's for a home. A typist also needs a place for a service.
   memory_per_connection: 256 << 10,
   limits: tasks.Limits { cpu: :per_slice(10s), memory: 128 << 20 },
