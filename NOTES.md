@@ -1,11 +1,11 @@
 # Notes
 
 ## Open questions
-- **Should a home that comes back be able to tell that the name now means a later service?** Here it
-  can't. `WATCH` goes by the name alone, so `after=N` then counts the later service's captions.
-- **Should a named service have a quota of captions?** `after=0` needs them all kept, and repeating a
-  long prepared line can make millions. Here there's no quota. If the server's memory can't hold them,
-  that service's homes get those that were kept and `ERR cut-off`, despite rule 11. Its typist goes on.
+- **Should a replaced service's waiting words still be shown?** The ticket asks for `ERR replaced`
+  "straight away", but rules 4, 7 and 11 promise every word. Here the rules win: the remaining captions
+  are sent at once, as at a shutdown, and then the ERR. With none waiting, the ERR comes alone.
+- **Should the right pin get a name back on a full server?** Here it gets `ERR busy`, since the ticket
+  asks for "room for one more service", and the old one holds its memory until its words are sent.
 
 ## Rules that must always hold
 1. A caption that I've been shown never changes.
@@ -25,10 +25,15 @@
 10. When I'm ready to read, a tie between lines never keeps a settled word from me for more than 8
     seconds.
 11. At home I get every word from where I joined, once and in order, however slowly I read. That's
-    still so if I come back, at the same width, after the last number that I got.
+    still so if I come back, at the same width, after the last number that I got. The owner accepts
+    two limits. `after=N` counts the captions of whichever service has the name now. And if memory runs
+    out, I get just the captions that were kept, and `ERR cut-off`.
 12. Nothing that a home does, even not reading, changes or holds up the captions of the typist or of
     another home.
 13. Rules 2, 5, 6 and 8 hold for me at home, on my own terms.
+14. Nobody can replace my service without its pin, and the server never sends a pin to anyone.
+15. A name belongs to one service at a time. Nothing that a replaced connection does afterward reaches
+    the new service, or frees its name.
 
 ## Other rules
 - Captions go back on the connection that typed them, and to each home that's watching its service.
@@ -92,3 +97,14 @@
   wait too. That stops once the server has seen the typist's close, or a reason for an ERR.
 - A home gets DONE if the server took the typist's END, even if the typist then got an ERR. At a
   shutdown it gets `ERR shutting-down`, even if the service had ended.
+
+## Other rules for getting a name back
+- A START is refused for a bad setting first, then for a name that's taken, and then for lack of room.
+- A pin lasts only as long as its service has the name. A START for a free name replaces nothing, so
+  homes that are still reading an ended service read on.
+- The old typist's whole lines that had reached the server are still taken, up to any that's refused.
+  Later ones are ignored.
+- A replaced service ends with `ERR replaced` in place of DONE or another ERR, even if it had already
+  been cut short and its typist was still being sent its last captions.
+- An old typist who isn't reading holds up neither the new typist nor the old homes. It keeps its place
+  for a service until its last captions have been sent, or it's dropped.
