@@ -1,14 +1,16 @@
 // The lines that go each way. README.md describes them.
 import ./draft { Key }
 import ./pacer { Caption }
+import ./pin { Pin }
 import ./terms { Speed, Terms, Wait, Width }
 
 pub const max_line_size = 4096
 const max_stamp_ms = 10_000_000_000_000  // This leaves room for Unix times.
 const max_name_size = 40
 
-// A service's name is in lower case, and one that has none can't be watched.
-pub data Start { terms: Terms = Terms {}, name: Text? = none }
+// A service's name is in lower case, and one that has none can't be watched. One that has no pin
+// can't be replaced.
+pub data Start { terms: Terms = Terms {}, name: Text? = none, pin: Pin? = none }
 
 // A home's width and speed default to the service's. `after` is the last number that it got.
 pub data Watch { name: Text, width: Width? = none, speed: Speed? = none, after: Int? = none }
@@ -49,11 +51,14 @@ fn parse_start(settings: [Str]) -> Start fails Problem {
   for setting in settings {
     if setting.strip_prefix("name=") is some(name) {
       start.name = parse_name(name)
+    } else if setting.strip_prefix("pin=") is some(digits) {
+      start.pin = Pin.parse(digits) else fail Problem.bad_setting
     } else {
       start.terms = with_setting(start.terms, setting) else fail Problem.bad_setting
     }
   }
 
+  if start.pin is not none and start.name is none { fail Problem.bad_setting }
   start
 }
 

@@ -18,6 +18,21 @@ test "a name is 1 to 40 ASCII letters, digits or hyphens, and its capitals are i
   }
 }
 
+test "a pin is 4 to 12 ASCII digits, before or after the name" {
+  for digits in ["0000", "123456789012"] {
+    expected = Opening.start(Start { name: "a", pin: Pin.parse(digits) else panic("it's a pin") })
+    expect parse_opening("START name=a pin={digits}") == expected
+    expect parse_opening("START pin={digits} name=a") == expected
+  }
+
+  for digits in ["", "246", "1234567890123", "24a8", "+2468", "2_468", "٢٤٦٨"] {
+    expect parse_opening("START name=a pin={digits}") fails :bad_setting
+  }
+}
+
+expect parse_opening("START name=a pin=2468") != parse_opening("START name=a pin=02468")
+expect parse_opening(each("START pin=2468", "WATCH a pin=2468")) fails :bad_setting
+
 expect parse_opening("WATCH Grace") == :watch(Watch { name: "grace" })
 
 expect parse_opening("WATCH a speed=1 width=200")
