@@ -2,6 +2,7 @@
 import tasks
 import ./feed { Ending, Feed, Status }
 import ./pacer { Caption }
+import ./pin { Pin }
 import ./protocol { Problem }
 import ./service_clock { ServiceClock }
 import ./terms { Terms }
@@ -14,6 +15,7 @@ pub shared port Services = Directory {
   add_caption,
   set_clock,
   finish,
+  is_replaced,
   close,
   join,
   status,
@@ -35,7 +37,7 @@ pub unique type Seat {
 } cleanup Services.leave(service_id, id)
 
 // It's kept until its typist and all its homes have gone.
-data Listing { feed: Feed, has_typist: Bool = true, seats: Set<Int> = Set() }
+data Listing { feed: Feed, pin: Pin?, has_typist: Bool = true, seats: Set<Int> = Set() }
 
 // An id is never used twice, so no home hears of a later service with the same name.
 pub type Directory {
@@ -53,13 +55,17 @@ pub fn changes_to(id: Int) -> tasks.Notify { feed_changed.derive(id) }
 
 // ## For typists
 
-pub fn Directory.open(edit self, name: Text?, terms: Terms) -> Lease fails Problem {
-  if name is some(wanted) and @names.has(wanted) { fail Problem.name_taken }
+// With the right pin, it replaces the service that has the name. That one keeps its place until its
+// typist has been sent the last captions, since it holds its memory until then.
+pub fn Directory.open(edit self, name: Text?, pin: Pin?, terms: Terms) -> Lease fails Problem {
+  holder = @holder_of(name)
+  if holder is some(id) and (pin is none or pin != @listing(id).pin) { fail Problem.name_taken }
   if @listings.count((_, listing) => listing.has_typist) >= @max_services { fail Problem.busy }
 
+  if holder is some(id) { @change(id, feed => feed.mark_replaced()) }
   @last_id += 1
   if name is some(wanted) { @names[wanted] = @last_id }
-  @listings[@last_id] = Listing { feed: Feed(terms) }
+  @listings[@last_id] = Listing { feed: Feed(terms), pin }
   Lease { id: @last_id }
 }
 
@@ -74,6 +80,8 @@ pub fn Directory.set_clock(edit self, id: Int, clock: ServiceClock, running_sinc
 pub fn Directory.finish(edit self, id: Int, ending: Ending, now: MonotonicTime) {
   @change(id, feed => feed.finish(ending, now))
 }
+
+pub fn Directory.is_replaced(self, id: Int) -> Bool { @listing(id).feed.is_replaced }
 
 fn close_now(id: Int) { Services.close(id, Clock.monotonic()) }
 
@@ -128,6 +136,8 @@ spec fn Directory.keeps_services_of(self, before: Directory) -> Bool {
     }
   }
 }
+
+fn Directory.holder_of(self, name: Text?) -> Int? { @names.get(try name) }
 
 fn Directory.listing(self, id: Int) -> edit Listing {
   @listings.get(id) else panic("a service is listed while it has a lease or a seat")

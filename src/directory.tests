@@ -1,7 +1,7 @@
 test "a service is kept for just as long as it has a typist or a home" {
   var directory = Directory(max_services: 1)
   now = Clock.monotonic()
-  lease = directory.open("grace", Terms {})
+  lease = directory.open("grace", none, Terms {})
   seat = directory.join("grace", now)
   (service_id, seat_id) = (lease.id, seat.id)
   lease.cancel_cleanup()

@@ -10,14 +10,16 @@ pub type Ending = done | cut_off
 pub data Status {
   time: Duration,
   is_clock_running: Bool,
-  ending: Ending?,  // Once there's an ending, there will be no more captions.
-  revision: Int,    // It changes whenever the feed does.
+  ending: Ending?,    // Once there's an ending, there will be no more captions.
+  is_replaced: Bool,  // That comes before the ending, if its last words have yet to be captioned.
+  revision: Int,      // It changes whenever the feed does.
 }
 
 pub type Feed {
   pub readonly terms: Terms,
   pub readonly captions: List<Caption> = [],
   pub readonly revision: Int = 0,
+  pub readonly is_replaced: Bool = false,  // A later service has taken its name.
   clock: ServiceClock = ServiceClock(),
   running_since: MonotonicTime? = none,  // when `clock` was right, if it's been running since
   ending: Ending? = none,
@@ -46,6 +48,11 @@ pub fn Feed.finish(edit self, ending: Ending, now: MonotonicTime) {
   @set_clock(@clock, @running_since else now)
 }
 
+pub fn Feed.mark_replaced(edit self) {
+  @is_replaced = true
+  @revision += 1
+}
+
 pub fn Feed.status(self, now: MonotonicTime) -> Status {
   var clock = @clock
   if @running_since is some(since) { clock.run_for(now - since) }
@@ -53,6 +60,7 @@ pub fn Feed.status(self, now: MonotonicTime) -> Status {
     time: clock.time(),
     is_clock_running: @running_since is not none,
     ending: @ending,
+    is_replaced: @is_replaced,
     revision: @revision,
   }
 }

@@ -29,6 +29,7 @@ pub table Problem | word: Str {
   after_end       | "after-end"
   over_quota      | "over-quota"
   cut_off         | "cut-off"
+  replaced        | "replaced"
   too_long        | "too-long"
   idle            | "idle"
   busy            | "busy"

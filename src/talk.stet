@@ -22,7 +22,6 @@ const max_stall_at_shutdown = 3s     // A program that reads nothing for this lo
 const quiet_time = 500ms             // A typist who is still going presses a key sooner than this.
 const memory_per_service = 40 << 20  // measured, with the whole quota typed as one-letter words
 const memory_per_caption = 100       // in a feed, besides its text
-const never_woken = tasks.Notify.new()
 
 pub const options: listener.Options = listener.Options {
   idle_timeout: max_silence,   // The listener times silences before START and within a line.
@@ -45,6 +44,7 @@ pub fn max_services() -> Int {
 }
 
 type Service {
+  id: Int,
   captioner: Captioner,
   feed_id: Int?,        // where it keeps its captions and its clock for homes, if it has a name
   feed_size: Size = 0,  // in bytes
@@ -71,9 +71,10 @@ pub fn handle_connection(edit connection: Connection) {
 // Fails with a Problem if the service can't start. Otherwise it sends all but the last line, and
 // returns that, so that the name is free by the time the typist reads it.
 fn serve_typist(edit connection: Connection, start: Start) -> Text {
-  lease = Services.open(start.name, start.terms)
+  lease = Services.open(start.name, start.pin, start.terms)
   send(edit connection, protocol.ready_line(start.terms))
   var service = Service {
+    id: lease.id,
     captioner: Captioner(start.terms),
     feed_id: start.name.map(_ => lease.id),
   }
@@ -98,6 +99,7 @@ fn serve_typist(edit connection: Connection, start: Start) -> Text {
 
   service.finish_feed()
   connection.flush()
+  if service.is_replaced() { problem = :replaced }
   if problem is some(known) { protocol.error_line(known) } else { protocol.done_line }
 }
 
@@ -109,6 +111,7 @@ fn Service.run(edit self, edit connection: Connection) {
   loop {
     @send_captions(edit connection, until: @clock.time())
     if @is_muted { fail EndReason.aborted }
+    if @is_replaced() { fail Problem.replaced }
     if @has_ended and @captioner.next_look is none { return }
 
     connection.mark_idle()
@@ -123,7 +126,7 @@ fn Service.run(edit self, edit connection: Connection) {
 }
 
 // Returns whether anything arrived, even part of a line. It stops waiting when a caption may be
-// due.
+// due, or the service is replaced.
 fn Service.wait_for_input(
   edit self,
   edit connection: Connection,
@@ -136,7 +139,11 @@ fn Service.wait_for_input(
   // Input that has already arrived is no wait, even if busy homes get their turns first.
   running_since: MonotonicTime? = if Net.peek(connection.socket) is :quiet { now } else { none }
   @share_clock(running_since)
-  event = connection.wait_for_more_input_or(never_woken, timeout, () => false) catch reason {
+  event = connection.wait_for_more_input_or(
+    directory.changes_to(@id),
+    timeout,
+    () => @is_replaced(),
+  ) catch reason {
     @stop_clock(running_since)
     fail reason
   }
@@ -282,6 +289,8 @@ fn Service.caption_rest_for_homes(edit self, edit connection: Connection) {
 
   @finish_feed()
 }
+
+fn Service.is_replaced(self) -> Bool { Services.is_replaced(@id) }
 
 fn Service.stop_clock(edit self, running_since: MonotonicTime?) {
   if running_since is some(since) { @clock.run_for(Clock.monotonic() - since) }

@@ -59,3 +59,20 @@ test "homes take no service's place, even once their own service has ended" with
     },
   )
 }
+
+test "the right pin needs room for one more service, and the old one then gives up its place"
+    with scenarios {
+  scenarios.run(
+    () => serve(max_connections: 10, max_services: 2),
+    () => {
+      start = "START name=grace pin=2468\n"
+      expect exchange("first", start).starts_with("READY ")
+      expect exchange("second", start).starts_with("READY ")
+      expect exchange("neighbor", "START\n").starts_with("READY ")
+
+      expect exchange("third", start) == "ERR busy\n"
+      expect exchange("guess", "START name=grace pin=1357\n") == "ERR name-taken\n"
+      expect exchange("second", "TYPE 0 Amen.\n") == "CAPTION 1 1500 typed Amen.\n"
+    },
+  )
+}

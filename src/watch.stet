@@ -51,6 +51,7 @@ fn serve_home(edit connection: Connection, watch: Watch) -> Text {
     }
   }
 
+  if viewer.status().is_replaced { return protocol.error_line(:replaced) }
   if ending is :done { protocol.done_line } else { protocol.error_line(:cut_off) }
 }
 
@@ -77,7 +78,7 @@ fn Viewer.skip_batch(edit self, after: Int?, missed_count: Size) -> Bool {
 fn Viewer.run(edit self, edit connection: Connection) -> Ending {
   while not listener.is_draining() {
     status = @status()
-    until: Duration? = if @has_closed { none } else { status.time }
+    until: Duration? = if @has_closed or status.is_replaced { none } else { status.time }
     if @send_batch(edit connection, until) {
       // It may have sent something while it was being written to.
       if not @has_closed { @listen(edit connection, @status(), timeout: 0s) }

@@ -1,0 +1,148 @@
+// These tests run the real main on a simulated network and clock, with a typist who starts again.
+import tasks
+import server/scenarios { wait }
+import ./client { Client, refusal }
+import ./main { with_server }
+
+const start = "START name=grace pin=2468"
+const ready = "READY width=32 speed=12 wait=1500"
+
+// Starts a service named grace that has a pin, and one home.
+fn with_service(scenario: fn(edit Client, edit Client)) {
+  with_server(() => {
+    var typist = Client(start)
+    expect typist.next_line() == ready
+    var home = Client("WATCH grace")
+    expect home.next_line() == ready
+    scenario(edit typist, edit home)
+  })
+}
+
+test "the right pin replaces a service with one on its own terms and clock" with scenarios {
+  with_service((typist, home) => {
+    typist.say("TYPE 0 Please stand.")
+    expect typist.next_line() == "CAPTION 1 1500 typed Please stand."
+    expect home.next_line() == "CAPTION 1 1500 typed Please stand."
+    wait(5s)
+
+    began = Clock.monotonic()
+    var successor = Client("START name=GRACE pin=2468 width=20")
+    expect successor.next_line() == "READY width=20 speed=12 wait=1500"
+    expect typist.rest() == ["ERR replaced"] and home.rest() == ["ERR replaced"]
+    expect Clock.monotonic() - began < 200ms
+
+    successor.say("TYPE 0 We sing the first hymn.")
+    var returned = Client("WATCH grace after=0")
+    expect returned.next_line() == "READY width=20 speed=12 wait=1500"
+    successor.say("END")
+    for lines in [successor.rest(), returned.rest()] {
+      expect lines
+        == ["CAPTION 1 1500 typed We sing the", "CAPTION 2 3000 typed first hymn.", "DONE"]
+    }
+  })
+}
+
+test "the new service has none of the old one's prepared lines" with scenarios {
+  with_service((typist, home) => {
+    typist.say("HYMN\nLINE That saved a wretch like me!")
+    wait(1s)
+    var successor = Client.ready(start)
+    successor.say("TYPE 0 that saved a wretch.\nEND")
+    expect successor.rest() == ["CAPTION 1 1500 typed that saved a wretch.", "DONE"]
+    expect typist.rest() == ["ERR replaced"] and home.rest() == ["ERR replaced"]
+  })
+}
+
+test "another pin, or none, replaces nothing, and nor does the same pin for another name"
+    with scenarios {
+  with_service((typist, home) => {
+    for setting in ["", "pin=1357", "pin=02468"] {
+      expect refusal("START name=grace {setting}") == ["ERR name-taken"]
+    }
+
+    _neighbor = Client.ready("START name=hope pin=2468")
+    typist.say("TYPE 0 Amen.\nEND")
+    for lines in [typist.rest(), home.rest()] {
+      expect lines == ["CAPTION 1 1500 typed Amen.", "DONE"]
+    }
+  })
+}
+
+test "a START with a bad setting replaces nothing" with scenarios {
+  with_service((typist, home) => {
+    for line in [
+      "START pin=2468",
+      "START name=grace pin=246",
+      "START name=grace pin=1234567890123",
+      "START name=grace pin=24a8",
+      "START name=grace pin=2468 width=9",
+      "WATCH grace pin=2468",
+    ] {
+      expect refusal(line) == ["ERR bad-setting"]
+    }
+
+    expect typist.lines_within(5s) == [] and home.lines_within(5s) == []
+    typist.say("END")
+    expect typist.rest() == ["DONE"] and home.rest() == ["DONE"]
+  })
+}
+
+test "a service that has no pin can't be replaced" with scenarios {
+  with_service((_, _) => {
+    _neighbor = Client.ready("START name=hope")
+    expect refusal("START name=hope") == ["ERR name-taken"]
+    expect refusal("START name=hope pin=2468") == ["ERR name-taken"]
+  })
+}
+
+test "replaced typists who close don't free the name, and the last one's END does" with scenarios {
+  with_service((first, home) => {
+    var second = Client.ready(start), third = Client.ready(start)
+    for lines in [first.rest(), second.rest(), home.rest()] { expect lines == ["ERR replaced"] }
+    Net.close(first.socket)
+    Net.close(second.socket)
+    Net.close(home.socket)
+    wait(10s)
+
+    expect refusal("START name=grace") == ["ERR name-taken"]
+    var returned = Client.ready("WATCH grace")
+    third.say("END")
+    expect third.rest() == ["DONE"] and returned.rest() == ["DONE"]
+    _next = Client.ready("START name=grace pin=1357")
+    expect refusal(start) == ["ERR name-taken"]
+  })
+}
+
+// ## The old service's last words
+
+test "the waiting words come at once before ERR replaced, even after END" with scenarios {
+  (last_input, has_closed) = (each("", "TYPE 0 Cut o", "END\n"), each(false, true))
+  with_service((typist, home) => {
+    var slow_home = Client.ready("WATCH grace speed=1")
+    if has_closed { slow_home.stop_sending() }
+    typist.socket.add("TYPE 0 Go in peace. Amen.\n{last_input}".bytes)
+    _ = tasks.sleep(200ms)
+
+    began = Clock.monotonic()
+    _successor = Client.ready(start)
+    first = "CAPTION 1 1500 typed Go in peace."
+    for lines in [typist.rest(), home.rest()] {
+      expect lines == [first, "CAPTION 2 3000 typed Amen.", "ERR replaced"]
+    }
+
+    expect slow_home.rest()
+      == [first, "BEHIND 13500", "CAPTION 2 13500 typed Amen.", "ERR replaced"]
+    expect Clock.monotonic() - began < 200ms
+  })
+}
+
+test "a service that has given up its name isn't replaced, and its homes read on" with scenarios {
+  with_service((typist, home) => {
+    typist.say("TYPE 0 Go in peace. Amen.\nEND")
+    typist.stop_sending()
+    lines = typist.rest()
+    _successor = Client.ready(start)
+    expect home.lines_within(1s) == []
+    expect home.rest() == lines and lines.last() == "DONE"
+  })
+}
