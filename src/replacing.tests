@@ -1,8 +1,8 @@
 // These tests run the real main on a simulated network and clock, with a typist who starts again.
 import tasks
-import server/scenarios { wait }
+import server/scenarios { checkpoint, send_sigterm, wait }
 import ./client { Client, refusal }
-import ./main { with_server }
+import ./main { captioned_words, typing_of, with_server }
 
 const start = "START name=grace pin=2468"
 const ready = "READY width=32 speed=12 wait=1500"
@@ -144,5 +144,112 @@ test "a service that has given up its name isn't replaced, and its homes read on
     _successor = Client.ready(start)
     expect home.lines_within(1s) == []
     expect home.rest() == lines and lines.last() == "DONE"
+  })
+}
+
+// ## An old typist who isn't reading
+
+type BacklogSize = Int where 1 <= it <= 4000  // The longest fill the network's buffers a few times.
+
+fn numbered_words(count: Size) -> List<Text> { List.filled_by(count, index => "{index}.") }
+
+test "a typist who isn't reading holds up no home, and gets every word if it reads again" (
+  size: BacklogSize,
+  is_due: Bool,
+) with scenarios {
+  with_service((typist, home) => {
+    words = numbered_words(size)
+    typist.say("{typing_of(words)}TYPE {if is_due { 100_000_000 } else { 0 }} Amen.")
+    wait(1s)
+
+    _successor = Client.ready(start)
+    lines = home.lines_within(1s)
+    expect captioned_words(lines) == words + ["amen."] and lines.last() == "ERR replaced"
+    wait(1h)
+    expect typist.rest() == lines
+  })
+}
+
+test "a service is replaced while its typist has yet to read its last captions" with scenarios {
+  last_input = each("OOPS", "END", "ENTER 100000000\nEND")
+  with_service((typist, home) => {
+    words = numbered_words(4000)
+    typist.say("{typing_of(words)}{last_input}")
+    typist.stop_sending()
+    wait(1s)
+
+    _successor = Client.ready(start)
+    lines = home.lines_within(1s)
+    expect captioned_words(lines) == words and lines.last() == "ERR replaced"
+    expect typist.rest() == lines
+    expect refusal("START name=grace") == ["ERR name-taken"]
+  })
+}
+
+// ## A pin that's never used changes nothing
+
+test "READY comes first, even if captions are due from lines that came with START" with scenarios {
+  with_server(() => {
+    var typist = Client("{start}\nTYPE 0 Amen.\nENTER 9000\nEND")
+    expect typist.rest() == [ready, "CAPTION 1 1500 typed Amen.", "DONE"]
+  })
+}
+
+test "a typist with a pin may read nothing for up to four hours" with scenarios {
+  is_dropped = each(false, true)
+  with_service((typist, home) => {
+    words = numbered_words(4000)
+    typist.say("{typing_of(words)}TYPE 100000000 Amen.\nEND")
+    wait(if is_dropped { 5h } else { 4h - 1m })
+    if is_dropped {
+      expect refusal("WATCH grace") == ["ERR no-service"]
+    } else {
+      expect captioned_words(typist.rest()) == words + ["amen."]
+    }
+
+    lines = home.rest()
+    expect captioned_words(lines) == words + ["amen."] and lines.last() == "DONE"
+  })
+}
+
+type ReaderPause = Duration where 0s <= it <= 2s
+
+test "a shutdown sends any backlog to a typist with a pin" (
+  size: BacklogSize,
+  pause: ReaderPause,
+  is_due: Bool,
+) with scenarios {
+  with_service((typist, home) => {
+    words = numbered_words(size)
+    typist.say("{typing_of(words)}ENTER {if is_due { 100_000_000 } else { 0 }}\nTYPE 0 Amen.")
+    wait(1s)
+    (lines, _, _) =
+      tasks.all(() => typist.rest(pause), () => home.ignore_rest(), () => send_sigterm())
+    expect captioned_words(lines) == words + ["amen."] and lines.last() == "ERR shutting-down"
+  })
+}
+
+test "a typist with a pin gets every word if its END is taken during a shutdown" with scenarios {
+  with_service((typist, home) => {
+    words = numbered_words(4000)
+    typist.say("{typing_of(words)}ENTER 100000000\nEND")
+    wait(1s)
+    (lines, _, _) = tasks.all(() => typist.rest(1s), () => home.ignore_rest(), () => send_sigterm())
+    expect captioned_words(lines) == words and lines.last() == "DONE"
+  })
+}
+
+test "a typist who isn't reading doesn't hold up a shutdown, replaced or not" with scenarios {
+  is_replaced = each(false, true)
+  with_service((typist, home) => {
+    words = numbered_words(4000)
+    typist.say("{typing_of(words)}ENTER 100000000")
+    wait(1s)
+    _other = Client.ready(if is_replaced { start } else { "START" })
+    wait(1s)
+    since = checkpoint()
+    (lines, _) = tasks.all(() => home.rest(), () => send_sigterm())
+    expect captioned_words(lines) == words
+    expect since.exit_codes() == [0] and checkpoint().at - since.at <= 4000
   })
 }

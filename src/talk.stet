@@ -20,6 +20,7 @@ const max_prepared_size = 500_000    // in bytes
 const max_silence = 4h               // The program may connect long before the service begins.
 const max_stall_at_shutdown = 3s     // A program that reads nothing for this long has stopped.
 const quiet_time = 500ms             // A typist who is still going presses a key sooner than this.
+const stall_check_interval = 250ms   // A stalled write looks this often for a reason to stop.
 const memory_per_service = 40 << 20  // measured, with the whole quota typed as one-letter words
 const memory_per_caption = 100       // in a feed, besides its text
 
@@ -45,6 +46,7 @@ pub fn max_services() -> Int {
 
 type Service {
   id: Int,
+  has_pin: Bool,
   captioner: Captioner,
   feed_id: Int?,        // where it keeps its captions and its clock for homes, if it has a name
   feed_size: Size = 0,  // in bytes
@@ -53,6 +55,7 @@ type Service {
   prepared_size: Size = 0,
   has_ended: Bool = false,
   sent_count: Int = 0,     // how many captions the typist has been sent
+  unsent: List<u8> = [],   // the rest of the last of those, if its write was interrupted
   is_muted: Bool = false,  // Its captions go only to the homes.
 }
 
@@ -75,6 +78,7 @@ fn serve_typist(edit connection: Connection, start: Start) -> Text {
   send(edit connection, protocol.ready_line(start.terms))
   var service = Service {
     id: lease.id,
+    has_pin: start.pin is not none,
     captioner: Captioner(start.terms),
     feed_id: start.name.map(_ => lease.id),
   }
@@ -98,6 +102,7 @@ fn serve_typist(edit connection: Connection, start: Start) -> Text {
   }
 
   service.finish_feed()
+  service.send_kept_captions(edit connection)
   connection.flush()
   if service.is_replaced() { problem = :replaced }
   if problem is some(known) { protocol.error_line(known) } else { protocol.done_line }
@@ -229,6 +234,47 @@ fn Service.keep_for_homes(edit self, caption: Caption) {
 
 fn Service.send_caption(edit self, edit connection: Connection, caption: Caption) {
   if @is_muted { return }
+  if @has_pin and @feed_id is not none {
+    @send_unless_interrupted(edit connection, caption)
+  } else if @unsent.is_empty() and caption.number == @sent_count + 1 {
+    @write_caption(edit connection, caption)
+  } else {
+    @send_kept_captions(edit connection)  // The feed has just stopped, and this is its last.
+  }
+}
+
+// A replaced service's homes mustn't wait for a typist who may never read again. So unlike the
+// connection's own writes, this one can stop partway, and `send_kept_captions` goes on from there.
+fn Service.send_unless_interrupted(edit self, edit connection: Connection, caption: Caption) {
+  if @is_interrupted() { return }
+
+  connection.flush()  // It may be holding READY back.
+  @unsent = protocol.caption_lines(caption).into_bytes()
+  @sent_count += 1
+  give_up_at = Clock.monotonic() + options.write_timeout
+  while not @unsent.is_empty() and not @is_interrupted() {
+    if Clock.monotonic() >= give_up_at { fail EndReason.aborted }
+    (outcome, size) = net.write_counted(connection.socket, @unsent, idle: stall_check_interval)
+    if outcome is :closed | :malformed { fail EndReason.aborted }
+    @unsent.remove_range(0, size)
+  }
+
+  connection.mark_idle()
+}
+
+fn Service.is_interrupted(self) -> Bool { @is_replaced() or listener.is_draining() }
+
+// Sends the typist whatever it hasn't had of the captions that were kept for homes.
+fn Service.send_kept_captions(edit self, edit connection: Connection) {
+  keep_going(edit connection, same => {
+    if not @unsent.is_empty() { write(edit same, replace(edit @unsent, [])) }
+    @write_caption(edit same, Services.caption(@id, @sent_count) else return false)
+    give_way()
+    true
+  })
+}
+
+fn Service.write_caption(edit self, edit connection: Connection, caption: Caption) {
   write(edit connection, protocol.caption_lines(caption))
   @sent_count += 1
 }
@@ -237,14 +283,10 @@ fn Service.send_caption(edit self, edit connection: Connection, caption: Caption
 fn Service.send_last_captions(edit self, edit connection: Connection) {
   claim if succeeds { @captioner.has_captioned_everything() }
 
-  if @feed_id is some(id) {
+  if @feed_id is not none {
     @caption_rest_for_homes(edit connection)
     @is_muted = false
-    keep_going(edit connection, same => {
-      @send_caption(edit same, Services.caption(id, @sent_count) else return false)
-      give_way()
-      true
-    })
+    @send_kept_captions(edit connection)
   }
 
   @send_captions(edit connection, until: none)
@@ -339,7 +381,7 @@ fn send(edit connection: Connection, reply: Str) {
   shield(edit connection, shielded => write(edit shielded, reply))
 }
 
-fn write(edit connection: Connection, reply: Str) {
+fn write(edit connection: Connection, reply: [u8]) {
   connection.send(reply)
   connection.mark_idle()
 }
