@@ -170,6 +170,26 @@ test "a typist who isn't reading holds up no home, and gets every word if it rea
   })
 }
 
+test "the whole lines that had arrived are taken, up to one that's refused" with scenarios {
+  last_input = each("", "END\n", "TYPE 0 No.", "OOPS\nTYPE 0 No.\n", "END\nTYPE 0 No.\n")
+  with_service((typist, home) => {
+    words = numbered_words(4000)
+    typist.say("{typing_of(words)}TYPE 100000000 Og")
+    wait(1s)
+
+    // The server is stuck on a write, so it hasn't read these.
+    typist.say("BACK 100000000 2\n{"HYMN\n".repeat(2000)}TYPE 100000000 Go. Amen. \r")
+    typist.socket.add(last_input.bytes)
+    wait(1s)
+
+    _successor = Client.ready(start)
+    lines = home.lines_within(1s)
+    expect captioned_words(lines) == words + ["go.", "amen."] and lines.last() == "ERR replaced"
+    typist.say("TYPE 100000000 Late.")
+    expect typist.rest() == lines
+  })
+}
+
 test "a service is replaced while its typist has yet to read its last captions" with scenarios {
   last_input = each("OOPS", "END", "ENTER 100000000\nEND")
   with_service((typist, home) => {

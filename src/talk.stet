@@ -17,6 +17,7 @@ import ./terms { Terms }
 const max_keystrokes = 500_000  // That's over thirteen hours at 120 words a minute.
 const max_prepared_lines = 5000
 const max_prepared_size = 500_000    // in bytes
+const max_unread_size = 16 << 20     // That holds a whole service, at one key to a line.
 const max_silence = 4h               // The program may connect long before the service begins.
 const max_stall_at_shutdown = 3s     // A program that reads nothing for this long has stopped.
 const quiet_time = 500ms             // A typist who is still going presses a key sooner than this.
@@ -88,6 +89,11 @@ fn serve_typist(edit connection: Connection, start: Start) -> Text {
     if e is EndReason(:aborted) {
       service.finish_without_typist(edit connection)
       fail EndReason.aborted
+    }
+
+    // Whatever stops these, the typist is only told that it was replaced.
+    if e is Problem(:replaced) {
+      service.obey_unread_lines(edit connection) catch _ {}
     }
 
     // However the service is cut short, what was typed is sent. It can't wait for the reader now,
@@ -303,19 +309,38 @@ fn Service.finish_without_typist(edit self, edit connection: Connection) {
 // A broken connection refuses to read lines, even those that had already arrived.
 fn Service.obey_unread_lines(edit self, edit connection: Connection) {
   var unread = copy connection.buffered()
-  while tasks.yield_now() {
-    end = unread.find('\n') else {
-      if unread.size > protocol.max_line_size + 1 { fail Problem.too_long }
-      outcome = Net.read_some(connection.socket, edit unread, protocol.max_line_size)
-      if outcome is :ok(size) and size > 0 { continue }
-      return
-    }
+  loop {
+    // A replaced typist who keeps sending mustn't keep its homes waiting.
+    is_last = @is_replaced()
+    has_more = read_what_has_arrived(connection.socket, edit unread)
+    unread = @obey_lines(edit connection, unread)
+    if is_last or not has_more { return }
+  }
+}
 
-    line = unread[..end].strip_suffix("\r") else unread[..end]
+// Returns what follows the last whole line.
+fn Service.obey_lines(edit self, edit connection: Connection, input: [u8]) -> List<u8> {
+  var rest = input
+  while rest.find('\n') is some(end) {
+    if not tasks.yield_now() { fail EndReason.draining }
+    line = rest[..end].strip_suffix("\r") else rest[..end]
     if line.size > protocol.max_line_size { fail Problem.too_long }
     @obey(edit connection, protocol.parse_command(line.utf8_lossy()) else fail Problem.bad_line)
-    unread.remove_range(0, end + 1)
+    rest = rest[end + 1..]
   }
+
+  if rest.size > protocol.max_line_size + 1 { fail Problem.too_long }
+  rest
+}
+
+// Returns false if there was nothing. It doesn't wait.
+fn read_what_has_arrived(socket: net.Conn, edit unread: List<u8>) -> Bool {
+  size_before = unread.size
+  while unread.size < max_unread_size
+    and Net.read_some(socket, edit unread, max_unread_size - unread.size) is :ok(size)
+    and size > 0 {}
+
+  unread.size > size_before
 }
 
 fn Service.caption_rest_for_homes(edit self, edit connection: Connection) {
