@@ -47,6 +47,20 @@ pub type Directory {
   listings: Map<Int, Listing> = Map(),
 }
   claim every _, listing in @listings { listing.seats.size <= 100 }
+  claim every id, _ in @listings { id <= @last_id }
+  // A service has at most one name, and none once it's been replaced.
+  claim every name, id in @names {
+    every other, other_id in @names { id != other_id or name == other }
+  }
+  claim every _, id in @names {
+    @listings.get(id) is some(listing) and listing.has_typist and not listing.feed.is_replaced
+  }
+  // A service keeps the pin that it was started with.
+  claim every method except [listing] {
+    every id, listing in old @listings {
+      if @listings.get(id) is some(kept) { kept.pin == listing.pin }
+    }
+  }
 
 pub fn Directory.new(max_services: Int) -> Directory { Directory { max_services } }
 
@@ -58,26 +72,70 @@ pub fn changes_to(id: Int) -> tasks.Notify { feed_changed.derive(id) }
 // With the right pin, it replaces the service that has the name. That one keeps its place until its
 // typist has been sent the last captions, since it holds its memory until then.
 pub fn Directory.open(edit self, name: Text?, pin: Pin?, terms: Terms) -> Lease fails Problem {
+  claim if fails { identical(self, old self) }
+  claim if name is some(wanted)
+      and (old @names).get(wanted) is some(id)
+      and not (old self).has_pin(id, pin) {
+    fails :name_taken
+  } else if (old @listings).count((_, listing) => listing.has_typist) >= @max_services {
+    fails :busy
+  } else {
+    succeeds
+  }
+
+  // The name means a new service, with this pin, and any that had it is replaced.
+  claim if succeeds {
+    result.id > old @last_id
+      and @listings.get(result.id) is some(listing)
+      and listing.pin == pin
+      and listing.feed.terms == terms
+      and listing.feed.captions.is_empty()
+  }
+
+  claim if succeeds and name is some(wanted) {
+    @names.get(wanted) == result.id and if (old @names).get(wanted) is some(id) { @is_replaced(id) }
+  }
+
+  // No service is changed, or loses its name, but for a START with both its name and its pin.
+  claim every id, _ in old @listings {
+    @keeps_listing(id, old self)
+      or (name is some(wanted) and (old @names).get(wanted) == id and (old self).has_pin(id, pin))
+  }
+
+  claim every held, id in old @names {
+    @names.get(held) == id or (name == held and (old self).has_pin(id, pin))
+  }
+
   holder = @holder_of(name)
   if holder is some(id) and (pin is none or pin != @listing(id).pin) { fail Problem.name_taken }
   if @listings.count((_, listing) => listing.has_typist) >= @max_services { fail Problem.busy }
 
-  if holder is some(id) { @change(id, feed => feed.mark_replaced()) }
   @last_id += 1
   if name is some(wanted) { @names[wanted] = @last_id }
   @listings[@last_id] = Listing { feed: Feed(terms), pin }
+  if holder is some(id) {
+    @listing(id).feed.mark_replaced()
+    changes_to(id).wake_all()
+  }
+
   Lease { id: @last_id }
 }
 
 pub fn Directory.add_caption(edit self, id: Int, take caption: Caption) {
+  claim @changes_only(id, old self)
+
   @change(id, feed => feed.add(caption))
 }
 
 pub fn Directory.set_clock(edit self, id: Int, clock: ServiceClock, running_since: MonotonicTime?) {
+  claim @changes_only(id, old self)
+
   @change(id, feed => feed.set_clock(clock, running_since))
 }
 
 pub fn Directory.finish(edit self, id: Int, ending: Ending, now: MonotonicTime) {
+  claim @changes_only(id, old self)
+
   @change(id, feed => feed.finish(ending, now))
 }
 
@@ -87,6 +145,8 @@ fn close_now(id: Int) { Services.close(id, Clock.monotonic()) }
 
 // A cleanup may be run twice.
 pub fn Directory.close(edit self, id: Int, now: MonotonicTime) {
+  claim @changes_only(id, old self)
+
   edit listing = @listings.get(id) else return
   listing.has_typist = false
   @names.retain((_, holder) => holder != id)
@@ -135,6 +195,22 @@ spec fn Directory.keeps_services_of(self, before: Directory) -> Bool {
       @listings.get(id) is some(kept) and identical(kept.feed, listing.feed)
     }
   }
+}
+
+// Every other service stands, and so does its name.
+spec fn Directory.changes_only(self, id: Int, before: Directory) -> Bool {
+  (every other, _ in before.listings { other == id or @keeps_listing(other, before) })
+    and every name, holder in before.names { holder == id or @names.get(name) == holder }
+}
+
+spec fn Directory.keeps_listing(self, id: Int, before: Directory) -> Bool {
+  @listings.get(id) is some(kept)
+    and before.listings.get(id) is some(listing)
+    and identical(kept, listing)
+}
+
+spec fn Directory.has_pin(self, id: Int, pin: Pin?) -> Bool {
+  @listings.get(id) is some(listing) and listing.pin is some(own) and pin == own
 }
 
 fn Directory.holder_of(self, name: Text?) -> Int? { @names.get(try name) }

@@ -12,6 +12,7 @@ import server/listener
 import ./captioner { Captioner }
 import ./directory { Directory, Services }
 import ./draft { Draft }
+import ./feed { Feed }
 import ./home { Home }
 import ./pacer { Pacer }
 import ./talk
@@ -24,6 +25,9 @@ claim never uses Draft.mark_captioned except [
 ]
 
 claim never uses Pacer.load except [Captioner.load_passage, Home.load]
+
+// A service is replaced only where its pin is checked.
+claim never uses Feed.mark_replaced except [Directory.open]
 
 // No service looks at its words without giving way to the others.
 claim never uses Captioner.next_caption except [talk.Service.look]

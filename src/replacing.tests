@@ -113,6 +113,35 @@ test "replaced typists who close don't free the name, and the last one's END doe
   })
 }
 
+test "of typists who give the pin at once, one is left, whatever the old one does meanwhile"
+    with scenarios {
+  with_service((typist, home) => {
+    var rivals = simulate(only: [], () => tasks.map_index(4, i => {
+      if i == 0 { return Client("START name=grace pin=1357") }
+      rival = Client.ready(start)
+      if i == 1 { typist.say("TYPE 90000 Stale.\nEND") }
+      rival
+    }))
+
+    typist.reset()
+    expect home.rest().last() == "ERR replaced"
+    wait(10s)
+
+    var returned = Client.ready("WATCH grace after=0")
+    expect rivals[0].rest() == ["ERR name-taken"]
+    var replaced_count = 0
+    for edit rival in rivals[1..] {
+      if rival.lines_within(1s) == ["ERR replaced"] {
+        replaced_count += 1
+      } else {
+        rival.say("TYPE 0 Amen.\nEND")
+      }
+    }
+
+    expect replaced_count == 2 and returned.rest() == ["CAPTION 1 1500 typed Amen.", "DONE"]
+  })
+}
+
 // ## The old service's last words
 
 test "the waiting words come at once before ERR replaced, even after END" with scenarios {
@@ -203,6 +232,36 @@ test "a service is replaced while its typist has yet to read its last captions" 
     expect captioned_words(lines) == words and lines.last() == "ERR replaced"
     expect typist.rest() == lines
     expect refusal("START name=grace") == ["ERR name-taken"]
+  })
+}
+
+type Exit = ends | closes | resets | never_reads
+
+test "however a replaced typist leaves in the end, the new service goes on" with scenarios {
+  exit = each(Exit.all)
+  with_service((typist, _) => {
+    typist.say("{typing_of(numbered_words(4000))}ENTER 100000000")
+    wait(1s)
+    var successor = Client.ready(start), home = Client.ready("WATCH grace")
+    typist.say("TYPE 200000000 Stale.")
+    match exit {
+      :ends => typist.say("END")
+      :closes => typist.stop_sending()
+      :resets => typist.reset()
+      :never_reads => {}
+    }
+
+    if exit is :ends | :closes { typist.ignore_rest() }
+    for _ in 0..2 {
+      wait(3h)
+      successor.say("HYMN")
+    }
+
+    expect refusal("START name=grace") == ["ERR name-taken"]
+    successor.say("TYPE 0 Amen.\nEND")
+    for lines in [successor.rest(), home.rest()] {
+      expect lines == ["CAPTION 1 1500 typed Amen.", "DONE"]
+    }
   })
 }
 

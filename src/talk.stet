@@ -240,13 +240,12 @@ fn Service.keep_for_homes(edit self, caption: Caption) {
 
 fn Service.send_caption(edit self, edit connection: Connection, caption: Caption) {
   if @is_muted { return }
-  if @has_pin and @feed_id is not none {
-    @send_unless_interrupted(edit connection, caption)
-  } else if @unsent.is_empty() and caption.number == @sent_count + 1 {
-    @write_caption(edit connection, caption)
-  } else {
-    @send_kept_captions(edit connection)  // The feed has just stopped, and this is its last.
+  if @has_pin {
+    if @feed_id is not none { return @send_unless_interrupted(edit connection, caption) }
+    @send_kept_captions(edit connection)  // The feed has stopped, maybe just after this one.
   }
+
+  if @sent_count < caption.number { @write_caption(edit connection, caption) }
 }
 
 // A replaced service's homes mustn't wait for a typist who may never read again. So unlike the
