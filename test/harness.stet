@@ -25,6 +25,8 @@ pub fn read_all(client: net.Conn, time_per_byte: Duration = 0s) -> List<Text> {
   bytes.utf8_lossy().lines().map(line => copy line)
 }
 
+pub fn count_captions(lines: [Text]) -> Int { lines.count(line => line.starts_with("CAPTION ")) }
+
 pub fn check(is_right: Bool, what: Str) {
   if not is_right { panic("wrong: {what}") }
 }

@@ -4,7 +4,7 @@ import exec
 import net
 import settings
 import tasks
-import ./harness { begin, check, read_all, start_server }
+import ./harness { begin, check, count_captions, read_all, start_server }
 
 fn main() {
   program = Env.get("PROGRAM") else panic("PROGRAM isn't set")
@@ -83,8 +83,6 @@ fn check_service_too_large_to_keep(port: net.Port) {
   check(count_captions(kept) > 250_000 and kept.last() == "ERR cut-off", "a huge service's home")
   check(kept.size < lines.size and kept[..kept.size - 1] == lines[..kept.size - 1], "what was kept")
 }
-
-fn count_captions(lines: [Text]) -> Int { lines.count(line => line.starts_with("CAPTION ")) }
 
 fn count_bytes(client: net.Conn) -> Int {
   var count = 0
