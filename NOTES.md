@@ -94,9 +94,10 @@
 - A home that has closed its connection looks like one that has only closed its sending side. So it
   keeps its place until a caption has been sent to it.
 - The service's clock stands still while its typist holds the server up by not reading, so the homes
-  wait too. That stops once the server has seen the typist's close, or a reason for an ERR.
-- A home gets DONE if the server took the typist's END, even if the typist then got an ERR. At a
-  shutdown it gets `ERR shutting-down`, even if the service had ended.
+  wait too. That stops once the server has seen the typist's close, or a reason for an ERR, such as
+  being replaced.
+- A home gets DONE if the server took the typist's END, even if the typist then got an ERR, unless that
+  was `ERR replaced`. At a shutdown it gets `ERR shutting-down`, even if the service had ended.
 
 ## Other rules for getting a name back
 - A START is refused for a bad setting first, then for a name that's taken, and then for lack of room.
@@ -104,7 +105,7 @@
   homes that are still reading an ended service read on.
 - The old typist's whole lines that had reached the server are still taken, up to any that's refused.
   Later ones are ignored.
-- A replaced service ends with `ERR replaced` in place of DONE or another ERR, even if it had already
-  been cut short and its typist was still being sent its last captions.
+- The old typist gets `ERR replaced` in place of DONE or another ERR, even if it had already been cut
+  short and was still being sent its last captions. A home gets it in place of DONE or `ERR cut-off`.
 - An old typist who isn't reading holds up neither the new typist nor the old homes. It keeps its place
   for a service until its last captions have been sent, or it's dropped.
