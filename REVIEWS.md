@@ -74,3 +74,109 @@ These follow README.md or NOTES.md, but could hurt a user. Each was seen.
    and then `shall now read from John.`, without its `I`.
 7. **Should one wrong stamp spoil the rest of a service?** After one key stamped in Unix time, among
    stamps that count from 0, every caption came with a BEHIND of about 57 years.
+
+## 2027-01-08, a second review, of fbd90e0
+The code hasn't changed since the first review, so this one looked elsewhere, on the built server:
+- 20,000 drawn services with prepared lines, each with and without one slip that's erased at once.
+- A verse typed without a slip, 3,600 times, at drawn speeds, with and without Enter or a pause.
+- A server whose memory is full, and one whose connections are.
+- Every code point as a key, CRLF, floods of lines that no quota counts, and a shutdown and restart
+  while a typist is partway through reading 120,000 captions. These showed no fault, and nor did the
+  full connections.
+
+It found three more bugs, and two of them lose words.
+
+### Bug 3: an erased slip after a pause loses the next word
+**Input.** The typist comes back after 20 s, forgets the space, and corrects that.
+
+```text
+START
+HYMN
+LINE The Lord has promised good to me
+TYPE 0 the lord has promised
+TYPE 20000 G
+BACK 20200
+TYPE 20400  Go
+ENTER 20600
+END
+```
+
+**Right answer.** The line, and then `CAPTION 2 21900 typed Go`. That's what comes without the slip, or
+if the slip follows the space. Rule 9 promises a word that's begun after a pause, and the owner settled
+that "a space or an erased slip after a pause doesn't undo the pause".
+
+**What it did.** It sent `CAPTION 1 3500 1.1 The Lord has promised good to me` and `DONE`. `Go` is never
+shown. With `Amazing grace, how sweet the sound` prepared, the same kind of slip does more harm:
+- Between `amazing grace how sweet` and `The sound is off.`, it leaves the line and just `is off.`
+- Between `Let us sing` and `amazing grace how sweet`, it keeps the line from coming.
+
+A late full stop loses the same words with no slip at all, as in `TYPE 20000 . Go` and Enter, or
+`TYPE 20000 . The sound is off.` NOTES.md doesn't say whether a late stop undoes a pause.
+
+### Bug 4: a stranger's ended services fill the memory, and another typist loses every waiting word
+**Input.** Run the server with `STET_MEMORY=256M`. A stranger does this for each `i` from 0 to 24, which
+takes two minutes and under 1 MB:
+1. Send `START name=x width=200`.
+2. On a second connection, send `WATCH x speed=1`, and leave that open.
+3. On the first, send the text below, close the sending side, and read to DONE.
+
+```python
+"HYMN\nLINE a " + "-" * 4000 + "\n" + "TYPE 0 a\nENTER 0\n" * int(12000 * 0.75 ** i)
+```
+
+Then a typist sends `START`, reads READY, sends `("TYPE 0 " + "word " * 200 + "\n") * 499`, which is
+within the quota, and closes its sending side.
+
+**Right answer.** All 99,800 words and `DONE`, as without the stranger, or else `ERR busy` in place of
+READY. Rule 7 promises every word however a service ends. The limit that the owner accepted for memory
+is only that homes get `ERR cut-off`, and README.md says that "a service too large for memory harms no
+other".
+
+**What it did.** After READY, the typist's connection was reset, with no caption and no ERR. The server
+logged `task stopped: Memory` for a task of 12 MB. It takes a very large service: one of 400,000 keys
+got all its words.
+
+### Bug 5: a pause near the end of a line repeats its last words, and loses the hymn
+**Input.**
+
+```text
+START width=40
+HYMN
+LINE Amazing grace, how sweet the sound
+LINE That saved a wretch like me!
+LINE I once was lost, but now am found,
+TYPE 0 amazing grace how sweet
+TYPE 4000  the sound that saved
+ENTER 4200
+TYPE 8000 i once
+ENTER 8200
+END
+```
+
+**Right answer.** Lines 1.1, 1.2 and 1.3, as with 1000 and 1200 in place of 4000 and 4200, or with Enter
+after `the sound`. NOTES.md says that "typing the rest of a substituted line shows nothing more", and
+that two words bring the next line straight after it. Neither of its exceptions fits, since no word
+differs from the line's, and none has a silence on both sides.
+
+**What it did.** After line 1.1 came `CAPTION 2 6334 typed the sound that saved` and
+`CAPTION 3 9500 typed i once`, so most of two lines is never shown. When six lines were typed in full,
+with no Enter or punctuation, one pause of about 2 s before a drawn word of a line spoiled the verse
+in 93 of 200 tries.
+
+### More for the owner to decide
+Each was seen.
+
+8. **Should a stranger be able to cut off a small service's homes for good?** A service that typed a
+   sentence after each round of bug 4 had about 20 captions when its home got `ERR cut-off`. The stranger
+   then left, and the server was down to 4 MB, but a home that came back still got READY and
+   `ERR cut-off`. The typist's captions went on, with no sign that nobody could see them.
+9. **Is a mark such as `[...]` or `???` a word?** A typist might use one for something unheard. Typed a
+   minute after a whole prepared line that had no Enter, it showed nothing. After typed text it's shown.
+10. **Should two words still bring a hymn's next line after a long silence?** Ten minutes after
+    `That saved a wretch like me!`, a speaker's `I once`, 2 s and `went to Paris.` gave
+    `I once was lost, but now am found,` and `went to Paris.`
+11. **Should a late correction bring the right line?** `praise him all creatures` brought its line. The
+    typist erased two words and typed `above ye` and Enter. That showed just `above ye`, and never
+    `Praise him above, ye heavenly host;`.
+12. **Should a hyphen within a word be ignored?** `jesus christ is risen today` doesn't bring
+    `Jesus Christ is risen to-day, Alleluia!`, as older hymnals print it.
