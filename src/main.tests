@@ -595,9 +595,9 @@ test "however a service is cut short, a program that goes on typing gets any bac
 // ## Whole services, and all their captions
 
 // Returns the lines between READY and DONE.
-fn captions_for(commands: Str) -> List<Text> {
+fn captions_for(commands: Str, settings: Str = "") -> List<Text> {
   client = net.connect("127.0.0.1", scenarios.port)
-  client.add("START\n{commands}END\n".bytes)
+  client.add("START {settings}\n{commands}END\n".bytes)
   lines = read_all(client)
   expect lines[0].starts_with("READY ") and lines.last() == "DONE"
   copy lines[1..lines.size - 1]
@@ -621,6 +621,39 @@ test "a scrap that's typed straight on stays hidden, and so does the line's own 
   with_server(() => {
     expect captions_for("{promise}TYPE 1499 Go\nENTER 1700\n") == [promise_caption]
     expect captions_for("{promise}TYPE 20000 good\nENTER 20200\n") == [promise_caption]
+  })
+}
+
+const hymn = "HYMN\nLINE Amazing grace, how sweet the sound\nLINE That saved a wretch like me!\n"
+  + "LINE I once was lost, but now am found,\n"
+
+// Returns the captions that follow the hymn's first line, which has come from four of its words.
+fn captions_after_opening(commands: Str) -> List<Text> {
+  lines = captions_for("{hymn}TYPE 0 amazing grace how sweet\n{commands}", "width=40")
+  expect lines[0] == "CAPTION 1 3500 1.1 Amazing grace, how sweet the sound"
+  copy lines[1..]
+}
+
+const erased_slip = "TYPE 20000 x\nBACK 20200\nTYPE 20400 "
+
+test "a slip or a late stop after a pause loses no words" with scenarios {
+  late = each(erased_slip, "TYPE 20400 .", "TYPE 20400 ,")
+  with_server(() => {
+    expect captions_for("{promise.trim_end()}\n{late} Go\nENTER 20600\n", "width=40")
+      == ["CAPTION 1 3500 1.1 The Lord has promised good to me", "CAPTION 2 21900 typed Go"]
+    expect captions_after_opening("{late} The sound is off.\n")
+      == ["CAPTION 2 21900 typed The sound is off."]
+  })
+}
+
+test "a slip or a late stop after a pause doesn't keep a line from coming" with scenarios {
+  late = each(erased_slip, "TYPE 20400 :")
+  with_server(() => {
+    typing = "TYPE 0 Let us sing\n{late} amazing grace how sweet\nENTER 20600\n"
+    expect captions_for(hymn + typing, "width=40") == [
+      "CAPTION 1 3500 typed Let us sing",
+      "CAPTION 2 21900 1.1 Amazing grace, how sweet the sound",
+    ]
   })
 }
 
