@@ -30,12 +30,12 @@ pub type Audit {
   pieces: List<Text>,
   words: List<BoxWord> = [],
   last_stamp: Duration = 0s,
-  pauses: Set<Int> = Set.of([0]),  // how many words came before each
-  accounted: Size = 0,             // how many of the words, from the first
-  line: OpenLine? = none,          // the substituted line that the typist may be going on with
-  place: Place? = none,            // the source of the latest passage
-  owed: Text = "",                 // the rest of that passage
-  as_typed: List<BoxWord> = [],    // its words, unless it's a prepared line
+  pauses: Set<(Int, Text)> = Set(),  // how many words came before each, and the last of them
+  accounted: Size = 0,               // how many of the words, from the first
+  line: OpenLine? = none,            // the substituted line that the typist may be going on with
+  place: Place? = none,              // the source of the latest passage
+  owed: Text = "",                   // the rest of that passage
+  as_typed: List<BoxWord> = [],      // its words, unless it's a prepared line
   row_delay: Duration = 0s,
   was_behind: Bool = false,
 }
@@ -45,7 +45,10 @@ pub fn Audit.new(terms: Terms, take pieces: List<Text>) -> Audit { Audit { terms
 // ## The text box
 
 pub fn Audit.press(edit self, key: Key, time: KeyTime) {
-  if time.typed - replace(edit @last_stamp, time.typed) >= 1500ms { @pauses.add(@words.size) }
+  if time.typed - replace(edit @last_stamp, time.typed) >= 1500ms and @words.last() is some(last) {
+    @pauses.add((@words.size, without_stops(last.text)))
+  }
+
   match key {
     :enter => @add_gap("\n")
     :character(' ') => {
@@ -58,7 +61,7 @@ pub fn Audit.press(edit self, key: Key, time: KeyTime) {
     :character(c) => {
       goes_on = @words.last() is some(last) and last.gap == "" and last.text.size < 200
       if not goes_on {
-        @words.push(BoxWord { typed_at: time.typed, is_after_pause: @pauses.has(@words.size) })
+        @words.push(BoxWord { typed_at: time.typed, is_after_pause: @is_at_pause() })
       }
 
       @retype("{@words[@words.size - 1].text}{c}", time)
@@ -77,6 +80,15 @@ pub fn Audit.press(edit self, key: Key, time: KeyTime) {
   }
 }
 
+// Whether a word that's begun now follows a pause.
+fn Audit.is_at_pause(self) -> Bool {
+  last = @words.last() else return true
+  bare = without_stops(last.text)
+  @pauses.has((@words.size, bare)) or (bare == "" and last.is_after_pause)
+}
+
+fn without_stops(text: Str) -> Text { text.trim_end_chars(".") }
+
 fn Audit.add_gap(edit self, gap: Str) {
   if edit @words.last() is some(word) { word.gap.add(gap) }
 }
@@ -87,7 +99,6 @@ fn Audit.retype(edit self, text: Str, time: KeyTime) {
   @words[index].changed_at = time.received
   was_shown = is_shown(@words[index])
   if replace(edit @words[index].is_scrap, false) { @words[index].shown_as = none }
-  if @words[index].text != text { @pauses.swap_remove(index + 1) }  // It was within this word.
   @words[index].text = text
   if was_shown and not is_shown(@words[index]) { @words[index].typed_at = time.typed }
   @accounted = min(@accounted, index)

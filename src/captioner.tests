@@ -1,3 +1,4 @@
+import sim
 import unicode
 import ./audit { Audit, Look }
 import ./rehearsal { Rehearsal }
@@ -301,18 +302,55 @@ fn captions_after(typing: Str, late_keys: Str, keys: Str) -> List<Text> {
   copy service.finish()[count..]
 }
 
-test "a late stop after any line's first words changes none of the captions that follow" {
-  lines = pieces.flat_map(piece => piece.lines().map(line => plain(line)))
-  openings = lines.flat_map(line => {
-    words = line.words().list()
-    List.filled_by(words.size, last => words[..=last].join(" "))
-  })
+// Each line's first words, from one to all of them.
+const openings: List<Text> = pieces.join("\n").lines().flat_map(line => {
+  words = plain(line).words().map(word => copy word)
+  List.filled_by(words.size, last => words[..=last].join(" "))
+})
 
+test "a late stop after any line's first words changes none of the captions that follow" {
   for first in openings {
     for second in openings {
       expect captions_after(first, ".", "\n{second}\n") == captions_after(first, "", "\n{second}\n")
     }
   }
+}
+
+// Each of these leaves the last word as it was, give or take its stops.
+type Fidget = stop | slip | slip_with_spaces | retyping
+
+fn keys_for(fidgets: [Fidget], typing: Str) -> Text {
+  var keys = "", text = copy typing
+  for fidget in fidgets {
+    match fidget {
+      :stop => {
+        stop = sim.one_of(".,;:!?".char_list())
+        keys.push_char(stop)
+        text.push_char(stop)
+      }
+      :slip => keys.add("x<")
+      :slip_with_spaces => keys.add("Go on\n<<<<<<")
+      :retyping => {
+        tail = text.last_bytes(Sim.below(10))
+        keys.add("<".repeat(tail.size) + tail)
+      }
+    }
+  }
+
+  keys
+}
+
+test "whatever leaves the word before a pause as it was, the next words get the same captions" (
+  fidgets: List<Fidget>,
+) {
+  typing = sim.one_of(["zeal and more zeal", "to god sing praise", "to god sing praise to"])
+  next = sim.one_of(openings + ["go", "god sing amen zeal", "to god sing amen zeal"])
+  expected = captions_after(typing, "", " {next}\n")
+
+  // Typed words that are erased altogether and typed again come first.
+  captions = captions_after(typing, keys_for(fidgets, typing), " {next}\n")
+  expect captions.last_items(expected.size) == expected
+  expect captions.size == expected.size or fidgets.has(:retyping)
 }
 
 type FewWords = Int where 0 <= it <= 8

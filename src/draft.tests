@@ -37,6 +37,25 @@ test "a pause counts between words, and outlasts a correction of the next one" {
   expect draft.words.map(word => word.is_before_pause) == [false, true, false]
 }
 
+test "each pause stands just while the word before it is as it was" {
+  (keys, is_pause) = each(
+    ("", true),
+    ("<", true),
+    ("<,", true),
+    ("<<", false),
+    ("e", false),
+    ("<.5", false),
+    ("<<<<<<<<we pray", true),
+    ("<<<<<<<<pray", false),
+  )
+  var draft = Draft()
+  draft.write("we pray", 0s)
+  draft.write("x", 2s)
+  draft.write("{keys} on", 4s)
+  expect draft.words[draft.words.size - 2].is_before_pause == is_pause
+  expect draft.words[draft.words.size - 1].is_after_pause == is_pause
+}
+
 type Stroke = letter | accented | space | enter | backspace
 
 test "the words are those in a plain text box" (strokes: List<Stroke>) {

@@ -154,6 +154,10 @@ test "a word after a pause is no scrap, even if a space or a slip comes first" {
     == ["The Lord has promised good to me,", "Go"]
 }
 
+test "a word after a pause is no scrap if a stop stands alone before it" {
+  expect captions_for("the lord has promised |{each(".", "!", "?")} Go\n").last() == "Go"
+}
+
 test "a word after a pause settles a tie only if it's whole" {
   for (word, caption) in [("li", "li"), ("light", "The Lord is my light and my salvation.")] {
     var service = prepared_service()
