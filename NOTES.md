@@ -34,6 +34,7 @@
 14. Nobody can replace my service without its pin, and the server never sends a pin to anyone.
 15. A name belongs to one service at a time. Nothing that a replaced connection does afterward reaches
     the new service, or frees its name.
+16. My pause still counts if I erase a slip, or add a stop, before my next word.
 
 ## Other rules
 - Captions go back on the connection that typed them, and to each home that's watching its service.
@@ -56,7 +57,9 @@
   short by Enter or a long silence, and then doesn't count toward being clear. If a space or a stop
   comes straight after it in the end, it's captioned anew.
 - A word is never taken to be cut short if it's the first, or if a pause (1.5 s or more without a key)
-  parts it from the word before. A space or an erased slip after a pause doesn't undo the pause.
+  parts it from the word before. That's so even if a stop stands alone after the pause.
+- A pause stands whenever the word before it ends up as it was, give or take `. , ; : ! ?` at its end,
+  even if it was erased and typed again in the same place. Otherwise the pause was within that word.
 - Lines that differ only in capitals or punctuation are one line, even "we'll" and "well".
 - A tie is given up once the reader is ready and its first word has been left alone for 8 s more than
   the wait. That's so even if the latest word is a slip, which a correction might have made break the

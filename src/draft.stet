@@ -1,4 +1,5 @@
 // The typist's text as it stands, in words, and how much of it has been captioned.
+import xxh
 
 // A silence this long between keys is a pause in the speech.
 pub const pause = 1.5s
@@ -31,12 +32,22 @@ pub fn Word.is_already_shown(self) -> Bool {
   @captioned_as is some(shown) and shown.trim_end_chars(stops) == @text.trim_end_chars(stops)
 }
 
+// Whether the word after this one follows a pause. A stop that stands alone doesn't use one up.
+fn Word.leaves_pause(self) -> Bool {
+  @is_before_pause or (@is_after_pause and @text.trim_end_chars(stops).is_empty())
+}
+
+// Stands for a word's place and its text, give or take its stops. A typist may pause at every key,
+// so the texts themselves would take too much memory.
+fn Word.fingerprint(self, index: Size) -> u64 { xxh.xxh64(@text.trim_end_chars(stops), u64(index)) }
+
 pub type Draft {
   pub readonly words: List<Word> = [],
   pub readonly captioned: Size = 0,  // how many of the words, from the first
   pub readonly last_key: KeyTime = KeyTime { typed: 0s, received: 0s },
   pub readonly last_backspace_at: Duration? = none,
   cut_short: Set<Int> = Set(),  // the captioned words that were taken for the start of a longer one
+  paused_at: Set<u64> = Set(),  // the fingerprints of words that were changed after a pause
 } where captioned <= words.size
   claim every word in @words { not word.text.has(' ') }
 
@@ -110,7 +121,7 @@ fn Draft.add_character(edit self, c: Char, time: KeyTime) {
   proved require c != ' '
 
   if not (@words.last() is some(last) and last.gap.is_empty() and last.text.size < max_word_size) {
-    is_after_pause = @words.last()?.is_before_pause else true
+    is_after_pause = @words.last()?.leaves_pause() else true
     @words.push(Word { typed_at: time.typed, changed_at: time.received, is_after_pause })
   }
 
@@ -137,11 +148,13 @@ fn Draft.change_last_word(edit self, time: KeyTime, added: Char?) {
   proved require added != ' '
 
   @reopen_last_word(time)
-  edit word = @words[@words.size - 1]
+  index = @words.size - 1
+  edit word = @words[index]
+  if word.is_before_pause { @paused_at.add(word.fingerprint(index)) }
   was_shown = word.is_already_shown()
   if added is some(c) { word.text.push_char(c) } else { _ = word.text.pop() }
   if was_shown and not word.is_already_shown() { word.typed_at = time.typed }
-  word.is_before_pause = false
+  word.is_before_pause = @paused_at.has(word.fingerprint(index))
 }
 
 // Makes the last word wait afresh, even if it's been captioned.
