@@ -657,6 +657,29 @@ test "a slip or a late stop after a pause doesn't keep a line from coming" with 
   })
 }
 
+test "after a pause, words that finish a line and run on into another show just that line"
+    with scenarios {
+  with_server(() => {
+    typing = "TYPE 4000  the sound that saved\nENTER 4200\nTYPE 10000 i once\nENTER 10200\n"
+    expect captions_after_opening(typing) == [
+      "CAPTION 2 6334 1.2 That saved a wretch like me!",
+      "CAPTION 3 11500 1.3 I once was lost, but now am found,",
+    ]
+    expect captions_after_opening("TYPE 4000  the sound i once was\nENTER 4200\n")
+      == ["CAPTION 2 6334 1.3 I once was lost, but now am found,"]
+  })
+}
+
+test "after a pause, words that finish a line and run on into anything else are shown"
+    with scenarios {
+  with_server(() => {
+    expect captions_after_opening("TYPE 4000  the sound i once\nENTER 4200\n")
+      == ["CAPTION 2 6334 typed the sound i once"]
+    expect captions_after_opening("TYPE 4000  the sound that you hear is the bell.\n")
+      == ["CAPTION 2 6334 typed the sound that you hear is the bell."]
+  })
+}
+
 // Types a prayer that has two versions, a word at a time.
 fn lamb_of_god(ms_per_word: Int) -> Text {
   opening = "LINE Lamb of God, you take away the sin of the world,"
