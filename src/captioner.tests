@@ -263,6 +263,15 @@ test "every word and delay is accounted for, whatever comes before a short word 
   }
 }
 
+test "every word and delay is accounted for, whatever a line's last words run on into" {
+  terms = each(Terms {}, Terms { width: 10, speed: 1 })
+  for first in Stroke.all {
+    for second in Stroke.all {
+      check_service(terms, [:opening, :opening, :silence, :to_god, first, second, :sing], 200)
+    }
+  }
+}
+
 test "every caption fits, and can be read before the next" (
   terms: Terms,
   strokes: List<Stroke>,

@@ -1,6 +1,7 @@
+import sim
 import ./pacer { Lag }
 import ./rehearsal { Rehearsal }
-import ./terms { Terms }
+import ./terms { Speed, Terms, Width }
 
 const hymn = """
   Amazing grace, how sweet the sound
@@ -202,6 +203,84 @@ test "the rest of a substituted line isn't shown twice" {
 test "lines that are typed in full need nothing between them" {
   expect captions_for("amazing grace how sweet the sound that saved a wretch like me ")
     == ["Amazing grace, how sweet the sound", "That saved a wretch like me!"]
+}
+
+const sung_verse = """
+  amazing grace how sweet the sound
+  that saved a wretch like me
+  i once was lost but now am found
+  was blind but now i see
+  """
+
+test "a verse that's typed in full shows just its lines, wherever the typist pauses" (
+  wait: WaitTenths,
+  pace: KeyTenths,
+  width: Width,
+  speed: Speed,
+) {
+  var service = Rehearsal(Terms { width, speed, wait: 100ms * wait })
+  service.prepare(sung_verse)
+  for word in sung_verse.words() {
+    (before, after) = sim.one_of([(" ", ""), ("", " ")])
+    service.write(before, 100ms * pace)
+    if Sim.below(4) == 1 { service.wait(1500ms - 100ms * pace) }
+    service.write("{after}{word}", 100ms * pace)
+  }
+
+  expect service.finish().join(" ") == sung_verse.replace("\n", " ")
+  expect service.captions.all(caption => caption.place is not none)
+}
+
+test "after a pause, a line's last words are hidden just if the words after them bring a line" {
+  rest = each("sound", "the sound", "the sound,", "the sound ;")
+  typing = "amazing grace how sweet {if rest == "sound" { "the " } else { "" }}|"
+  for line in "{hymn}\n{reading}".lines() {
+    words = wording.of(line).words().map(word => copy word)
+    for count in 1..=words.size {
+      for next in ["", " zeal"].map(more => words[..count].join(" ") + more) {
+        var plain = prepared_service()
+        plain.write("amazing grace how sweet\n|")
+        plain.write("{next}\n", 0s)
+        expected = copy plain.finish()[1..]
+
+        var service = prepared_service()
+        service.write(typing)
+        service.write("{rest} {next}\n", 0s)
+        if plain.captions[1].place is none {
+          expect service.finish()[1..].join(" ") == "{rest} {next}"
+        } else {
+          expect service.finish()[1..] == expected
+        }
+      }
+    }
+  }
+}
+
+test "a line's last words wait at most eight seconds for a tie that follows them" {
+  var service = prepared_service()
+  service.write("amazing grace how sweet |", 0s)
+  for words in ["the sound ", "the ", "lord ", "is ", "my ", "light\n"] {
+    service.write(words, 0s)
+    service.wait(if words == "the sound " { 1s } else { 3s })
+  }
+
+  expect service.finish()[1..].join(" ") == "the sound the lord is my light"
+  expect service.captions[1].at == 5s + 1500ms + 8s
+}
+
+test "a line's last words may still begin another line" {
+  var service = prepared_service()
+  service.prepare("The sound that you hear is the bell.")
+  service.write("amazing grace how sweet |the sound that you\n")
+  expect service.finish()[1..] == ["The sound that you hear is the bell."]
+}
+
+test "a line's last words are shown if the typing turns away while the line is being read" {
+  var service = Rehearsal(Terms { width: 20, speed: 1 })
+  service.prepare(sung_verse)
+  service.write("amazing grace how sweet |the sound that saved ", 0s)
+  service.write("a wretch like you\n", 400ms)
+  expect service.finish()[2..].join(" ") == "the sound that saved a wretch like you"
 }
 
 test "words that the line doesn't have are still shown" {
