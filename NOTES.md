@@ -70,6 +70,10 @@
 - Typing the rest of a substituted line shows nothing more. From a word that differs, the typing is
   shown as it stands, even if that repeats some of the line. So it is from a word with a long silence
   on both sides, which may begin something new.
+- After a pause, words that finish a substituted line and run straight on into a clear match show
+  nothing more, and that line comes as it does straight after any line. If they run on into anything
+  else, they're shown, unless there are four or more. A tie after them is timed from the first of them.
+  If they also begin a line themselves, it comes only if it's clear before the other is.
 - A caption's delay runs from the first key of its earliest word, or of the next waiting word if that's
   longer. A word that's captioned anew counts from the key that changed it.
 - A prepared line's row goes by the typed words that the line has yet to show. If there are none, it's

@@ -153,9 +153,12 @@ fn Captioner.skip_rest_of_line(edit self, now: Duration) -> Bool {
   claim @draft.captioned == old @draft.captioned or @line_says_all_it_covers()
 
   current = @current else return true
+
+  // Until another line can come, the typing may still turn away from it.
+  next_from: Position? = if @pacer.is_empty() { @position() } else { none }
   loop {
     covered = @draft.words[current.first_word..@draft.captioned]
-    match recognizer.recognize_rest(@book, current.line_index, covered, @typing(now)) {
+    match recognizer.recognize_rest(@book, current.line_index, covered, @typing(now), next_from) {
       :matched(found) => {
         @draft.mark_captioned(found.word_count)
         @note_if_cut_short(current)
@@ -230,9 +233,13 @@ spec fn Captioner.pacer_holds(self, words: [Word], count: Int) -> Bool {
 // A line is only looked for where a phrase begins, so that a sermon can quote one in passing.
 fn Captioner.recognize(self, now: Duration) -> Verdict {
   typing = @typing(now)
-  position = Position { last_place: @last_place, is_following: @current is not none }
+  position = @position()
   if not position.is_following and not typing.begins_phrase() { return :no_match }
   recognizer.recognize(@book, typing, position)
+}
+
+fn Captioner.position(self) -> Position {
+  Position { last_place: @last_place, is_following: @current is not none }
 }
 
 fn Captioner.typing(self, now: Duration) -> Typing {

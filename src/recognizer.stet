@@ -79,7 +79,14 @@ fn may_break_tie(book: Book, typed: Str, word: Word) -> Bool {
 // A typist often types on after a line has been substituted. This finds how many waiting words only
 // repeat what the line says next. `covered` is the words that it stands for so far. A word that
 // might begin something new isn't counted, since it's better shown twice than not at all.
-pub fn recognize_rest(book: Book, line_index: Size, covered: [Word], typing: Typing) -> Verdict {
+// `next_from` is none if the reader isn't ready for another line.
+pub fn recognize_rest(
+  book: Book,
+  line_index: Size,
+  covered: [Word],
+  typing: Typing,
+  next_from: Position?,
+) -> Verdict {
   require line_index < book.lines.size
 
   claim if result is :matched(found) {
@@ -94,16 +101,20 @@ pub fn recognize_rest(book: Book, line_index: Size, covered: [Word], typing: Typ
   line = book.lines[line_index]
   var typed = typed_wordings(covered), word_count = 0
   var last_pause = covered.find_last_where(word => word.is_before_pause)
+  was_whole = is_all_of(line, typed)
+  var is_finished = false  // by the waiting words so far
   for index, word in typing.words() {
     invariant typed == wording_of(covered) + wording_of(typing.words()[..index])
     invariant 0 <= word_count <= index
     invariant line.wording.starts_with(typed) or index == 0
+    invariant index > 0 or not is_finished
 
     position = covered.size + index
     typed.add(typed_wording(word))
     agrees = line.wording.starts_with(typed) and not is_mostly_punctuation(typed, position + 1)
     if agrees and typing.is_settled(index) {
       is_whole = is_all_of(line, typed)
+      is_finished = is_whole and not was_whole
       is_unbroken = last_pause is not some(pause_at)
         or position - pause_at >= Expectation.unexpected.words_needed
       is_alone = last_pause == position - 1 and not is_whole and not word.has_enter()
@@ -117,13 +128,35 @@ pub fn recognize_rest(book: Book, line_index: Size, covered: [Word], typing: Typ
     if not agrees or word.has_enter() or index == typing.words().size - 1 {
       if word_count > 0 { return :matched(Match { line_index, word_count }) }
       is_decided = if agrees { has_stopped(typing, index) } else { typing.is_settled(index) }
-      return if is_decided { :no_match } else { :undecided }
+      if not is_decided { return :undecided }
+      if agrees or not is_finished { return :no_match }
+      rest = Match { line_index, word_count: index }
+      return recognize_run_on(book, rest, typing, next_from else return :no_match)
     }
 
     if word.is_before_pause { last_pause = position }
   }
 
   :no_match
+}
+
+// Words that finish a line after a pause might begin something new. They don't if a clear match
+// comes straight after them.
+fn recognize_run_on(book: Book, rest: Match, typing: Typing, position: Position) -> Verdict {
+  require rest.word_count <= typing.words().size
+
+  claim if result is :matched(found) { found == rest }
+
+  match recognize(book, Typing { ..typing, skipped: typing.skipped + rest.word_count }, position) {
+    :matched(_) => :matched(rest)
+    :no_match => :no_match
+    // If they clearly begin a line themselves, it needn't wait.
+    :undecided => if recognize(book, typing, position) is :matched(_) {
+      :no_match
+    } else {
+      :undecided
+    }
+  }
 }
 
 // Whether the last of a line's typed words is only the start of the line's own word.

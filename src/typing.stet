@@ -9,10 +9,11 @@ const backspace_wait = 500ms  // After a backspace, another may be coming for an
 const max_fill_time = 6s      // How long a settled word waits for others to fill its row.
 const max_tie_time = 8s       // How long it waits to learn which of several lines it begins.
 
-// Its methods take an index into the waiting words.
-pub data Typing { draft: read Draft, terms: Terms, now: Duration }
+// Its methods take an index into the waiting words, after any that are skipped.
+pub data Typing { draft: read Draft, terms: Terms, now: Duration, skipped: Size = 0 }
+  where skipped <= draft.waiting().size
 
-pub fn Typing.words(self) -> [Word] { @draft.waiting() }
+pub fn Typing.words(self) -> [Word] { @draft.waiting()[@skipped..] }
 
 // Whether a word has been left alone for long enough to be captioned.
 pub fn Typing.is_settled(self, index: Size) -> Bool {
@@ -31,13 +32,14 @@ pub fn Typing.is_abandoned(self, index: Size) -> Bool {
   @age(index) >= @terms.wait + unfinished_wait
 }
 
-// Whether the first word has waited too long for the typing to choose between lines.
+// Whether the first word, skipped or not, has waited too long for a choice between lines.
 pub fn Typing.is_out_of_time_for_tie(self) -> Bool {
-  not @words().is_empty() and @age(0) >= @terms.wait + max_tie_time
+  @draft.waiting().first() is some(word) and @now - word.changed_at >= @terms.wait + max_tie_time
 }
 
 pub fn Typing.begins_phrase(self) -> Bool {
-  @draft.captioned == 0 or is_phrase_end(@draft.words[@draft.captioned - 1])
+  start = @draft.captioned + @skipped
+  start == 0 or is_phrase_end(@draft.words[start - 1])
 }
 
 pub fn Typing.ends_phrase(self, index: Size) -> Bool {
