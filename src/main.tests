@@ -680,6 +680,36 @@ test "after a pause, words that finish a line and run on into anything else are 
   })
 }
 
+const response = "— And also with you, now and for ever."
+const french_verse = "« Je suis le chemin et la vie. »"
+
+fn captions_in_reading(typing: Str) -> List<Text> {
+  captions_for(
+    "READING\nLINE {response}\nLINE {french_verse}\nTYPE 0 {typing}\nENTER 0\n",
+    "width=40",
+  )
+}
+
+test "an opening dash or quotation mark doesn't keep a line from coming" with scenarios {
+  with_server(() => {
+    for typing in ["— And also with you", "- And also with you"] {
+      expect captions_in_reading(typing) == ["CAPTION 1 1500 1.1 {response}"]
+    }
+
+    for typing in ["« Je suis le chemin", "— « Je suis le chemin"] {
+      expect captions_in_reading(typing) == ["CAPTION 1 1500 1.2 {french_verse}"]
+    }
+  })
+}
+
+test "an opening dash doesn't make a match clear, and another mark is shown" with scenarios {
+  with_server(() => {
+    expect captions_in_reading("— And also with") == ["CAPTION 1 1500 typed — And also with"]
+    expect captions_in_reading("[...] And also with you")
+      == ["CAPTION 1 1500 typed [...]", "CAPTION 2 3000 1.1 {response}"]
+  })
+}
+
 // Types a prayer that has two versions, a word at a time.
 fn lamb_of_god(ms_per_word: Int) -> Text {
   opening = "LINE Lamb of God, you take away the sin of the world,"
