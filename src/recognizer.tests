@@ -187,6 +187,62 @@ test "punctuation alone matches nothing" {
   expect service.finish() == ["- - -"]
 }
 
+const opening_marks = "- -- ‐ – — ― \" ' '' « » ‹ › “ ” „ ‘ ’ ‚ 「 『"
+
+// Returns the prepared lines that some typing brings.
+fn lines_for(keys: Str) -> List<Text> {
+  var service = prepared_service()
+  service.prepare("— I am the way, and the truth\n« O God »\nThe sound of many waters")
+  service.write(keys, 100ms)
+  _ = service.finish()
+  service.captions.filter(caption => caption.place is not none).map(caption => caption.text)
+}
+
+test "the same lines come with one or two opening marks as without them" {
+  before = each(
+    "",
+    "Sit. ",
+    "Sit |",
+    "He said ",
+    "amazing grace how sweet\n",
+    "amazing grace how sweet |",
+    "amazing grace how sweet |the sound ",
+    "the lord has promised good to me ",
+    "the lord has promised |",
+    "the lord has promised\n",
+  )
+  marks = List.filled_by(each(1, 2), _ => "{sim.one_of(opening_marks.words().list())} ").join("")
+  for line in [
+    "i am the way",
+    "o god",
+    "his word my hope",
+    "the sound of many",
+    "that saved a wretch",
+    "good to me i am",
+  ] {
+    words = line.words().list()
+    for count in 1..=words.size {
+      typing = words[..count].join(" ")
+      expect lines_for("{before}{marks}{typing}\n") == lines_for("{before}{typing}\n")
+    }
+  }
+}
+
+test "each dash and quotation mark may open a line, and isn't shown" {
+  for mark in opening_marks.words() { expect captions_for("{mark} amen\n") == ["Amen."] }
+}
+
+test "any other mark, or a third, is shown with the words after it" {
+  typing = "{each("*", "(", ",", "/", "[-]", "---", "- *", "* -", "- - -")} amazing grace how sweet"
+  expect captions_for("{typing}\n") == [typing]
+}
+
+test "an opening mark that's shown before its words doesn't lose the place in the hymn" {
+  marks = each("— |", "—| ", "— |« |", "— |« ")
+  expect lines_for("the lord has promised\n{marks}his word\n")[1..] == ["His word my hope secures;"]
+  expect lines_for("the lord has promised\n{each("* |", "- - |- |")}his word\n")[1..] == []
+}
+
 test "the rest of a substituted line isn't shown twice" {
   rest = each(
     "angers toils and snares",
