@@ -53,11 +53,16 @@
 - A prepared line is only looked for at the start of a phrase, or straight after another one.
 - A match is clear at four whole words. Straight after a prepared line, three do for the same piece and
   two for its next line. A shorter line needs all its words, and the phrase has to end there.
+- One or two dashes or quotation marks may stand alone before a line's typing, whether or not the line
+  has them, and don't count toward being clear. Two that are joined, as in `--`, count as one. If a
+  pause or Enter follows them, they're shown as typed, but the line still comes as it would without
+  them. Any other mark, or a third, is typed text.
 - Matching ignores capitals and punctuation, but not accents or spelling. The last word may be cut
   short by Enter or a long silence, and then doesn't count toward being clear. If a space or a stop
   comes straight after it in the end, it's captioned anew.
 - A word is never taken to be cut short if it's the first, or if a pause (1.5 s or more without a key)
-  parts it from the word before. That's so even if a stop stands alone after the pause.
+  parts it from the word before. That's so even if a stop, a dash or a quotation mark stands alone
+  between them.
 - A pause stands whenever the word before it ends up as it was, give or take `. , ; : ! ?` at its end,
   even if it was erased and typed again in the same place. Otherwise the pause was within that word.
 - Lines that differ only in capitals or punctuation are one line, even "we'll" and "well".

@@ -84,7 +84,8 @@ pub fn Audit.press(edit self, key: Key, time: KeyTime) {
 fn Audit.is_at_pause(self) -> Bool {
   last = @words.last() else return true
   bare = without_stops(last.text)
-  @pauses.has((@words.size, bare)) or (bare == "" and last.is_after_pause)
+  @pauses.has((@words.size, bare))
+    or (last.is_after_pause and (bare == "" or last.text is "-" | "--"))
 }
 
 fn without_stops(text: Str) -> Text { text.trim_end_chars(".") }

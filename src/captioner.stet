@@ -5,7 +5,8 @@ import ./draft { Draft, Key, KeyTime, Word }
 import ./pacer { Caption, Pacer }
 import ./recognizer { Position, Verdict }
 import ./terms { Terms }
-import ./typing { Typing }
+import ./typing { Typing, max_opening_marks }
+import ./wording
 
 // How often to look at words that are waiting. The captions depend only on the keys and their
 // times, and not on when they're asked for.
@@ -18,8 +19,9 @@ data Substitution { line_index: Size, first_word: Size }
 // and the pacer never holds more than one passage.
 pub type Captioner {
   pub readonly book: Book = Book(),
-  last_place: Place? = none,      // the latest prepared line to be captioned
-  current: Substitution? = none,  // none if the latest captioned words were shown as typed
+  last_place: Place? = none,       // the latest prepared line to be captioned
+  current: Substitution? = none,   // none if the latest captioned words were shown as typed
+  marks_since_line: Size? = none,  // none once more than opening marks have been shown as typed
   draft: Draft,
   pacer: Pacer,
   passage_typed_at: Duration? = none,  // none if the pacer's passage is a prepared line
@@ -52,7 +54,11 @@ pub fn Captioner.add_line(edit self, printed: Str) -> Bool { @book.add_line(prin
 // Take the captions that are due by `time.received` first.
 pub fn Captioner.press(edit self, key: Key, time: KeyTime) {
   @draft.press(key, time)
-  if @current is some(current) and @draft.shown_count() <= current.first_word { @current = none }
+  if @current is some(current) and @draft.shown_count() <= current.first_word {
+    @current = none
+    @marks_since_line = none
+  }
+
   if @next_look is none { @next_look = look_after(time.received, @draft, @pacer) }
 }
 
@@ -204,6 +210,7 @@ fn Captioner.load_passage(edit self, now: Duration) {
       @pacer.load(line.text, line.place)
       @passage_typed_at = none
       @last_place = line.place
+      @marks_since_line = 0
       current = Substitution { line_index: found.line_index, first_word: @draft.captioned }
       @current = current
       @draft.mark_captioned(found.word_count)
@@ -213,12 +220,20 @@ fn Captioner.load_passage(edit self, now: Duration) {
       count = @typing(now).next_row_count()
       if count == 0 { return }
       @current = none
+      @marks_since_line = count_marks(@marks_since_line, @draft.waiting()[..count])
       @passage_typed_at = first_typed_at(@draft.waiting()[..count])
       @pacer.load(@draft.waiting()[..count].map(word => word.text).join(" "))
       @draft.mark_captioned(count)
     }
     :undecided => {}
   }
+}
+
+// Adds a row to a count of opening marks. Returns none if it has anything else, or too many.
+fn count_marks(so_far: Size?, row: [Word]) -> Size? {
+  count = (try so_far) + row.size
+  is_opening = count <= max_opening_marks and row.all(word => wording.is_dash_or_quote(word.text))
+  if is_opening { count } else { none }
 }
 
 // The pacer has the first `count` words, either just as typed or as the only line that they start.
@@ -239,7 +254,7 @@ fn Captioner.recognize(self, now: Duration) -> Verdict {
 }
 
 fn Captioner.position(self) -> Position {
-  Position { last_place: @last_place, is_following: @current is not none }
+  Position { last_place: @last_place, is_following: @marks_since_line is not none }
 }
 
 fn Captioner.typing(self, now: Duration) -> Typing {

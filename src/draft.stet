@@ -1,5 +1,6 @@
 // The typist's text as it stands, in words, and how much of it has been captioned.
 import xxh
+import ./wording
 
 // A silence this long between keys is a pause in the speech.
 pub const pause = 1.5s
@@ -32,9 +33,11 @@ pub fn Word.is_already_shown(self) -> Bool {
   @captioned_as is some(shown) and shown.trim_end_chars(stops) == @text.trim_end_chars(stops)
 }
 
-// Whether the word after this one follows a pause. A stop that stands alone doesn't use one up.
+// Whether the word after this one follows a pause. A stop, a dash or a quotation mark that stands
+// alone doesn't use one up.
 fn Word.leaves_pause(self) -> Bool {
-  @is_before_pause or (@is_after_pause and @text.trim_end_chars(stops).is_empty())
+  if @is_before_pause { return true }
+  @is_after_pause and (@text.trim_end_chars(stops).is_empty() or wording.is_dash_or_quote(@text))
 }
 
 // Stands for a word's place and its text, give or take its stops. A typist may pause at every key,

@@ -10,7 +10,7 @@ pub data Match { line_index: Size, word_count: Size }
 
 pub type Verdict = matched(Match) | undecided | no_match
 
-// Where the congregation has got to. It stops following once something is shown as typed.
+// Where the congregation has got to. It stops following once words are shown as typed.
 pub data Position { last_place: Place?, is_following: Bool }
 
 // The more a line is expected, the fewer words make it clear.
@@ -33,14 +33,17 @@ pub fn recognize(book: Book, typing: Typing, position: Position) -> Verdict {
   // a match that had reached the end of a phrase or of its line still stands.
   var typed = "", longest: Match? = none, ended: Match? = none
   var gives_up = typing.is_out_of_time_for_tie()  // unless the typing singles out a line
+  mark_count = typing.opening_mark_count()
   for index, word in typing.words() {
     invariant typed == wording_of(typing.words()[..index])
     invariant if longest is some(found) { is_sound(book, typing.words(), found) }
     invariant if ended is some(found) { is_sound(book, typing.words(), found) }
 
     typed.add(typed_wording(word))
+    if index < mark_count { continue }
+
     matches = book.find(typed, position.last_place)
-    if matches is :no_line or is_mostly_punctuation(typed, index + 1) {
+    if matches is :no_line or is_mostly_punctuation(typed, index + 1 - mark_count) {
       if ended is some(found) and (found.word_count == index or typing.is_settled(index)) {
         return :matched(found)
       }
@@ -101,6 +104,7 @@ pub fn recognize_rest(
   line = book.lines[line_index]
   var typed = typed_wordings(covered), word_count = 0
   var last_pause = covered.find_last_where(word => word.is_before_pause)
+  mark_count = typing.opening_mark_count()
   was_whole = is_all_of(line, typed)
   var is_finished = false  // by the waiting words so far
   for index, word in typing.words() {
@@ -134,7 +138,9 @@ pub fn recognize_rest(
       return recognize_run_on(book, rest, typing, next_from else return :no_match)
     }
 
-    if word.is_before_pause { last_pause = position }
+    // The words after a pause are counted from the end of their opening marks.
+    opens_words = index < mark_count and last_pause == position - 1
+    if word.is_before_pause or opens_words { last_pause = position }
   }
 
   :no_match

@@ -228,6 +228,13 @@ test "the same lines come with one or two opening marks as without them" {
   }
 }
 
+test "a word after a pause and an opening mark is no scrap" {
+  var service = prepared_service()
+  service.prepare("Amend your ways")
+  service.write("— amen\nthe lord has promised |— Go\n")
+  expect service.finish() == ["Amen.", "The Lord has promised good to me,", "— Go"]
+}
+
 test "each dash and quotation mark may open a line, and isn't shown" {
   for mark in opening_marks.words() { expect captions_for("{mark} amen\n") == ["Amen."] }
 }
@@ -241,6 +248,13 @@ test "an opening mark that's shown before its words doesn't lose the place in th
   marks = each("— |", "—| ", "— |« |", "— |« ")
   expect lines_for("the lord has promised\n{marks}his word\n")[1..] == ["His word my hope secures;"]
   expect lines_for("the lord has promised\n{each("* |", "- - |- |")}his word\n")[1..] == []
+}
+
+test "a line comes after an opening mark, even if the keys between them are held up" {
+  var service = prepared_service()
+  service.write("{each("", "Sit. ")}— |")
+  service.write("amen\n", held_up: 5s)
+  expect service.finish().last_items(2) == ["—", "Amen."]
 }
 
 test "the rest of a substituted line isn't shown twice" {

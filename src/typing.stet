@@ -3,11 +3,15 @@ import unicode
 import ./draft { Draft, Word, pause }
 import ./rows
 import ./terms { Terms }
+import ./wording
 
 const unfinished_wait = 2s    // The extra wait for typing that seems to have stopped partway.
 const backspace_wait = 500ms  // After a backspace, another may be coming for an earlier word.
 const max_fill_time = 6s      // How long a settled word waits for others to fill its row.
 const max_tie_time = 8s       // How long it waits to learn which of several lines it begins.
+
+// This many dashes or quotation marks may stand alone before the typing of a line.
+pub const max_opening_marks = 2
 
 // Its methods take an index into the waiting words, after any that are skipped.
 pub data Typing { draft: read Draft, terms: Terms, now: Duration, skipped: Size = 0 }
@@ -37,9 +41,25 @@ pub fn Typing.is_out_of_time_for_tie(self) -> Bool {
   @draft.waiting().first() is some(word) and @now - word.changed_at >= @terms.wait + max_tie_time
 }
 
+// It looks past opening marks, which are captioned by themselves if the next key is held up.
 pub fn Typing.begins_phrase(self) -> Bool {
-  start = @draft.captioned + @skipped
-  start == 0 or is_phrase_end(@draft.words[start - 1])
+  earlier = @draft.words[..@draft.captioned + @skipped]
+  for word in reverse earlier.last_items(max_opening_marks + 1) {
+    if is_phrase_end(word) { return true }
+    if not wording.is_dash_or_quote(word.text) { return false }
+  }
+
+  earlier.size <= max_opening_marks
+}
+
+// How many of the first words are dashes or quotation marks that lead straight into another word.
+pub fn Typing.opening_mark_count(self) -> Size {
+  for index, word in @words() {
+    is_leading = index < min(max_opening_marks, @words().size - 1) and not is_phrase_end(word)
+    if not (is_leading and wording.is_dash_or_quote(word.text)) { return index }
+  }
+
+  0
 }
 
 pub fn Typing.ends_phrase(self, index: Size) -> Bool {

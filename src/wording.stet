@@ -4,6 +4,9 @@ import unicode
 const apostrophes = "'’‘ʼ`"
 const spoken_marks = "%&#@"  // Unicode calls these punctuation, but they stand for words.
 
+const quotation_marks =
+  "\"'«»‹›‘’‚‛“”„\u{201f}⹂「」『』\u{301d}\u{301e}\u{301f}﹁﹂﹃﹄\u{ff02}＇｢｣"
+
 // Returns the words in lower case, with one space after each. Punctuation separates words, except
 // that an apostrophe is left out.
 pub fn of(text: Str) -> Text {
@@ -27,6 +30,13 @@ pub fn of(text: Str) -> Text {
 
 // Unicode counts one apostrophe and a few invisible characters as letters, but this doesn't.
 pub fn is_letter(c: Char) -> Bool { unicode.is_letter(c) and not is_ignored(c) }
+
+// A dash is often typed as two hyphens, and a quotation mark as two apostrophes.
+pub fn is_dash_or_quote(word: Str) -> Bool {
+  1 <= word.char_count() <= 2 and word.chars.all(c => {
+    unicode.category(c).label == "Pd" or quotation_marks.chars.any(mark => mark == c)
+  })
+}
 
 fn end_word(edit wording: Text) {
   if not wording.is_empty() and not wording.ends_with(" ") { wording.add(" ") }
