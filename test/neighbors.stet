@@ -10,7 +10,13 @@ fn main() {
   program = Env.get("PROGRAM") else panic("PROGRAM isn't set")
   port = settings.port("PORT") else panic("PORT isn't set")
 
-  check_sixteen_books(start_server(program, port), port, long_words_and_dashes)
+  check_hold_up(start_server(program, port), port)
+  check_sixteen_books(start_server(program, port), port, long_words_and_dashes, is_named: false)
+
+  // A named service is captioned to its end, even once its typist has gone.
+  for service in costly_services() {
+    check_sixteen_books(start_server(program, port), port, service, is_named: true)
+  }
 }
 
 // This note's wording is three times its size.
@@ -18,12 +24,66 @@ const notes = "{"\u{1d160}".repeat(49)} ".repeat(20)
 const long_words = "LINE {notes}z\n".repeat(122) + "TYPE 0 {notes}\n"
 const long_words_and_dashes = long_words + "TYPE 0 {"- ".repeat(1950)}\n".repeat(6)
 
+// Each makes a different part of a look as costly as the quotas allow. Its last word is a slip that
+// has yet to settle, which keeps all the others waiting.
+fn costly_services() -> List<Text> {
+  many_words = "a ".repeat(2000)
+  long_tie = List.filled_by(122, index => "LINE {many_words}{index}\n").join("")
+  narrowing = "LINE {many_words}\n".repeat(60)
+    + List.filled_by(490, count => "LINE {"a ".repeat(count)}z\n").join("")
+  services: List<Text> = [
+    long_words + "TYPE 0 {"— ".repeat(975)}\n".repeat(12),
+    long_words + "TYPE 0 {"{")".repeat(199)} ".repeat(20)}\n".repeat(124),
+    long_tie + "TYPE 0 {many_words}\n",
+    narrowing + "TYPE 0 {many_words}\n",
+  ]
+  services.map(service => "{service}TYPE 9900 slip\n")
+}
+
 const slip = "TYPE 0 Please satnd.\n"
 const correction = "BACK 1000 5\nTYPE 1000 tand.\n"
 
-fn check_sixteen_books(take server: exec.Child, port: net.Port, book_and_typing: Str) {
+// Stopping the process stands for anything that could hold the server up. That begins at a
+// different point of each typist's wait, and outlasts it. The corrections arrive meanwhile, and in
+// time.
+fn check_hold_up(take server: exec.Child, port: net.Port) {
+  typists = List.filled_by(
+    24,
+    index => begin(port, if index % 2 == 0 { "START" } else { "START name={index} pin=2468" }),
+  )
+  for typist in typists {
+    typist.add(slip.bytes)
+    _ = tasks.sleep(23ms)
+  }
+
+  check(Exec.signal(server, :stop, group: false) is :done, "holding the server up")
+  for index, typist in typists {
+    typist.add(correction.bytes)
+    if index % 3 == 1 { typist.add("END\n".bytes) }
+    if index % 3 == 2 { Net.shutdown(typist) }
+  }
+
+  _ = tasks.sleep(3s)
+  check(Exec.signal(server, :cont, group: false) is :done, "letting the server go on")
+  _ = tasks.sleep(2s)
+  check(exec.stop(server, :term, 10s) is :exited(0), "stopping after a hold-up")
+  for typist in typists {
+    lines = read_all(typist)
+    check(lines is [caption, _] and caption.ends_with(" typed Please stand."), "held up: {lines}")
+  }
+}
+
+fn check_sixteen_books(
+  take server: exec.Child,
+  port: net.Port,
+  book_and_typing: Str,
+  is_named: Bool,
+) {
   typists = List.filled_by(5, _ => begin(port, "START"))
-  strangers = List.filled_by(16, _ => begin(port, "START wait=10000"))
+  strangers = List.filled_by(16, index => {
+    begin(port, if is_named { "START wait=10000 name={index}" } else { "START wait=10000" })
+  })
+
   for stranger in strangers { stranger.add("HYMN\n{book_and_typing}END\n".bytes) }
 
   tasks.each_index(typists.size, index => {
