@@ -35,6 +35,7 @@
 15. A name belongs to one service at a time. Nothing that a replaced connection does afterward reaches
     the new service, or frees its name.
 16. My pause still counts if I erase a slip, or add a stop, before my next word.
+17. No other service's book makes mine show a slip that I corrected in time.
 
 ## Other rules
 - Captions go back on the connection that typed them, and to each home that's watching its service.
@@ -91,6 +92,8 @@
 - Tabs and control characters act as spaces, and bytes that aren't UTF-8 show as U+FFFD.
 - A key stamped earlier than the last is still taken, in the order it arrived. One stamped ahead moves
   the service's clock forward for good.
+- Keys that arrive while the server is held up are taken before it next looks at the waiting words. The
+  service's clock then goes on from their stamps, so it lags by that much until a key arrives promptly.
 - END doesn't shorten the wait for corrections. The prepared text's and the keystrokes' quotas refuse
   the whole line that would pass them.
 - When the server is full, a connection that hasn't sent START may lose its place to a newcomer. A

@@ -148,18 +148,18 @@ fn Service.wait_for_input(
   timeout = if @captioner.next_look is some(at) { at - @clock.time() } else { give_up_at - now }
 
   // Input that has already arrived is no wait, even if busy homes get their turns first.
-  running_since: MonotonicTime? = if Net.peek(connection.socket) is :quiet { now } else { none }
+  running_since: MonotonicTime? = if is_quiet(connection) { now } else { none }
   @share_clock(running_since)
   event = connection.wait_for_more_input_or(
     directory.changes_to(@id),
     timeout,
     () => @is_replaced(),
   ) catch reason {
-    @stop_clock(running_since)
+    @stop_clock(running_since, has_input: not is_quiet(connection))
     fail reason
   }
 
-  @stop_clock(running_since)
+  @stop_clock(running_since, has_input: event is :input or not is_quiet(connection))
   if event is :timed_out and @captioner.next_look is none { fail EndReason.idle }
   event is :input
 }
@@ -358,8 +358,18 @@ fn Service.caption_rest_for_homes(edit self, edit connection: Connection) {
 
 fn Service.is_replaced(self) -> Bool { Services.is_replaced(@id) }
 
-fn Service.stop_clock(edit self, running_since: MonotonicTime?) {
-  if running_since is some(since) { @clock.run_for(Clock.monotonic() - since) }
+// A busy server ends a wait late, and can't tell when the input came. It may be a correction that
+// was in time, so it's taken before the next look. Its stamps then move the clock on.
+fn Service.stop_clock(edit self, running_since: MonotonicTime?, has_input: Bool) {
+  if running_since is some(since) {
+    var waited = Clock.monotonic() - since
+    if has_input and @captioner.next_look is some(at) {
+      waited = min(waited, at - @clock.time() - 1ms)
+    }
+
+    @clock.run_for(waited)
+  }
+
   @share_clock(running_since: none)
 }
 
@@ -443,6 +453,8 @@ fn wait_until_safe_to_close(socket: net.Conn, write_timeout: Duration) {
 fn max_stall(write_timeout: Duration) -> Duration {
   if listener.is_draining() { max_stall_at_shutdown } else { write_timeout }
 }
+
+fn is_quiet(connection: Connection) -> Bool { Net.peek(connection.socket) is :quiet }
 
 // Whether a whole line has arrived, or too much for one.
 fn has_line(connection: Connection) -> Bool {
