@@ -32,3 +32,22 @@ test "a repeated line is one line, found at its next place in the same piece" {
   expect book.find("alleluia ", Place { piece: 1, line: 4 }) == :one(0)
   expect book.find("alleluia ", Place { piece: 2, line: 1 }) == :one(5)
 }
+
+type Letter = a | b | space
+
+test "typing finds the same lines however it's split up" (
+  lines: List<List<Letter>>,
+  parts: List<List<Letter>>,
+) {
+  book = book_of([lines.map(line => spell(line.first_items(5)))])
+  near = each(none, Place { piece: 1, line: 2 })
+  var search = book.search(near)
+  for part in parts {
+    search.add(spell(part.first_items(2)))
+    expect search.matches == book.find(search.typed, near)
+  }
+}
+
+fn spell(letters: [Letter]) -> Text {
+  letters.map(letter => if letter is :space { " " } else { letter.name }).join("")
+}

@@ -88,9 +88,13 @@ pub fn Captioner.next_caption(edit self, now: Duration) -> Caption? {
   while @next_look is some(at) and at <= now {
     invariant @pacer.terms == old @pacer.terms and @pacer.free_at == old @pacer.free_at
 
-    @skip_word_already_shown(at)
-    is_clear = @skip_rest_of_line(at)
-    if is_clear and @pacer.is_empty() { @load_passage(at) }
+    // Words settle in order, so until the first has, matching them would be wasted work.
+    if not @draft.waiting().is_empty() and @typing(at).is_settled(0) {
+      @skip_word_already_shown()
+      is_clear = @skip_rest_of_line(at)
+      if is_clear and @pacer.is_empty() { @load_passage(at) }
+    }
+
     if @row_typed_at() is some(typed_at) { @row_delay = at - typed_at }
     caption = @pacer.release(at, max(@row_delay, @next_word_delay(at)))
     @next_look = look_after(at, @draft, @pacer)
@@ -142,14 +146,14 @@ fn look_after(now: Duration, draft: Draft, pacer: Pacer) -> Duration? {
 }
 
 // A typist who stops at the end of a word often comes back just to end the sentence.
-fn Captioner.skip_word_already_shown(edit self, now: Duration) {
+fn Captioner.skip_word_already_shown(edit self) {
   claim @draft.words == old @draft.words
   claim every index in old @draft.captioned..@draft.captioned {
     @draft.words[index].is_already_shown()
   }
 
   word = @draft.waiting().first() else return
-  if word.is_already_shown() and @typing(now).is_settled(0) { @draft.mark_captioned(1) }
+  if word.is_already_shown() { @draft.mark_captioned(1) }
 }
 
 // Passes over the words that the current line has already said. Returns false if it's too soon to

@@ -1,5 +1,6 @@
 // The typist's text as it stands, in words, and how much of it has been captioned.
 import xxh
+import ./rows
 import ./wording
 
 // A silence this long between keys is a pause in the speech.
@@ -16,15 +17,29 @@ pub type Key = character(Char) | enter | backspace
 // delays go by when it was typed. The wait for a correction starts when it's received.
 pub data KeyTime { typed: Duration, received: Duration }
 
-pub data Word {
-  text: Text = "",
-  gap: Text = "",        // the spaces and newlines after it, which each take a backspace
-  typed_at: Duration,    // its first key, or the one that made it need another caption
-  changed_at: Duration,  // when the latest key that changed it was received
-  is_after_pause: Bool,  // It's the first word, or a pause parts it from the one before.
-  is_before_pause: Bool = false,
+// What every look asks of a word's text. It's kept once the next word is begun, unless the word is
+// short. Those are quick to work out, and may be too many to keep it for.
+data Summary { wording: Text, ends_sentence: Bool }
+
+const max_short_word = 3  // in characters
+
+pub type Word {
+  pub readonly text: Text = "",
+  pub readonly gap: Text = "",  // the spaces and newlines after it, which each take a backspace
+  pub readonly typed_at: Duration,  // its first key, or the one that made it need another caption
+  pub readonly changed_at: Duration,  // when the latest key that changed it was received
+  pub readonly is_after_pause: Bool,  // It's the first word, or a pause parts it from the last.
+  pub readonly is_before_pause: Bool = false,
   captioned_as: Text? = none,  // what it said when it was captioned, if it's been changed since
+  summary: Box<Summary>? = none,
 }
+  claim if @summary is some(kept) {
+    kept.wording == wording.of(@text) and kept.ends_sentence == rows.ends_sentence(@text)
+  }
+
+pub fn Word.wording(self) -> Text { @summary?.wording else wording.of(@text) }
+
+pub fn Word.ends_sentence(self) -> Bool { @summary?.ends_sentence else rows.ends_sentence(@text) }
 
 pub fn Word.has_enter(self) -> Bool { @gap.has('\n') }
 
@@ -125,6 +140,11 @@ fn Draft.add_character(edit self, c: Char, time: KeyTime) {
 
   if not (@words.last() is some(last) and last.gap.is_empty() and last.text.size < max_word_size) {
     is_after_pause = @words.last()?.leaves_pause() else true
+    if edit @words.last() is some(word) and word.text.char_count() > max_short_word {
+      word.summary =
+        Box.of(Summary { wording: word.wording(), ends_sentence: word.ends_sentence() })
+    }
+
     @words.push(Word { typed_at: time.typed, changed_at: time.received, is_after_pause })
   }
 
@@ -155,6 +175,7 @@ fn Draft.change_last_word(edit self, time: KeyTime, added: Char?) {
   edit word = @words[index]
   if word.is_before_pause { @paused_at.add(word.fingerprint(index)) }
   was_shown = word.is_already_shown()
+  word.summary = none
   if added is some(c) { word.text.push_char(c) } else { _ = word.text.pop() }
   if was_shown and not word.is_already_shown() { word.typed_at = time.typed }
   word.is_before_pause = @paused_at.has(word.fingerprint(index))

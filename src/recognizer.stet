@@ -31,18 +31,22 @@ pub fn recognize(book: Book, typing: Typing, position: Position) -> Verdict {
 
   // `longest` will do if the typing goes on to agree with its line. If the typing turns away, only
   // a match that had reached the end of a phrase or of its line still stands.
-  var typed = "", longest: Match? = none, ended: Match? = none
+  var search = book.search(position.last_place), longest: Match? = none, ended: Match? = none
   var gives_up = typing.is_out_of_time_for_tie()  // unless the typing singles out a line
+  var ended_words = 0
   mark_count = typing.opening_mark_count()
   for index, word in typing.words() {
-    invariant typed == wording_of(typing.words()[..index])
+    invariant identical(search.book, book) and search.typed == wording_of(typing.words()[..index])
     invariant if longest is some(found) { is_sound(book, typing.words(), found) }
     invariant if ended is some(found) { is_sound(book, typing.words(), found) }
 
-    typed.add(typed_wording(word))
+    more = typed_wording(word)
+    search.add(more)
+    ended_words += more.count(" ")
     if index < mark_count { continue }
 
-    matches = book.find(typed, position.last_place)
+    typed = search.typed
+    matches = search.matches
     if matches is :no_line or is_mostly_punctuation(typed, index + 1 - mark_count) {
       if ended is some(found) and (found.word_count == index or typing.is_settled(index)) {
         return :matched(found)
@@ -57,7 +61,8 @@ pub fn recognize(book: Book, typing: Typing, position: Position) -> Verdict {
     if matches is :one(line_index) and typing.is_settled(index) {
       line = book.lines[line_index]
       is_whole = is_all_of(line, typed)
-      has_enough = whole_words(line, typed) >= position.expectation(line.place).words_needed
+      whole_words = ended_words + if line.wording.get(typed.size) == ' ' { 1 } else { 0 }
+      has_enough = whole_words >= position.expectation(line.place).words_needed
       if has_enough or (is_whole and typing.ends_phrase(index)) {
         longest = Match { line_index, word_count: index + 1 }
         if is_whole or typing.ends_phrase(index) { ended = longest }
@@ -103,6 +108,8 @@ pub fn recognize_rest(
 
   line = book.lines[line_index]
   var typed = typed_wordings(covered), word_count = 0
+  if not line.wording.starts_with(typed) { return :no_match }
+
   var last_pause = covered.find_last_where(word => word.is_before_pause)
   mark_count = typing.opening_mark_count()
   was_whole = is_all_of(line, typed)
@@ -110,12 +117,14 @@ pub fn recognize_rest(
   for index, word in typing.words() {
     invariant typed == wording_of(covered) + wording_of(typing.words()[..index])
     invariant 0 <= word_count <= index
-    invariant line.wording.starts_with(typed) or index == 0
+    invariant line.wording.starts_with(typed)
     invariant index > 0 or not is_finished
 
     position = covered.size + index
-    typed.add(typed_wording(word))
-    agrees = line.wording.starts_with(typed) and not is_mostly_punctuation(typed, position + 1)
+    more = typed_wording(word)
+    goes_on = line.wording.bytes[typed.size..].starts_with(more)
+    typed.add(more)
+    agrees = goes_on and not is_mostly_punctuation(typed, position + 1)
     if agrees and typing.is_settled(index) {
       is_whole = is_all_of(line, typed)
       is_finished = is_whole and not was_whole
@@ -208,7 +217,7 @@ fn typed_wordings(words: [Word]) -> Text {
 fn typed_wording(word: Word) -> Text {
   claim if word.gap.starts_with(" ") or word.is_after_pause { result == wording.of(word.text) }
 
-  whole = wording.of(word.text)
+  whole = word.wording()
   if word.gap.starts_with(" ") or word.is_after_pause { return whole }
   if ends_in_letter(word) { whole.trim_end() } else { whole }
 }
@@ -220,12 +229,8 @@ fn ends_in_letter(word: Word) -> Bool {
 // Punctuation by itself agrees with every line, so a run of it has to be stopped some other way.
 fn is_mostly_punctuation(typed: Str, word_count: Int) -> Bool { typed.size < word_count }
 
-fn is_all_of(line: Line, typed: Str) -> Bool { line.wording.trim_end() == typed.trim_end() }
-
-// Counts the line's words that the typing covers in full.
-fn whole_words(line: Line, typed: Str) -> Int {
-  line.wording.first_bytes(typed.size + 1).count(" ")
-}
+// `typed` has to start the line.
+fn is_all_of(line: Line, typed: Str) -> Bool { typed.size >= line.wording.trim_end().size }
 
 // Whether the typist is done with the words up to this one, which is the last or has an Enter.
 fn has_stopped(typing: Typing, index: Size) -> Bool {

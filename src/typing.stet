@@ -118,11 +118,11 @@ fn Typing.is_finished(self, index: Size) -> Bool {
   require index < @words().size
 
   word = @words()[index]
-  index < @words().size - 1 or not word.gap.is_empty() or rows.ends_sentence(word.text)
+  index < @words().size - 1 or not word.gap.is_empty() or word.ends_sentence()
 }
 
 fn space_count(text: Str) -> Int { text.bytes.count(byte => byte == ' ') }
 
 fn is_phrase_end(word: Word) -> Bool {
-  word.has_enter() or word.is_before_pause or rows.ends_sentence(word.text)
+  word.has_enter() or word.is_before_pause or word.ends_sentence()
 }

@@ -13,6 +13,9 @@ pub fn of(text: Str) -> Text {
   // The last space is what stops a whole word from matching the start of a longer one.
   claim result.is_empty() or result.ends_with(" ")
 
+  // A look may ask this of thousands of lone marks.
+  if text.chars.all(c => is_separator(c) or is_ignored(c)) { return "" }
+
   // What's ignored goes first, or it could keep an accent from joining its letter.
   var visible = "", wording = ""
   for c in text.chars {
