@@ -327,6 +327,7 @@ test "a late stop after any line's first words changes none of the captions that
 
 // Each of these leaves the last word as it was, give or take its stops.
 type Fidget = stop | slip | slip_with_spaces | retyping
+type Fidgets = List<Fidget> where it.size <= 190  // Past 200 bytes, stops make a word of their own.
 
 fn keys_for(fidgets: [Fidget], typing: Str) -> Text {
   var keys = "", text = copy typing
@@ -350,7 +351,7 @@ fn keys_for(fidgets: [Fidget], typing: Str) -> Text {
 }
 
 test "whatever leaves the word before a pause as it was, the next words get the same captions" (
-  fidgets: List<Fidget>,
+  fidgets: Fidgets,
 ) {
   typing = sim.one_of(["zeal and more zeal", "to god sing praise", "to god sing praise to"])
   next = sim.one_of(openings + ["go", "god sing amen zeal", "to god sing amen zeal"])
@@ -360,6 +361,12 @@ test "whatever leaves the word before a pause as it was, the next words get the 
   captions = captions_after(typing, keys_for(fidgets, typing), " {next}\n")
   expect captions.last_items(expected.size) == expected
   expect captions.size == expected.size or fidgets.has(:retyping)
+}
+
+test "a stop that makes a word of its own is shown, and the pause still counts" {
+  late_keys = each(" .", ".".repeat(195))
+  expect captions_after("to god sing praise", late_keys, " to god sing praise\n")
+    == [".", "To God sing praise,", "to God sing amen, amen, amen"]
 }
 
 type FewWords = Int where 0 <= it <= 8

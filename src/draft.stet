@@ -50,7 +50,7 @@ pub fn Word.is_already_shown(self) -> Bool {
 
 // Whether the word after this one follows a pause. A stop, a dash or a quotation mark that stands
 // alone doesn't use one up.
-fn Word.leaves_pause(self) -> Bool {
+pub fn Word.leaves_pause(self) -> Bool {
   if @is_before_pause { return true }
   @is_after_pause and (@text.trim_end_chars(stops).is_empty() or wording.is_dash_or_quote(@text))
 }

@@ -111,7 +111,6 @@ pub fn recognize_rest(
   if not line.wording.starts_with(typed) { return :no_match }
 
   var last_pause = covered.find_last_where(word => word.is_before_pause)
-  mark_count = typing.opening_mark_count()
   was_whole = is_all_of(line, typed)
   var is_finished = false  // by the waiting words so far
   for index, word in typing.words() {
@@ -147,9 +146,7 @@ pub fn recognize_rest(
       return recognize_run_on(book, rest, typing, next_from else return :no_match)
     }
 
-    // The words after a pause are counted from the end of their opening marks.
-    opens_words = index < mark_count and last_pause == position - 1
-    if word.is_before_pause or opens_words { last_pause = position }
+    if word.leaves_pause() { last_pause = position }
   }
 
   :no_match
