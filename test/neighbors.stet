@@ -14,9 +14,11 @@ fn main() {
   check_sixteen_books(start_server(program, port), port, long_words_and_dashes, is_named: false)
 
   // A named service is captioned to its end, even once its typist has gone.
-  for service in costly_services() {
-    check_sixteen_books(start_server(program, port), port, service, is_named: true)
-  }
+  services = costly_services()
+  tasks.each_index(services.size, max_tasks: 2, index => {
+    own_port = net.Port.of(Int(port) + index) else panic("there's no such port")
+    check_sixteen_books(start_server(program, own_port), own_port, services[index], is_named: true)
+  })
 }
 
 // This note's wording is three times its size.

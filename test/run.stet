@@ -114,10 +114,17 @@ fn check_many_services(port: net.Port) {
   }
 }
 
-// Each look at this typing takes a while, and there are a hundred before its first caption.
+const long_line = "a ".repeat(2000)
+const costly_book = "HYMN\n" + "LINE {long_line}\n".repeat(120)
+
+// Each look at this typing takes a while, and each slip keeps it waiting for a hundred of them.
 fn costly_service() -> Text {
-  line = "a ".repeat(2000)
-  "HYMN\n" + "LINE {line}\n".repeat(120) + "TYPE 0 {line}\n"
+  costly_book
+    + List
+      .filled_by(15, round => {
+        "TYPE {round * 1_000_000} {long_line[2..]}\nTYPE {round * 1_000_000 + 9900} slip. \n"
+      })
+      .join("")
 }
 
 // The limit goes by the costly service's own time, so it holds on a machine of any speed.
@@ -141,14 +148,14 @@ fn longest_wait_at(port: net.Port) -> Duration {
   longest
 }
 
-// The dashes make each look cost more, so that the work outlasts the time for shutting down.
+// Each row of a long line takes a while, so the work outlasts the time for shutting down.
 fn check_costly_shutdown(take server: exec.Child, port: net.Port) {
   client = net.connect("127.0.0.1", port)
-  client.add("START wait=10000\n{costly_service()}TYPE 0 {"- ".repeat(1900)}\n".bytes)
+  client.add("START width=10\n{costly_book}{"TYPE 0 a a a a\nENTER 0\n".repeat(120)}".bytes)
   _ = tasks.sleep(1s)
   (lines, exit) = tasks.all(() => read_all(client), () => exec.stop(server, :term, 1m))
   words = lines.filter(line => line.starts_with("CAPTION")).sum(line => line.count(" a"))
-  check(words == 2000 and lines.last() == "ERR shutting-down", "a costly service at a shutdown")
+  check(words == 240_000 and lines.last() == "ERR shutting-down", "a costly service at a shutdown")
   check(exit is :exited(0), "stopping after a costly service")
 }
 
