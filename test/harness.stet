@@ -25,6 +25,12 @@ pub fn read_all(client: net.Conn, time_per_byte: Duration = 0s) -> List<Text> {
   bytes.utf8_lossy().lines().map(line => copy line)
 }
 
+pub fn count_bytes(client: net.Conn) -> Int {
+  var count = 0
+  while client.next() is some(piece) { count += piece.size }
+  count
+}
+
 pub fn count_captions(lines: [Text]) -> Int { lines.count(line => line.starts_with("CAPTION ")) }
 
 pub fn check(is_right: Bool, what: Str) {

@@ -4,7 +4,7 @@ import exec
 import net
 import settings
 import tasks
-import ./harness { begin, check, count_captions, read_all, start_server }
+import ./harness { begin, check, count_bytes, count_captions, read_all, start_server }
 
 fn main() {
   program = Env.get("PROGRAM") else panic("PROGRAM isn't set")
@@ -82,10 +82,4 @@ fn check_service_too_large_to_keep(port: net.Port) {
   kept = read_all(home)
   check(count_captions(kept) > 250_000 and kept.last() == "ERR cut-off", "a huge service's home")
   check(kept.size < lines.size and kept[..kept.size - 1] == lines[..kept.size - 1], "what was kept")
-}
-
-fn count_bytes(client: net.Conn) -> Int {
-  var count = 0
-  while client.next() is some(piece) { count += piece.size }
-  count
 }
