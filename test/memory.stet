@@ -10,6 +10,14 @@ fn main() {
   port = settings.port("PORT") else panic("PORT isn't set")
 
   check_ended_services(start_with_memory(program, port, "256M"), port)
+
+  // With 160 MB, the places for services take the largest share that they can.
+  sizes: List<(Setting, Int)> = [("48M", 48), ("64M", 64), ("160M", 160)]
+  for (memory, megabytes) in sizes {
+    for hoard in Hoard.all {
+      check_hoard(start_with_memory(program, port, memory), port, hoard, megabytes)
+    }
+  }
 }
 
 fn start_with_memory(program: Str, port: net.Port, memory: Setting) -> exec.Child {
@@ -46,4 +54,75 @@ fn check_ended_services(take server: exec.Child, port: net.Port) {
 
   slow_homes.clear()
   check(exec.stop(server, :term, 10s) is :exited(0), "stopping")
+}
+
+// The ways that a stranger can make the server keep something.
+table Hoard      | homes: Int {
+  many_captions  | 1
+  bulky_captions | 1
+  small_services | 1
+  stalled_homes  | 100
+}
+
+fn Hoard.commands(self) -> Text {
+  match self {
+    :many_captions => "TYPE 0 {". ".repeat(2000)}\n".repeat(17)
+    :bulky_captions | :stalled_homes => bulky_captions(1000)
+    :small_services => bulky_captions(49) + "TYPE 0 {". ".repeat(1600)}\n".repeat(3)
+  }
+}
+
+// The stranger goes on until it's refused, or has all but the connections that the checks need.
+fn check_hoard(take server: exec.Child, port: net.Port, hoard: Hoard, megabytes: Int) {
+  max_homes = megabytes * 2 - 10
+  var homes = List<net.Conn>()
+  check(check_every_place(port) > 0 or megabytes < 64, "room on an empty server")
+  while homes.size < max_homes and try_to_start(port, "x") is some(stranger) {
+    for _ in 0..min(hoard.homes, max_homes - homes.size) {
+      home = begin(port, "WATCH x speed=1")
+      if hoard is :stalled_homes { Net.shutdown(home) }
+      homes.push(home)
+    }
+
+    stranger.add(hoard.commands().bytes)
+    Net.shutdown(stranger)
+    _ = count_bytes(stranger)
+    if homes.size % 10 == 0 { _ = check_every_place(port) }
+  }
+
+  _ = check_every_place(port)
+  homes.clear()
+  check(exec.stop(server, :term, 10s) is :exited(0), "stopping after {hoard}")
+}
+
+// Returns none if the server is busy.
+fn try_to_start(port: net.Port, name: Str) -> net.Conn? {
+  typist = net.connect("127.0.0.1", port)
+  typist.add("START name={name}\n".bytes)
+  reply = typist.next() else panic("wrong: no answer to START")
+  if reply == "ERR busy\n".bytes { return none }
+  check(reply.starts_with("READY "), "the answer to START")
+  typist
+}
+
+// As many typists as get READY send the largest backlog at once. Returns how many that was.
+fn check_every_place(port: net.Port) -> Int {
+  var services = List<(net.Conn, net.Conn)>()
+  loop {
+    typist = try_to_start(port, "{services.size}") else break
+    services.push((typist, begin(port, "WATCH {services.size}")))
+  }
+
+  tasks.each_index(services.size, index => {
+    (typist, home) = services[index]
+    typist.add("TYPE 0 {"a ".repeat(2000)}\n".repeat(125).bytes)
+    Net.shutdown(typist)
+    lines = read_all(typist)
+    check(lines.sum(line => line.count(" a")) == 250_000 and lines.last() == "DONE", "a backlog")
+
+    Net.shutdown(home)
+    check(count_captions(read_all(home)) >= 5000, "the captions that a home is promised")
+  })
+
+  services.size
 }
