@@ -36,6 +36,8 @@
     the new service, or frees its name.
 16. My pause still counts if I erase a slip, or add a stop, before my next word.
 17. No other service's book makes mine show a slip that I corrected in time.
+18. Once I have READY, nothing that another service keeps in memory costs me a word, or costs my homes
+    one within my first 5,000 captions or 200,000 bytes of their text, whichever comes first.
 
 ## Other rules
 - Captions go back on the connection that typed them, and to each home that's watching its service.
@@ -99,7 +101,10 @@
 - When the server is full, a connection that hasn't sent START may lose its place to a newcomer. A
   service that's only silent keeps its place.
 - There's room for one service for each 80 MB of the server's memory, and the next START gets
-  `ERR busy`. Homes don't count toward that.
+  `ERR busy`. So with less than that, every START may. Homes don't count toward it, but captions that
+  are kept for them may take a service's room.
+- Beyond the size in rule 18, memory is short once all kept captions take about an eighth of it, or
+  if the rest is set aside for services. Then a service's homes are cut off for good.
 
 ## Other rules for homes
 - A name that no service could have, as in `WATCH a_b`, is a bad setting.

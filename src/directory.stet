@@ -1,6 +1,6 @@
 // The services that are going on or still being watched. It's all that connections share.
 import tasks
-import ./feed { Ending, Feed, Status }
+import ./feed { Ending, Feed, Status, memory_for }
 import ./pacer { Caption }
 import ./pin { Pin }
 import ./protocol { Problem }
@@ -9,6 +9,13 @@ import ./terms { Terms }
 
 const max_homes = 100
 const feed_changed = tasks.Notify.new()
+
+// It's measured with the whole quota typed as one-letter words.
+pub const memory_per_typist = 40 << 20
+
+// Homes are promised 200,000 bytes. They don't count the spaces where they break a caption.
+const promised_room = memory_for(caption_count: 5000, text_size: 250_000)
+const memory_per_place = memory_per_typist + promised_room
 
 pub shared port Services = Directory {
   open,
@@ -37,17 +44,32 @@ pub unique type Seat {
 } cleanup Services.leave(service_id, id)
 
 // It's kept until its typist and all its homes have gone.
-data Listing { feed: Feed, pin: Pin?, has_typist: Bool = true, seats: Set<Int> = Set() }
+data Listing {
+  feed: Feed,
+  pin: Pin?,
+  has_typist: Bool = true,
+  seats: Set<Int> = Set(),
+  room: Size = promised_room,  // the memory that's set aside for its feed
+}
+
+fn Listing.share(self) -> Int {
+  @room + if @has_typist { memory_per_typist } else { 0 }
+}
 
 // An id is never used twice, so no home hears of a later service with the same name.
 pub type Directory {
   max_services: Int,
+  memory: Size,  // for all typists and feeds together
+  free_memory: Size,
   last_id: Int = 0,
   names: Map<Text, Int> = Map(),  // the id of each name's service
   listings: Map<Int, Listing> = Map(),
 }
   claim every _, listing in @listings { listing.seats.size <= 100 }
   claim every id, _ in @listings { id <= @last_id }
+  // No memory is set aside twice, and a service keeps its own for as long as it has a typist.
+  claim @free_memory + @listings.values().sum(listing => listing.share()) == @memory
+  claim every _, listing in @listings { not listing.has_typist or listing.room >= promised_room }
   // A service has at most one name, and none once it's been replaced.
   claim every name, id in @names {
     every other, other_id in @names { id != other_id or name == other }
@@ -62,7 +84,9 @@ pub type Directory {
     }
   }
 
-pub fn Directory.new(max_services: Int) -> Directory { Directory { max_services } }
+pub fn Directory.new(max_services: Int, memory: Size) -> Directory {
+  Directory { max_services, memory, free_memory: memory }
+}
 
 // What to wait on for a service's feed to change.
 pub fn changes_to(id: Int) -> tasks.Notify { feed_changed.derive(id) }
@@ -77,7 +101,8 @@ pub fn Directory.open(edit self, name: Text?, pin: Pin?, terms: Terms) -> Lease 
       and (old @names).get(wanted) is some(id)
       and not (old self).has_pin(id, pin) {
     fails :name_taken
-  } else if (old @listings).count((_, listing) => listing.has_typist) >= @max_services {
+  } else if (old @listings).count((_, listing) => listing.has_typist) >= @max_services
+      or old @free_memory < memory_per_place {
     fails :busy
   } else {
     succeeds
@@ -108,8 +133,9 @@ pub fn Directory.open(edit self, name: Text?, pin: Pin?, terms: Terms) -> Lease 
 
   holder = @holder_of(name)
   if holder is some(id) and (pin is none or pin != @listing(id).pin) { fail Problem.name_taken }
-  if @listings.count((_, listing) => listing.has_typist) >= @max_services { fail Problem.busy }
+  if @typist_count() >= @max_services or @free_memory < memory_per_place { fail Problem.busy }
 
+  @free_memory -= memory_per_place
   @last_id += 1
   if name is some(wanted) { @names[wanted] = @last_id }
   @listings[@last_id] = Listing { feed: Feed(terms), pin }
@@ -121,10 +147,29 @@ pub fn Directory.open(edit self, name: Text?, pin: Pin?, terms: Terms) -> Lease 
   Lease { id: @last_id }
 }
 
-pub fn Directory.add_caption(edit self, id: Int, take caption: Caption) {
+// Keeps a caption, and returns whether there's room to go on. A feed that outgrows its room gets
+// more until feeds have a quarter of the memory, which leaves the rest for services to start in.
+pub fn Directory.add_caption(edit self, id: Int, take caption: Caption) -> Bool {
   claim @changes_only(id, old self)
+  claim @listings.get(id) is some(listing) and result == (listing.feed.memory() <= listing.room)
+
+  // Whatever other services keep, a feed goes on up to the size that homes are promised.
+  claim if @listings.get(id) is some(listing) and listing.has_typist {
+    captions = listing.feed.captions
+    result or captions.size > 5000 or captions.sum(kept => kept.text.size) > 200_000
+  }
 
   @change(id, feed => feed.add(caption))
+  shortfall = @listing(id).feed.memory() - @listing(id).room
+  if shortfall <= 0 { return true }
+
+  more = shortfall + promised_room
+  for_feeds = @memory - @free_memory - i128(@typist_count()) * memory_per_typist
+  if more > @free_memory or for_feeds + more > @memory / 4 { return false }
+
+  @free_memory -= more
+  @listing(id).room += more
+  true
 }
 
 pub fn Directory.set_clock(edit self, id: Int, clock: ServiceClock, running_since: MonotonicTime?) {
@@ -148,7 +193,10 @@ pub fn Directory.close(edit self, id: Int, now: MonotonicTime) {
   claim @changes_only(id, old self)
 
   edit listing = @listings.get(id) else return
+  share = listing.share()
   listing.has_typist = false
+  listing.room = min(listing.room, listing.feed.memory())
+  @free_memory += share - listing.share()
   @names.retain((_, holder) => holder != id)
   @finish(id, :cut_off, now)
   @drop_if_deserted(id)
@@ -213,6 +261,8 @@ spec fn Directory.has_pin(self, id: Int, pin: Pin?) -> Bool {
   @listings.get(id) is some(listing) and listing.pin is some(own) and pin == own
 }
 
+fn Directory.typist_count(self) -> Size { @listings.count((_, listing) => listing.has_typist) }
+
 fn Directory.holder_of(self, name: Text?) -> Int? { @names.get(try name) }
 
 fn Directory.listing(self, id: Int) -> edit Listing {
@@ -225,5 +275,7 @@ fn Directory.change(edit self, id: Int, apply: fn(edit Feed)) {
 }
 
 fn Directory.drop_if_deserted(edit self, id: Int) {
-  if not @listing(id).has_typist and @listing(id).seats.is_empty() { @listings.swap_remove(id) }
+  if @listing(id).has_typist or not @listing(id).seats.is_empty() { return }
+  @free_memory += @listing(id).share()
+  @listings.swap_remove(id)
 }

@@ -4,6 +4,8 @@ import ./pacer { Caption }
 import ./service_clock { ServiceClock }
 import ./terms { Terms }
 
+const memory_per_caption = 110  // measured, with the list's spare room but not the text
+
 pub type Ending = done | cut_off
 
 // All that a home has to know at one moment, but for the captions.
@@ -18,12 +20,15 @@ pub data Status {
 pub type Feed {
   pub readonly terms: Terms,
   pub readonly captions: List<Caption> = [],
+  pub readonly text_size: Size = 0,  // in bytes
   pub readonly revision: Int = 0,
   pub readonly is_replaced: Bool = false,  // A later service has taken its name.
+  capacity: Int = 0,                       // of `captions`
   clock: ServiceClock = ServiceClock(),
   running_since: MonotonicTime? = none,  // when `clock` was right, if it's been running since
   ending: Ending? = none,
 }
+  claim @text_size == @captions.sum(caption => caption.text.size)
   // A caption is never changed or taken back.
   claim every method {
     @captions.size >= old @captions.size and @captions[..old @captions.size] == old @captions
@@ -32,8 +37,23 @@ pub type Feed {
 pub fn Feed.new(terms: Terms) -> Feed { Feed { terms } }
 
 pub fn Feed.add(edit self, take caption: Caption) {
+  @text_size = Size.of(@text_size + caption.text.size) else panic("no machine holds 2^56 bytes")
+
+  // Left to itself, the list would double, and take more than `memory` says.
+  if @captions.size >= @capacity {
+    @capacity = @captions.size + @captions.size / 8 + 16
+    @captions.reserve_exact(@capacity - @captions.size)
+  }
+
   @captions.push(caption)
   @revision += 1
+}
+
+pub fn Feed.memory(self) -> Int { memory_for(@captions.size, @text_size) }
+
+// The allocator may round each text up by a quarter.
+pub fn memory_for(caption_count: Size, text_size: Size) -> Int {
+  caption_count * memory_per_caption + text_size + text_size / 4
 }
 
 pub fn Feed.set_clock(edit self, clock: ServiceClock, running_since: MonotonicTime?) {

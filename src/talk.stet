@@ -2,8 +2,8 @@
 part watch
 
 import net
+import runtime
 import tasks
-import server/config
 import server/listener { Connection, EndReason }
 import ./captioner { Captioner }
 import ./directory { Services }
@@ -16,14 +16,13 @@ import ./terms { Terms }
 
 const max_keystrokes = 500_000  // That's over thirteen hours at 120 words a minute.
 const max_prepared_lines = 5000
-const max_prepared_size = 500_000    // in bytes
-const max_unread_size = 16 << 20     // That holds a whole service, at one key to a line.
-const max_silence = 4h               // The program may connect long before the service begins.
-const max_stall_at_shutdown = 3s     // A program that reads nothing for this long has stopped.
-const quiet_time = 500ms             // A typist who is still going presses a key sooner than this.
-const stall_check_interval = 250ms   // A stalled write looks this often for a reason to stop.
-const memory_per_service = 40 << 20  // measured, with the whole quota typed as one-letter words
-const memory_per_caption = 100       // in a feed, besides its text
+const max_prepared_size = 500_000   // in bytes
+const max_unread_size = 16 << 20    // That holds a whole service, at one key to a line.
+const max_silence = 4h              // The program may connect long before the service begins.
+const max_stall_at_shutdown = 3s    // A program that reads nothing for this long has stopped.
+const quiet_time = 500ms            // A typist who is still going presses a key sooner than this.
+const stall_check_interval = 250ms  // A stalled write looks this often for a reason to stop.
+const memory_per_home = 72 << 10    // measured, when it has stalled within the largest caption
 
 pub const options: listener.Options = listener.Options {
   idle_timeout: max_silence,   // The listener times silences before START and within a line.
@@ -41,16 +40,23 @@ pub const options: listener.Options = listener.Options {
 pub fn max_services() -> Int {
   listener.Options {
     ..options,
-    memory_per_connection: memory_per_service,
+    memory_per_connection: directory.memory_per_typist,
   }.effective_max_connections()
+}
+
+// How much they and their feeds may take between them, if every connection is a home. The runtime
+// speaks of three quarters of its limit, but beside other tasks it stops a large one at two thirds.
+pub fn memory_for_services() -> Size {
+  limit = runtime.read(:memory_limit) else return Size.largest()
+  for_homes = i128(options.effective_max_connections()) * memory_per_home
+  Size.of(limit / 3 * 2 - for_homes) else panic("connections take at most half of the memory")
 }
 
 type Service {
   id: Int,
   has_pin: Bool,
   captioner: Captioner,
-  feed_id: Int?,        // where it keeps its captions and its clock for homes, if it has a name
-  feed_size: Size = 0,  // in bytes
+  feed_id: Int?,  // where it keeps its captions and its clock for homes, if it has a name
   clock: ServiceClock = ServiceClock(),
   keystroke_count: Size = 0,
   prepared_size: Size = 0,
@@ -226,13 +232,10 @@ fn Service.look(edit self, edit connection: Connection, at: Duration) {
 }
 
 // No quota bounds a feed, since two keys can bring a long prepared line again. So a feed stops when
-// there's no room for it to double, which spares the smaller ones and its own typist.
+// the directory has no more room for it.
 fn Service.keep_for_homes(edit self, caption: Caption) {
   id = @feed_id else return
-  Services.add_caption(id, caption)
-  @feed_size = Size.of(@feed_size + memory_per_caption + caption.text.size)
-    else panic("no machine holds 2^56 bytes")
-  if config.has_memory_for_growth(@feed_size * 2) { return }
+  if Services.add_caption(id, caption) { return }
 
   Services.finish(id, :cut_off, Clock.monotonic())
   @feed_id = none

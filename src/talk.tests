@@ -1,10 +1,11 @@
 // Silences may be long, so these check who gets a place when the server is full.
 import server/scenarios { wait, write_bytes }
+import ./client { Client, refusal }
 
 fn serve_only_two() -> u8 { serve(max_connections: 2, max_services: 2) }
 
-fn serve(max_connections: Int, max_services: Int) -> u8 {
-  with Services = directory.Directory(max_services) {
+fn serve(max_connections: Int, max_services: Int, memory: Size = 1 << 30) -> u8 {
+  with Services = directory.Directory(max_services, memory) {
     _ = listener.serve(
       "127.0.0.1",
       scenarios.port,
@@ -73,6 +74,42 @@ test "the right pin needs room for one more service, and the old one then gives 
       expect exchange("third", start) == "ERR busy\n"
       expect exchange("guess", "START name=grace pin=1357\n") == "ERR name-taken\n"
       expect exchange("second", "TYPE 0 Amen.\n") == "CAPTION 1 1500 typed Amen.\n"
+    },
+  )
+}
+
+// Runs a service to its end, and returns a home that has yet to read it.
+fn home_after(name: Str, commands: Str) -> Client {
+  typist = Client.ready("START name={name} width=40")
+  home = Client.ready("WATCH {name} speed=1")
+  typist.say("{commands}END")
+  typist.stop_sending()
+  typist.ignore_rest()
+  home
+}
+
+test "when others have filled the memory, homes get what's promised, and then START is refused"
+    with scenarios {
+  set_time_limit(120s)
+  promised = "TYPE 0 {"{"x".repeat(39)}. ".repeat(50)}\n".repeat(100)
+  scenarios.run(
+    () => serve(max_connections: 20, max_services: 3, memory: 83 << 20),
+    () => {
+      neighbor = Client.ready("START")
+      var hoarder = home_after("large", "TYPE 0 {". ".repeat(2000)}\n".repeat(12))
+      neighbor.stop_sending()
+      neighbor.ignore_rest()
+
+      var home = home_after("grace", promised)
+      _typist = Client.ready("START")
+      expect refusal("START") == ["ERR busy"]
+
+      home.stop_sending()
+      lines = home.rest()
+      expect lines.count(line => line.starts_with("CAPTION ")) == 5000 and lines.last() == "DONE"
+      hoarder.stop_sending()
+      expect hoarder.rest().last() == "ERR cut-off"
+      _ = Client.ready("START")
     },
   )
 }

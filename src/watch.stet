@@ -2,6 +2,7 @@
 part of talk
 
 const batch_size = 64  // A home that has many captions to get through gives way after this many.
+const max_batch_bytes = 4096  // A home that has stopped reading holds its batch in memory.
 const reset_check_interval = 500ms
 
 type Viewer {
@@ -111,6 +112,7 @@ fn Viewer.send_batch(edit self, edit connection: Connection, until: Duration?) -
   for _ in 0..batch_size {
     @refill()
     lines.add(protocol.caption_lines(@home.next_caption(until) else break))
+    if lines.size >= max_batch_bytes { break }
   }
 
   if lines.is_empty() { return false }

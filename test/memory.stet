@@ -11,8 +11,8 @@ fn main() {
 
   check_ended_services(start_with_memory(program, port, "256M"), port)
 
-  // With 160 MB, the places for services take the largest share that they can.
-  sizes: List<(Setting, Int)> = [("48M", 48), ("64M", 64), ("160M", 160)]
+  // With 80 or 160 MB, the places for services take the largest share that they can.
+  sizes: List<(Setting, Int)> = [("48M", 48), ("80M", 80), ("160M", 160)]
   for (memory, megabytes) in sizes {
     for hoard in Hoard.all {
       check_hoard(start_with_memory(program, port, memory), port, hoard, megabytes)
@@ -76,7 +76,7 @@ fn Hoard.commands(self) -> Text {
 fn check_hoard(take server: exec.Child, port: net.Port, hoard: Hoard, megabytes: Int) {
   max_homes = megabytes * 2 - 10
   var homes = List<net.Conn>()
-  check(check_every_place(port) > 0 or megabytes < 64, "room on an empty server")
+  check(check_every_place(port) > 0 or megabytes < 80, "room on an empty server")
   while homes.size < max_homes and try_to_start(port, "x") is some(stranger) {
     for _ in 0..min(hoard.homes, max_homes - homes.size) {
       home = begin(port, "WATCH x speed=1")
@@ -87,7 +87,7 @@ fn check_hoard(take server: exec.Child, port: net.Port, hoard: Hoard, megabytes:
     stranger.add(hoard.commands().bytes)
     Net.shutdown(stranger)
     _ = count_bytes(stranger)
-    if homes.size % 10 == 0 { _ = check_every_place(port) }
+    if homes.size % 10 == 2 { _ = check_every_place(port) }
   }
 
   _ = check_every_place(port)
