@@ -16,8 +16,9 @@ import ./terms { Terms }
 
 const max_keystrokes = 500_000  // That's over thirteen hours at 120 words a minute.
 const max_prepared_lines = 5000
-const max_prepared_size = 500_000   // in bytes
-const max_unread_size = 16 << 20    // That holds a whole service, at one key to a line.
+const max_prepared_size = 500_000  // in bytes
+const unread_part_size = 256 << 10
+const max_unread_parts = 64         // Those hold a whole service, at one key to a line.
 const max_silence = 4h              // The program may connect long before the service begins.
 const max_stall_at_shutdown = 3s    // A program that reads nothing for this long has stopped.
 const quiet_time = 500ms            // A typist who is still going presses a key sooner than this.
@@ -310,13 +311,15 @@ fn Service.finish_without_typist(edit self, edit connection: Connection) {
 
 // A broken connection refuses to read lines, even those that had already arrived.
 fn Service.obey_unread_lines(edit self, edit connection: Connection) {
-  var unread = copy connection.buffered()
+  var unread = copy connection.buffered(), part_count = 0
   loop {
+    size = read_what_has_arrived(connection.socket, edit unread)
+    part_count += 1
+
     // A replaced typist who keeps sending mustn't keep its homes waiting.
-    is_last = @is_replaced()
-    has_more = read_what_has_arrived(connection.socket, edit unread)
+    is_last = @is_replaced() and (unread.size < unread_part_size or part_count >= max_unread_parts)
     unread = @obey_lines(edit connection, unread)
-    if is_last or not has_more { return }
+    if is_last or size == 0 { return }
   }
 }
 
@@ -335,14 +338,14 @@ fn Service.obey_lines(edit self, edit connection: Connection, input: [u8]) -> Li
   rest
 }
 
-// Returns false if there was nothing. It doesn't wait.
-fn read_what_has_arrived(socket: net.Conn, edit unread: List<u8>) -> Bool {
+// Returns how much it read, which is little enough for a service's memory. It doesn't wait.
+fn read_what_has_arrived(socket: net.Conn, edit unread: List<u8>) -> Int {
   size_before = unread.size
-  while unread.size < max_unread_size
-    and Net.read_some(socket, edit unread, max_unread_size - unread.size) is :ok(size)
+  while unread.size < unread_part_size
+    and Net.read_some(socket, edit unread, unread_part_size - unread.size) is :ok(size)
     and size > 0 {}
 
-  unread.size > size_before
+  unread.size - size_before
 }
 
 fn Service.caption_rest_for_homes(edit self, edit connection: Connection) {
