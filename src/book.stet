@@ -78,7 +78,12 @@ pub fn Search.add(edit self, more: Str) {
   if more.is_empty() { return }
 
   (book, start, count) = (@book, @typed.size, @candidates.size)
-  @candidates.retain(index => book.lines[index].wording.bytes[start..].starts_with(more))
+  first_byte = more[0]  // Most lines differ there, and it's quicker to test by itself.
+  @candidates.retain(index => {
+    bytes = book.lines[index].wording.bytes
+    start < bytes.size and bytes[start] == first_byte and bytes[start..].starts_with(more)
+  })
+
   @typed.add(more)
   if @candidates.size < count { @matches = book.choose(@typed, @candidates, @last_place) }
 }
