@@ -1,11 +1,12 @@
 # Notes
 
 ## Open questions
-- **Should a replaced service's waiting words still be shown?** The ticket asks for `ERR replaced`
-  "straight away", but rules 4, 7 and 11 promise every word. Here the rules win: the remaining captions
-  are sent at once, as at a shutdown, and then the ERR. With none waiting, the ERR comes alone.
-- **Should the right pin get a name back on a full server?** Here it gets `ERR busy`, since the ticket
-  asks for "room for one more service", and the old one holds its memory until its words are sent.
+- **Should a pause also count if the slip came before it?** Say the typist types `promisedx`, pauses,
+  erases the `x`, and types ` Go` and Enter. Here it doesn't, since the word before the pause has changed,
+  and a typist who stops to look at a slip hasn't ended a phrase. So `Go` can still be taken for the
+  start of the line's `good`. Rule 16 could be read the other way.
+- **Should a server with under 80 MB refuse every START?** Here it does, below about 78 MB, since it has
+  no room for the largest service beside a full set of homes, and so couldn't keep rule 18.
 
 ## Rules that must always hold
 1. A caption that I've been shown never changes.
@@ -26,8 +27,9 @@
     seconds.
 11. At home I get every word from where I joined, once and in order, however slowly I read. That's
     still so if I come back, at the same width, after the last number that I got. The owner accepts
-    two limits. `after=N` counts the captions of whichever service has the name now. And if memory runs
-    out, I get just the captions that were kept, and `ERR cut-off`.
+    three limits. Nobody can come back to an ended service. `after=N` counts the captions of whichever
+    service has the name now. And beyond the size in rule 18, if memory is short, I get just the
+    captions that were kept, and `ERR cut-off`.
 12. Nothing that a home does, even not reading, changes or holds up the captions of the typist or of
     another home.
 13. Rules 2, 5, 6 and 8 hold for me at home, on my own terms.
@@ -101,8 +103,8 @@
 - When the server is full, a connection that hasn't sent START may lose its place to a newcomer. A
   service that's only silent keeps its place.
 - There's room for one service for each 80 MB of the server's memory, and the next START gets
-  `ERR busy`. So with less than that, every START may. Homes don't count toward it, but captions that
-  are kept for them may take a service's room.
+  `ERR busy`. Homes don't count toward that, but captions that are kept for them may take up a
+  service's room.
 - Beyond the size in rule 18, memory is short once all kept captions take about an eighth of it, or
   if the rest is set aside for services. Then a service's homes are cut off for good.
 

@@ -1,4 +1,5 @@
 # Reviews
+Bugs 1 to 5 are fixed. The owner settled question 8 by rule 18 in NOTES.md, and the others as built.
 
 ## 2027-01-08, of b1254b5
 All of this was tried on the built server:
