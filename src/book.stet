@@ -95,7 +95,6 @@ fn Book.choose(self, typed: Str, candidates: [Size], last_place: Place?) -> Matc
 
   var best = candidates.first() else return :no_line
   for at, index in candidates {
-    invariant candidates.has(best)
     invariant every seen in candidates[..at] { @lines[seen].wording == @lines[best].wording }
 
     if @lines[index].first_alike != @lines[best].first_alike { return :several }

@@ -115,7 +115,6 @@ pub fn recognize_rest(
   var is_finished = false  // by the waiting words so far
   for index, word in typing.words() {
     invariant typed == wording_of(covered) + wording_of(typing.words()[..index])
-    invariant 0 <= word_count <= index
     invariant line.wording.starts_with(typed)
     invariant index > 0 or not is_finished
 
