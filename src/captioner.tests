@@ -355,12 +355,21 @@ test "whatever leaves the word before a pause as it was, the next words get the 
 ) {
   typing = sim.one_of(["zeal and more zeal", "to god sing praise", "to god sing praise to"])
   next = sim.one_of(openings + ["go", "god sing amen zeal", "to god sing amen zeal"])
-  expected = captions_after(typing, "", " {next}\n")
+  keys = keys_for(fidgets, typing)
+  captions = captions_after(typing, keys, " {next}\n")
+  if captions == captions_after(typing, "", " {next}\n") { return }
 
-  // Typed words that are erased altogether and typed again come first.
-  captions = captions_after(typing, keys_for(fidgets, typing), " {next}\n")
+  // Words that are erased altogether and typed again may be shown again. Then the pause follows
+  // typed text, and not a line.
+  expected = captions_after("zeal", "", " {next}\n")
+  expect fidgets.has(:retyping) and captions.size > expected.size
   expect captions.last_items(expected.size) == expected
-  expect captions.size == expected.size or fidgets.has(:retyping)
+}
+
+test "a pause stands after words that were typed again, even if they're shown again" {
+  keys = "<<<<<<<<<praise to{"Go on\n<<<<<<".repeat(3)}<<to"
+  expect captions_after("to god sing praise to", keys, " sing praise sing praise\n")
+    == ["praise", "to", "Sing praise, sing praise to God!"]
 }
 
 test "a stop that makes a word of its own is shown, and the pause still counts" {
