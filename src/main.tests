@@ -758,6 +758,68 @@ test "a sentence may end in I, and needs Enter if it ends in an abbreviation" wi
   })
 }
 
+test "a slip that's made before a pause and erased after it puts the pause within the word"
+    with scenarios {
+  with_server(() => {
+    expect captions_for("TYPE 0 Let us singx\nBACK 2000\nTYPE 2200  together.\n", "width=40")
+      == ["CAPTION 1 3700 typed Let us sing together."]
+    expect captions_for("TYPE 0 Let us sing\nTYPE 2200  together.\n", "width=40")
+      == ["CAPTION 1 2300 typed Let us sing", "CAPTION 2 3800 typed together."]
+  })
+}
+
+const first_line = "HYMN\nLINE Amazing grace, how sweet the sound\n"
+const first_cue = "TYPE 0 amazing grace how sweet\nENTER 0\n"
+const first_caption = "CAPTION 1 1500 1.1 Amazing grace, how sweet the sound"
+
+test "a blank line takes a number, and the line after it needs three words" with scenarios {
+  with_server(() => {
+    opening = "{first_line}LINE\nLINE That saved a wretch like me!\n{first_cue}"
+    expect captions_for("{opening}TYPE 10000 that saved\nENTER 10000\n", "width=40")
+      == [first_caption, "CAPTION 2 11500 typed that saved"]
+    expect captions_for("{opening}TYPE 10000 that saved a\nENTER 10000\n", "width=40")
+      == [first_caption, "CAPTION 2 11500 1.3 That saved a wretch like me!"]
+  })
+}
+
+test "a line that's added during the service can be the next one" with scenarios {
+  with_server(() => {
+    later = "ENTER 5000\nLINE That saved a wretch like me!\nTYPE 10000 that saved\nENTER 10000\n"
+    expect captions_for(first_line + first_cue + later, "width=40")
+      == [first_caption, "CAPTION 2 11500 1.2 That saved a wretch like me!"]
+  })
+}
+
+test "lines that differ only in punctuation are one line" with scenarios {
+  with_server(() => {
+    book = "HYMN\nLINE We'll sing the songs of Zion\nLINE Well, sing the songs of Zion!\n"
+    expect captions_for("{book}TYPE 0 well sing the songs\nENTER 0\n", "width=40")
+      == ["CAPTION 1 1500 1.1 We'll sing the songs of Zion"]
+  })
+}
+
+test "a hyphen parts two words" with scenarios {
+  with_server(() => {
+    book = "HYMN\nLINE Jesus Christ is risen to-day, Alleluia!\n"
+    expect captions_for("{book}TYPE 0 jesus christ is risen today\nENTER 0\n", "width=40")
+      == ["CAPTION 1 1500 typed jesus christ is risen today"]
+    expect captions_for("{book}TYPE 0 jesus christ is risen to day\nENTER 0\n", "width=40")
+      == ["CAPTION 1 1500 1.1 Jesus Christ is risen to-day, Alleluia!"]
+  })
+}
+
+test "a service may have just 500,000 keystrokes, and the line that passes that is refused whole"
+    with scenarios {
+  with_server(() => {
+    typing = "{"BACK 0 4096\n".repeat(122)}BACK 0 280\nTYPE 0 Amen.\n"
+    expect captions_for("{typing}TYPE 0  Go\n", "width=40")
+      == ["CAPTION 1 1500 typed Amen.", "CAPTION 2 3500 typed Go"]
+    begin("a", "width=40")
+    expect send_last("a", "{typing}TYPE 0  Go.\nEND\n")
+      == "CAPTION 1 1500 typed Amen.\nERR over-quota\n"
+  })
+}
+
 // ## Naming a service
 
 test "a name is taken for as long as its service goes on" with scenarios {

@@ -114,6 +114,15 @@ test "a service has room for 100 homes at once" with scenarios {
   })
 }
 
+test "a service that's full of homes is busy, whatever `after` says" with scenarios {
+  with_typist(_ => {
+    _homes = List.filled_by(99, _ => Client.ready("WATCH grace"))
+    expect refusal("WATCH grace after=9") == ["ERR bad-setting"]
+    _last = Client.ready("WATCH grace")
+    expect refusal("WATCH grace after=9") == ["ERR busy"]
+  })
+}
+
 // ## Joining late, and coming back
 
 fn time_of(caption: Str) -> Int {

@@ -9,6 +9,8 @@ fn main() {
   program = Env.get("PROGRAM") else panic("PROGRAM isn't set")
   port = settings.port("PORT") else panic("PORT isn't set")
 
+  check_places(start_with_memory(program, port, "48M"), port, count: 0)
+  check_places(start_with_memory(program, port, "80M"), port, count: 1)
   check_ended_services(start_with_memory(program, port, "256M"), port)
 
   // With 80 or 160 MB, the places for services take the largest share that they can.
@@ -22,6 +24,18 @@ fn main() {
 
 fn start_with_memory(program: Str, port: net.Port, memory: Setting) -> exec.Child {
   start_server(program, port, [exec.EnvVar { name: "STET_MEMORY", value: memory }])
+}
+
+fn check_places(take server: exec.Child, port: net.Port, count: Size) {
+  var typists = List.filled_by(count, _ => begin(port, "START"))
+  check(try_to_start(port, "x") is none, "a START beside {count} services")
+  for typist in typists {
+    typist.add("TYPE 0 Amen.\nEND\n".bytes)
+    check(read_all(typist) == ["CAPTION 1 1500 typed Amen.", "DONE"], "a service that goes on")
+  }
+
+  typists.clear()
+  check(exec.stop(server, :term, 10s) is :exited(0), "stopping")
 }
 
 // Each time, two keys bring 4,000 bytes that take up no room on the screen.
