@@ -18,7 +18,7 @@ data Substitution { line_index: Size, first_word: Size }
 // Words stay in the draft until the reader is ready for them. So a backlog can still be corrected,
 // and the pacer never holds more than one passage.
 pub type Captioner {
-  pub readonly book: Book = Book(),
+  book: Book = Book(),
   last_place: Place? = none,       // the latest prepared line to be captioned
   current: Substitution? = none,   // none if the latest captioned words were shown as typed
   marks_since_line: Size? = none,  // none once more than opening marks have been shown as typed

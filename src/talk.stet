@@ -11,15 +11,12 @@ import ./feed { Ending, Status }
 import ./home { Home }
 import ./pacer { Caption }
 import ./protocol { Command, Problem, Start, Watch }
+import ./quota { Quota, max_silence }
 import ./service_clock { ServiceClock }
 import ./terms { Terms }
 
-const max_keystrokes = 500_000  // That's over thirteen hours at 120 words a minute.
-const max_prepared_lines = 5000
-const max_prepared_size = 500_000  // in bytes
 const unread_part_size = 256 << 10
 const max_unread_parts = 64         // Those hold a whole service, at one key to a line.
-const max_silence = 4h              // The program may connect long before the service begins.
 const max_stall_at_shutdown = 3s    // A program that reads nothing for this long has stopped.
 const quiet_time = 500ms            // A typist who is still going presses a key sooner than this.
 const stall_check_interval = 250ms  // A stalled write looks this often for a reason to stop.
@@ -59,8 +56,7 @@ type Service {
   captioner: Captioner,
   feed_id: Int?,  // where it keeps its captions and its clock for homes, if it has a name
   clock: ServiceClock = ServiceClock(),
-  keystroke_count: Size = 0,
-  prepared_size: Size = 0,
+  quota: Quota = Quota(),
   has_ended: Bool = false,
   sent_count: Int = 0,     // how many captions the typist has been sent
   unsent: List<u8> = [],   // the rest of the last of those, if its write was interrupted
@@ -173,18 +169,11 @@ fn Service.wait_for_input(
 
 fn Service.obey(edit self, edit connection: Connection, command: Command) {
   if @has_ended { fail Problem.after_end }
+  @quota.spend(command)
   match command {
     :piece => @captioner.begin_piece()
-    :line(text) => {
-      is_full = @captioner.book.lines.size >= max_prepared_lines
-        or @prepared_size + text.size > max_prepared_size
-      if is_full { fail Problem.over_quota }
-      @prepared_size += text.size
-      if not @captioner.add_line(text) { fail Problem.no_piece }
-    }
+    :line(text) => if not @captioner.add_line(text) { fail Problem.no_piece }
     :keys(stamp, keys) => {
-      if @keystroke_count + keys.size > max_keystrokes { fail Problem.over_quota }
-      @keystroke_count += keys.size
       time = @clock.receive(stamp)
       @share_clock(running_since: none)
       @send_captions(edit connection, until: time.received)
