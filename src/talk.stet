@@ -9,22 +9,23 @@ import ./captioner { Captioner }
 import ./directory { Services }
 import ./feed { Ending, Status }
 import ./home { Home }
+import ./incoming { has_line, is_quiet, read_line }
+import ./outgoing { send, send_last, write }
 import ./pacer { Caption }
-import ./protocol { Command, Problem, Start, Watch }
+import ./protocol { Problem, Start, Watch }
 import ./quota { Quota, max_silence }
 import ./service_clock { ServiceClock }
+import ./shutdown { keep_going, shield }
 import ./terms { Terms }
+import ./turns { give_way, let_others_run }
 
-const unread_part_size = 256 << 10
 const max_unread_parts = 64         // Those hold a whole service, at one key to a line.
-const max_stall_at_shutdown = 3s    // A program that reads nothing for this long has stopped.
-const quiet_time = 500ms            // A typist who is still going presses a key sooner than this.
 const stall_check_interval = 250ms  // A stalled write looks this often for a reason to stop.
 const memory_per_home = 72 << 10    // measured, when it has stalled within the largest caption
 
 pub const options: listener.Options = listener.Options {
-  idle_timeout: max_silence,   // The listener times silences before START and within a line.
-  write_timeout: max_silence,  // The network may take an hour to show a slow reader's progress.
+  idle_timeout: max_silence,  // The listener times silences before START and within a line.
+  write_timeout: outgoing.write_timeout,
   shutdown_timeout: 4s,
   files_per_connection: 0,
   // Busy connections mustn't hold up a typist who is starting, or a home that's coming back.
@@ -129,9 +130,9 @@ fn Service.run(edit self, edit connection: Connection) {
     if @has_ended and @captioner.next_look is none { return }
 
     connection.mark_idle()
-    if has_line(connection) {
-      command = protocol.parse_command(read_line(edit connection)) else fail Problem.bad_line
-      @obey(edit connection, command)
+    if has_line(connection.buffered()) {
+      line = read_line(edit connection)
+      @obey(edit connection, line)
       heard_at = Clock.monotonic()
     } else if @wait_for_input(edit connection, give_up_at: heard_at + max_silence) {
       heard_at = Clock.monotonic()
@@ -167,7 +168,8 @@ fn Service.wait_for_input(
   event is :input
 }
 
-fn Service.obey(edit self, edit connection: Connection, command: Command) {
+fn Service.obey(edit self, edit connection: Connection, line: Str) {
+  command = protocol.parse_command(line) else fail Problem.bad_line
   if @has_ended { fail Problem.after_end }
   @quota.spend(command)
   match command {
@@ -249,7 +251,7 @@ fn Service.send_unless_interrupted(edit self, edit connection: Connection, capti
   connection.flush()  // It may be holding READY back.
   @unsent = protocol.caption_lines(caption).into_bytes()
   @sent_count += 1
-  give_up_at = Clock.monotonic() + options.write_timeout
+  give_up_at = Clock.monotonic() + outgoing.write_timeout
   while not @unsent.is_empty() and not @is_interrupted() {
     if Clock.monotonic() >= give_up_at { fail EndReason.aborted }
     (outcome, size) = net.write_counted(connection.socket, @unsent, idle: stall_check_interval)
@@ -302,11 +304,12 @@ fn Service.finish_without_typist(edit self, edit connection: Connection) {
 fn Service.obey_unread_lines(edit self, edit connection: Connection) {
   var unread = copy connection.buffered(), part_count = 0
   loop {
-    size = read_what_has_arrived(connection.socket, edit unread)
+    size = incoming.read_part(connection.socket, edit unread)
     part_count += 1
 
     // A replaced typist who keeps sending mustn't keep its homes waiting.
-    is_last = @is_replaced() and (unread.size < unread_part_size or part_count >= max_unread_parts)
+    is_last =
+      @is_replaced() and (unread.size < incoming.part_size or part_count >= max_unread_parts)
     unread = @obey_lines(edit connection, unread)
     if is_last or size == 0 { return }
   }
@@ -315,26 +318,14 @@ fn Service.obey_unread_lines(edit self, edit connection: Connection) {
 // Returns what follows the last whole line.
 fn Service.obey_lines(edit self, edit connection: Connection, input: [u8]) -> List<u8> {
   var rest = input
-  while rest.find('\n') is some(end) {
+  while has_line(rest) {
     if not tasks.yield_now() { fail EndReason.draining }
-    line = rest[..end].strip_suffix("\r") else rest[..end]
-    if line.size > protocol.max_line_size { fail Problem.too_long }
-    @obey(edit connection, protocol.parse_command(line.utf8_lossy()) else fail Problem.bad_line)
-    rest = rest[end + 1..]
+    (line, after) = incoming.cut_line(rest)
+    @obey(edit connection, line)
+    rest = after
   }
 
-  if rest.size > protocol.max_line_size + 1 { fail Problem.too_long }
   rest
-}
-
-// Returns how much it read, which is little enough for a service's memory. It doesn't wait.
-fn read_what_has_arrived(socket: net.Conn, edit unread: List<u8>) -> Int {
-  size_before = unread.size
-  while unread.size < unread_part_size
-    and Net.read_some(socket, edit unread, unread_part_size - unread.size) is :ok(size)
-    and size > 0 {}
-
-  unread.size - size_before
 }
 
 fn Service.caption_rest_for_homes(edit self, edit connection: Connection) {
@@ -378,87 +369,6 @@ fn Service.finish_feed(self) {
 
   id = @feed_id else return
   Services.finish(id, if @has_ended { :done } else { :cut_off }, Clock.monotonic())
-}
-
-// A shutdown cancels this task, after which its writes soon fail and its work would stop it. So
-// from then on they're shielded, for as long as the program keeps reading.
-inline fn shield(edit connection: Connection, work: fn(edit Connection) fails EndReason) {
-  if not listener.is_draining() { return work(edit connection) }
-
-  connection.write_timeout = max_stall_at_shutdown
-  tasks.uncanceled(forever, () => {
-    work(edit connection)
-    connection.flush()
-  })
-}
-
-// Takes steps until one returns false, even through a shutdown.
-inline fn keep_going(
-  edit connection: Connection,
-  step: fn(edit Connection) -> Bool fails EndReason,
-) {
-  while not listener.is_draining() {
-    if not step(edit connection) { return }
-  }
-
-  shield(edit connection, shielded => {
-    while step(edit shielded) {}
-  })
-}
-
-fn send(edit connection: Connection, reply: Str) {
-  shield(edit connection, shielded => write(edit shielded, reply))
-}
-
-fn write(edit connection: Connection, reply: [u8]) {
-  connection.send(reply)
-  connection.mark_idle()
-}
-
-// A long backlog or a costly book mustn't hold up other services.
-fn give_way() { _ = tasks.yield_now() }
-
-fn send_last(edit connection: Connection, reply: Str) {
-  send(edit connection, reply)
-  connection.flush()
-  Net.shutdown(connection.socket)
-  write_timeout = connection.write_timeout else options.write_timeout
-  tasks.uncanceled(forever, () => wait_until_safe_to_close(connection.socket, write_timeout))
-}
-
-// A key that came after the close would reset the connection, and lose what the program has yet to
-// read. The system also gives up on that within minutes of a close. So this throws keys away until
-// the program is quiet and has received everything, or has gone, or has stopped reading.
-fn wait_until_safe_to_close(socket: net.Conn, write_timeout: Duration) {
-  var on_its_way = Net.unacked_bytes(socket), progressed_at = Clock.monotonic()
-  while Clock.monotonic() - progressed_at < max_stall(write_timeout) {
-    var keys = List<u8>()
-    outcome =
-      tasks.limit_waits(quiet_time, () => Net.read(socket, edit keys, protocol.max_line_size))
-    before = replace(edit on_its_way, Net.unacked_bytes(socket))
-    if outcome is :malformed or (keys.is_empty() and on_its_way == 0) { return }
-    if on_its_way < before { progressed_at = Clock.monotonic() }
-    if outcome is :closed {
-      if listener.is_draining() or Net.peek(socket) is :broken { return }
-      _ = tasks.sleep(quiet_time)
-    }
-  }
-}
-
-fn max_stall(write_timeout: Duration) -> Duration {
-  if listener.is_draining() { max_stall_at_shutdown } else { write_timeout }
-}
-
-fn is_quiet(connection: Connection) -> Bool { Net.peek(connection.socket) is :quiet }
-
-// Whether a whole line has arrived, or too much for one.
-fn has_line(connection: Connection) -> Bool {
-  connection.buffered().has('\n') or connection.buffered_size() > protocol.max_line_size + 1
-}
-
-// A byte that isn't UTF-8 becomes U+FFFD, so that the words around it are kept.
-fn read_line(edit connection: Connection) -> Text {
-  connection.read_line(protocol.max_line_size).utf8_lossy()
 }
 
 pub fn send_goodbye(socket: net.Conn, reason: EndReason) {

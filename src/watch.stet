@@ -141,7 +141,7 @@ fn Viewer.listen(edit self, edit connection: Connection, status: Status, timeout
     return
   }
 
-  if has_line(connection) { fail Problem.bad_line }
+  if has_line(connection.buffered()) { fail Problem.bad_line }
 }
 
 // A home that has closed may have gone altogether. If so, its next caption brings a reset, which no
@@ -163,6 +163,3 @@ fn Viewer.refill(edit self) {
 fn Viewer.status(self) -> Status { Services.status(@service_id, Clock.monotonic()) }
 
 fn Viewer.has_news(self, since: Status) -> Bool { Services.revision(@service_id) != since.revision }
-
-// With `give_way`, a hundred busy homes would each take a millisecond before the typist's turn.
-fn let_others_run() { _ = tasks.sleep(0s) }
