@@ -10,7 +10,8 @@ import ./directory { Services }
 import ./feed { Ending, Status }
 import ./home { Home }
 import ./incoming { has_line, is_quiet, read_line }
-import ./outgoing { send, send_last, write }
+import ./outbox { Outbox }
+import ./outgoing { send, send_last }
 import ./pacer { Caption }
 import ./protocol { Problem, Start, Watch }
 import ./quota { Quota, max_silence }
@@ -19,9 +20,8 @@ import ./shutdown { keep_going, shield }
 import ./terms { Terms }
 import ./turns { give_way, let_others_run }
 
-const max_unread_parts = 64         // Those hold a whole service, at one key to a line.
-const stall_check_interval = 250ms  // A stalled write looks this often for a reason to stop.
-const memory_per_home = 72 << 10    // measured, when it has stalled within the largest caption
+const max_unread_parts = 64       // Those hold a whole service, at one key to a line.
+const memory_per_home = 72 << 10  // measured, when it has stalled within the largest caption
 
 pub const options: listener.Options = listener.Options {
   idle_timeout: max_silence,  // The listener times silences before START and within a line.
@@ -53,15 +53,13 @@ pub fn memory_for_services() -> Size {
 
 type Service {
   id: Int,
-  has_pin: Bool,
   captioner: Captioner,
-  feed_id: Int?,  // where it keeps its captions and its clock for homes, if it has a name
+  outbox: Outbox,
+  // It keeps its captions and its clock for homes: it has a name, and they still fit.
+  has_feed: Bool,
   clock: ServiceClock = ServiceClock(),
   quota: Quota = Quota(),
   has_ended: Bool = false,
-  sent_count: Int = 0,     // how many captions the typist has been sent
-  unsent: List<u8> = [],   // the rest of the last of those, if its write was interrupted
-  is_muted: Bool = false,  // Its captions go only to the homes.
 }
 
 pub fn handle_connection(edit connection: Connection) {
@@ -83,9 +81,9 @@ fn serve_typist(edit connection: Connection, start: Start) -> Text {
   send(edit connection, protocol.ready_line(start.terms))
   var service = Service {
     id: lease.id,
-    has_pin: start.pin is not none,
     captioner: Captioner(start.terms),
-    feed_id: start.name.map(_ => lease.id),
+    outbox: Outbox(lease.id, can_be_replaced: start.pin is not none),
+    has_feed: start.name is not none,
   }
 
   var problem: Problem? = none
@@ -112,7 +110,7 @@ fn serve_typist(edit connection: Connection, start: Start) -> Text {
   }
 
   service.finish_feed()
-  service.send_kept_captions(edit connection)
+  service.outbox.catch_up(edit connection)
   connection.flush()
   if service.is_replaced() { problem = :replaced }
   if problem is some(known) { protocol.error_line(known) } else { protocol.done_line }
@@ -125,7 +123,7 @@ fn Service.run(edit self, edit connection: Connection) {
   var heard_at = Clock.monotonic()
   loop {
     @send_captions(edit connection, until: @clock.time())
-    if @is_muted { fail EndReason.aborted }
+    if @outbox.has_given_up() { fail EndReason.aborted }
     if @is_replaced() { fail Problem.replaced }
     if @has_ended and @captioner.next_look is none { return }
 
@@ -213,11 +211,7 @@ fn Service.look(edit self, edit connection: Connection, at: Duration) {
 
   if @captioner.next_caption(at) is some(caption) {
     @keep_for_homes(caption)
-    @send_caption(edit connection, caption) catch reason {
-      // The homes still need the keys in hand.
-      if @feed_id is none { fail reason }
-      @is_muted = true
-    }
+    @send_caption(edit connection, caption)
   }
 
   give_way()
@@ -226,76 +220,36 @@ fn Service.look(edit self, edit connection: Connection, at: Duration) {
 // No quota bounds a feed, since two keys can bring a long prepared line again. So a feed stops when
 // the directory has no more room for it.
 fn Service.keep_for_homes(edit self, caption: Caption) {
-  id = @feed_id else return
-  if Services.add_caption(id, caption) { return }
+  if not @has_feed or Services.add_caption(@id, caption) { return }
 
-  Services.finish(id, :cut_off, Clock.monotonic())
-  @feed_id = none
+  Services.finish(@id, :cut_off, Clock.monotonic())
+  @has_feed = false
 }
 
 fn Service.send_caption(edit self, edit connection: Connection, caption: Caption) {
-  if @is_muted { return }
-  if @has_pin {
-    if @feed_id is not none { return @send_unless_interrupted(edit connection, caption) }
-    @send_kept_captions(edit connection)  // The feed has stopped, maybe just after this one.
+  @outbox.send(edit connection, caption, @has_feed) catch reason {
+    if not @has_feed { fail reason }
+    @outbox.give_up()  // The homes still need the keys in hand.
   }
-
-  if @sent_count < caption.number { @write_caption(edit connection, caption) }
-}
-
-// A replaced service's homes mustn't wait for a typist who may never read again. So unlike the
-// connection's own writes, this one can stop partway, and `send_kept_captions` goes on from there.
-fn Service.send_unless_interrupted(edit self, edit connection: Connection, caption: Caption) {
-  if @is_interrupted() { return }
-
-  connection.flush()  // It may be holding READY back.
-  @unsent = protocol.caption_lines(caption).into_bytes()
-  @sent_count += 1
-  give_up_at = Clock.monotonic() + outgoing.write_timeout
-  while not @unsent.is_empty() and not @is_interrupted() {
-    if Clock.monotonic() >= give_up_at { fail EndReason.aborted }
-    (outcome, size) = net.write_counted(connection.socket, @unsent, idle: stall_check_interval)
-    if outcome is :closed | :malformed { fail EndReason.aborted }
-    @unsent.remove_range(0, size)
-  }
-
-  connection.mark_idle()
-}
-
-fn Service.is_interrupted(self) -> Bool { @is_replaced() or listener.is_draining() }
-
-// Sends the typist whatever it hasn't had of the captions that were kept for homes.
-fn Service.send_kept_captions(edit self, edit connection: Connection) {
-  keep_going(edit connection, same => {
-    if not @unsent.is_empty() { write(edit same, replace(edit @unsent, [])) }
-    @write_caption(edit same, Services.caption(@id, @sent_count) else return false)
-    give_way()
-    true
-  })
-}
-
-fn Service.write_caption(edit self, edit connection: Connection, caption: Caption) {
-  write(edit connection, protocol.caption_lines(caption))
-  @sent_count += 1
 }
 
 // The homes get these first, so that they needn't wait for the typist to read them.
 fn Service.send_last_captions(edit self, edit connection: Connection) {
   claim if succeeds { @captioner.has_captioned_everything() }
 
-  if @feed_id is not none {
+  if @has_feed {
+    @outbox.postpone()
     @caption_rest_for_homes(edit connection)
-    @is_muted = false
-    @send_kept_captions(edit connection)
+    @outbox.catch_up(edit connection)
   }
 
   @send_captions(edit connection, until: none)
 }
 
 fn Service.finish_without_typist(edit self, edit connection: Connection) {
-  if @feed_id is none { return }
+  if not @has_feed { return }
 
-  @is_muted = true
+  @outbox.give_up()
   @obey_unread_lines(edit connection) catch _ {}  // There's nobody to tell why it stopped.
   @caption_rest_for_homes(edit connection)
 }
@@ -329,12 +283,11 @@ fn Service.obey_lines(edit self, edit connection: Connection, input: [u8]) -> Li
 }
 
 fn Service.caption_rest_for_homes(edit self, edit connection: Connection) {
-  claim if succeeds { @feed_id is none or @captioner.has_captioned_everything() }
+  claim if succeeds { not @has_feed or @captioner.has_captioned_everything() }
 
-  @is_muted = true
   @share_clock(running_since: Clock.monotonic())
   keep_going(edit connection, same => {
-    if @feed_id is none { return false }
+    if not @has_feed { return false }
     @look(edit same, @captioner.next_look else return false)
     true
   })
@@ -360,15 +313,15 @@ fn Service.stop_clock(edit self, running_since: MonotonicTime?, has_input: Bool)
 }
 
 fn Service.share_clock(self, running_since: MonotonicTime?) {
-  if @feed_id is some(id) { Services.set_clock(id, @clock, running_since) }
+  if @has_feed { Services.set_clock(@id, @clock, running_since) }
 }
 
 // Tells the homes that there will be no more captions.
 fn Service.finish_feed(self) {
-  proved require @feed_id is none or @captioner.has_captioned_everything()
+  proved require not @has_feed or @captioner.has_captioned_everything()
 
-  id = @feed_id else return
-  Services.finish(id, if @has_ended { :done } else { :cut_off }, Clock.monotonic())
+  if not @has_feed { return }
+  Services.finish(@id, if @has_ended { :done } else { :cut_off }, Clock.monotonic())
 }
 
 pub fn send_goodbye(socket: net.Conn, reason: EndReason) {
