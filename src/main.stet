@@ -16,6 +16,7 @@ import ./feed { Feed }
 import ./home { Home }
 import ./pacer { Pacer }
 import ./talk
+import ./typist
 
 // A word stops waiting, and a passage reaches the reader, only where a claim accounts for it.
 claim never uses Draft.mark_captioned except [
@@ -30,7 +31,7 @@ claim never uses Pacer.load except [Captioner.load_passage, Home.load]
 claim never uses Feed.mark_replaced except [Directory.open]
 
 // No service looks at its words without giving way to the others.
-claim never uses Captioner.next_caption except [talk.Service.look]
+claim never uses Captioner.next_caption except [typist.Service.look]
 
 data Options is cli.Cli {
   listen: net.Address,  // where captioning programs connect

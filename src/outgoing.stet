@@ -1,8 +1,8 @@
 // Writes to a connection, and closes it without losing what's still on its way.
 import net
 import tasks
-import server/listener { Connection }
-import ./protocol
+import server/listener { Connection, EndReason }
+import ./protocol { Problem }
 import ./quota
 import ./shutdown { max_stall, shield }
 
@@ -10,6 +10,15 @@ import ./shutdown { max_stall, shield }
 pub const write_timeout = quota.max_silence
 
 const quiet_time = 500ms  // A typist who is still going presses a key sooner than this.
+
+// What the program is told, if the listener ends its connection.
+pub table problem_for(reason: EndReason) -> Problem? {
+  :full     => :busy
+  :idle     => :idle
+  :draining => :shutting_down
+  :too_long => :too_long
+  else      => none
+}
 
 // Unlike `write`, this works during a shutdown with no shield of the caller's.
 pub fn send(edit connection: Connection, reply: Str) {

@@ -5,7 +5,7 @@ import ./client { Client, refusal }
 fn serve_only_two() -> u8 { serve(max_connections: 2, max_services: 2) }
 
 fn serve(max_connections: Int, max_services: Int, memory: Size = 1 << 30) -> u8 {
-  with Services = directory.Directory(max_services, memory) {
+  with directory.Services = directory.Directory(max_services, memory) {
     _ = listener.serve(
       "127.0.0.1",
       scenarios.port,

@@ -1,5 +1,14 @@
 // Runs a home's connection. It only reads its service's feed, and the service never waits for it.
-part of talk
+import server/listener { Connection, EndReason }
+import ./directory { Services }
+import ./feed { Ending, Status }
+import ./home { Home }
+import ./incoming { has_line }
+import ./outgoing { send }
+import ./protocol { Problem, Watch }
+import ./shutdown { keep_going, shield }
+import ./terms { Terms }
+import ./turns { let_others_run }
 
 const batch_size = 64  // A home that has many captions to get through gives way after this many.
 const max_batch_bytes = 4096  // A home that has stopped reading holds its batch in memory.
@@ -13,7 +22,7 @@ type Viewer {
 
 // Fails with a Problem if the home can't watch. Otherwise it sends all but the last line, and
 // returns that, so that its place is free by the time the home reads it.
-fn serve_home(edit connection: Connection, watch: Watch) -> Text {
+pub fn serve(edit connection: Connection, watch: Watch) -> Text {
   // Nothing that a home sends can reach a feed.
   claim never uses Services except [
     Services.join,

@@ -1,4 +1,5 @@
 // These tests run the real main on a simulated network and clock, with a typist and its homes.
+import tasks
 import unicode
 import server/scenarios { checkpoint, send_sigterm, wait }
 import ./client { Client, refusal }
