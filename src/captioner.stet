@@ -1,12 +1,12 @@
 // One service: keys go in, and captions come out. It's given the time, and never reads a clock.
 import unicode
-import ./book { Book, Place }
+import ./book { Book }
 import ./draft { Draft, Key, KeyTime, Word }
 import ./pacer { Caption, Pacer }
-import ./recognizer { Position, Verdict }
+import ./position { Position }
+import ./recognizer { Verdict }
 import ./terms { Terms }
-import ./typing { Typing, max_opening_marks }
-import ./wording
+import ./typing { Typing }
 
 // How often to look at words that are waiting. The captions depend only on the keys and their
 // times, and not on when they're asked for.
@@ -19,9 +19,8 @@ data Substitution { line_index: Size, first_word: Size }
 // and the pacer never holds more than one passage.
 pub type Captioner {
   book: Book = Book(),
-  last_place: Place? = none,       // the latest prepared line to be captioned
-  current: Substitution? = none,   // none if the latest captioned words were shown as typed
-  marks_since_line: Size? = none,  // none once more than opening marks have been shown as typed
+  position: Position = Position(),
+  current: Substitution? = none,  // none if the latest captioned words were shown as typed
   draft: Draft,
   pacer: Pacer,
   passage_typed_at: Duration? = none,  // none if the pacer's passage is a prepared line
@@ -56,7 +55,7 @@ pub fn Captioner.press(edit self, key: Key, time: KeyTime) {
   @draft.press(key, time)
   if @current is some(current) and @draft.shown_count() <= current.first_word {
     @current = none
-    @marks_since_line = none
+    @position.stop_following()
   }
 
   if @next_look is none { @next_look = look_after(time.received, @draft, @pacer) }
@@ -165,7 +164,7 @@ fn Captioner.skip_rest_of_line(edit self, now: Duration) -> Bool {
   current = @current else return true
 
   // Until another line can come, the typing may still turn away from it.
-  next_from: Position? = if @pacer.is_empty() { @position() } else { none }
+  next_from: Position? = if @pacer.is_empty() { @position } else { none }
   loop {
     covered = @draft.words[current.first_word..@draft.captioned]
     match recognizer.recognize_rest(@book, current.line_index, covered, @typing(now), next_from) {
@@ -213,8 +212,7 @@ fn Captioner.load_passage(edit self, now: Duration) {
       line = @book.lines[found.line_index]
       @pacer.load(line.text, line.place)
       @passage_typed_at = none
-      @last_place = line.place
-      @marks_since_line = 0
+      @position = Position.at(line.place)
       current = Substitution { line_index: found.line_index, first_word: @draft.captioned }
       @current = current
       @draft.mark_captioned(found.word_count)
@@ -224,20 +222,13 @@ fn Captioner.load_passage(edit self, now: Duration) {
       count = @typing(now).next_row_count()
       if count == 0 { return }
       @current = none
-      @marks_since_line = count_marks(@marks_since_line, @draft.waiting()[..count])
+      @position.pass_typed_row(@draft.waiting()[..count])
       @passage_typed_at = first_typed_at(@draft.waiting()[..count])
       @pacer.load(@draft.waiting()[..count].map(word => word.text).join(" "))
       @draft.mark_captioned(count)
     }
     :undecided => {}
   }
-}
-
-// Adds a row to a count of opening marks. Returns none if it has anything else, or too many.
-fn count_marks(so_far: Size?, row: [Word]) -> Size? {
-  count = (try so_far) + row.size
-  is_opening = count <= max_opening_marks and row.all(word => wording.is_dash_or_quote(word.text))
-  if is_opening { count } else { none }
 }
 
 // The pacer has the first `count` words, either just as typed or as the only line that they start.
@@ -252,13 +243,8 @@ spec fn Captioner.pacer_holds(self, words: [Word], count: Int) -> Bool {
 // A line is only looked for where a phrase begins, so that a sermon can quote one in passing.
 fn Captioner.recognize(self, now: Duration) -> Verdict {
   typing = @typing(now)
-  position = @position()
-  if not position.is_following and not typing.begins_phrase() { return :no_match }
-  recognizer.recognize(@book, typing, position)
-}
-
-fn Captioner.position(self) -> Position {
-  Position { last_place: @last_place, is_following: @marks_since_line is not none }
+  if not @position.is_following and not typing.begins_phrase() { return :no_match }
+  recognizer.recognize(@book, typing, @position)
 }
 
 fn Captioner.typing(self, now: Duration) -> Typing {

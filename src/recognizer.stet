@@ -1,30 +1,19 @@
 // Decides whether the waiting words clearly begin a prepared line, or go on with one.
 import unicode
-import ./book { Book, Line, Place }
+import ./book { Book, Line }
 import ./draft { Word }
+import ./position { Position }
 import ./typing { Typing }
 import ./wording
+
+// After a pause, the typist may have begun something new that only starts as the line goes on. This
+// many words rule that out, as they would make even an unexpected line clear.
+const words_to_outlast_pause = 4
 
 // The first `word_count` waiting words stand for the book's line at `line_index`.
 pub data Match { line_index: Size, word_count: Size }
 
 pub type Verdict = matched(Match) | undecided | no_match
-
-// Where the congregation has got to. It stops following once words are shown as typed.
-pub data Position { last_place: Place?, is_following: Bool }
-
-// The more a line is expected, the fewer words make it clear.
-table Expectation | words_needed: Int {
-  next_line       | 2
-  same_piece      | 3
-  unexpected      | 4
-}
-
-fn Position.expectation(self, place: Place) -> Expectation {
-  last = @last_place else return :unexpected
-  if not @is_following or place.piece != last.piece { return :unexpected }
-  if place.line - 1 == last.line { :next_line } else { :same_piece }
-}
 
 pub fn recognize(book: Book, typing: Typing, position: Position) -> Verdict {
   claim if result is :matched(found) { is_sound(book, typing.words(), found) }
@@ -62,7 +51,7 @@ pub fn recognize(book: Book, typing: Typing, position: Position) -> Verdict {
       line = book.lines[line_index]
       is_whole = is_all_of(line, typed)
       whole_words = ended_words + if line.wording.get(typed.size) == ' ' { 1 } else { 0 }
-      has_enough = whole_words >= position.expectation(line.place).words_needed
+      has_enough = whole_words >= position.words_needed(line.place)
       if has_enough or (is_whole and typing.ends_phrase(index)) {
         longest = Match { line_index, word_count: index + 1 }
         if is_whole or typing.ends_phrase(index) { ended = longest }
@@ -126,8 +115,8 @@ pub fn recognize_rest(
     if agrees and typing.is_settled(index) {
       is_whole = is_all_of(line, typed)
       is_finished = is_whole and not was_whole
-      is_unbroken = last_pause is not some(pause_at)
-        or position - pause_at >= Expectation.unexpected.words_needed
+      is_unbroken =
+        last_pause is not some(pause_at) or position - pause_at >= words_to_outlast_pause
       is_alone = last_pause == position - 1 and not is_whole and not word.has_enter()
       if (typing.ends_phrase(index) and not is_alone) or (is_unbroken and is_whole) {
         word_count = index + 1

@@ -4,8 +4,8 @@ import ./terms { Width }
 
 const sentence_marks: List<Text> = [".", "!", "?", "…"]
 const clause_marks: List<Text> = [",", ";", ":", ".", "!", "?", "—", "–", " -"]
-const opening_marks = "\"'([‘“«"
-const closing_marks = "\"')]’”»"
+const left_quotes_and_brackets = "\"'([‘“«"
+const right_quotes_and_brackets = "\"')]’”»"
 
 // Every letter but "i" may be an initial.
 const abbreviation_list = """
@@ -41,12 +41,15 @@ pub fn ends_sentence(text: Str) -> Bool { ends_in(text, sentence_marks) }
 
 // Looks past quotes and brackets. An abbreviation's full stop doesn't count.
 fn ends_in(text: Str, marks: [Text]) -> Bool {
-  bare = unicode.split_suffix_where(text, c => closing_marks.chars.any(mark => mark == c)).0
+  (bare, _) =
+    unicode.split_suffix_where(text, c => right_quotes_and_brackets.chars.any(mark => mark == c))
   if not marks.any(mark => bare.ends_with(mark)) { return false }
 
   (_, last_word) = unicode.split_suffix_where(bare, c => c != ' ')
-  (_, unquoted) =
-    unicode.split_prefix_where(last_word, c => opening_marks.chars.any(mark => mark == c))
+  (_, unquoted) = unicode.split_prefix_where(
+    last_word,
+    c => left_quotes_and_brackets.chars.any(mark => mark == c),
+  )
   not abbreviations.has(unquoted.lower_ascii())
 }
 
