@@ -15,56 +15,113 @@ pub data Match { line_index: Size, word_count: Size }
 
 pub type Verdict = matched(Match) | undecided | no_match
 
+// A tentative match stands if the typing goes on to agree with its line. A firm one has reached the
+// end of a phrase or of its line, so it stands even if the typing then turns away.
+type Strength = unclear | tentative | firm
+
+// What the words so far have shown. Each match is the longest of its kind.
+data Findings {
+  clear: Match? = none,  // tentative or firm
+  firm: Match? = none,
+  has_singled_out_line: Bool = false,
+}
+
 pub fn recognize(book: Book, typing: Typing, position: Position) -> Verdict {
   claim if result is :matched(found) { is_sound(book, typing.words(), found) }
 
-  // `longest` will do if the typing goes on to agree with its line. If the typing turns away, only
-  // a match that had reached the end of a phrase or of its line still stands.
-  var search = book.search(position.last_place), longest: Match? = none, ended: Match? = none
-  var gives_up = typing.is_out_of_time_for_tie()  // unless the typing singles out a line
-  var ended_words = 0
+  var search = book.search(position.last_place), findings = Findings {}
+  var space_count = 0  // in `search.typed`, which is too long to count again for each word
   mark_count = typing.opening_mark_count()
   for index, word in typing.words() {
     invariant identical(search.book, book) and search.typed == wording_of(typing.words()[..index])
-    invariant if longest is some(found) { is_sound(book, typing.words(), found) }
-    invariant if ended is some(found) { is_sound(book, typing.words(), found) }
+    invariant if findings.clear is some(found) { is_sound(book, typing.words(), found) }
+    invariant if findings.firm is some(found) { is_sound(book, typing.words(), found) }
 
     more = typed_wording(word)
     search.add(more)
-    ended_words += more.count(" ")
+    space_count += more.count(" ")
     if index < mark_count { continue }
 
     typed = search.typed
-    matches = search.matches
-    if matches is :no_line or is_mostly_punctuation(typed, index + 1 - mark_count) {
-      if ended is some(found) and (found.word_count == index or typing.is_settled(index)) {
-        return :matched(found)
-      }
-
-      // A slip may yet be corrected, but that mustn't keep a tie going.
-      if gives_up and not may_break_tie(book, typed, word) { return :no_match }
-      return if typing.is_settled(index) { :no_match } else { :undecided }
+    if search.matches is :no_line or is_mostly_punctuation(typed, index + 1 - mark_count) {
+      return findings.verdict_on_turning_away(book, typed, typing, index)
     }
 
-    if matches is :one(_) { gives_up = false }
-    if matches is :one(line_index) and typing.is_settled(index) {
-      line = book.lines[line_index]
-      is_whole = is_all_of(line, typed)
-      whole_words = ended_words + if line.wording.get(typed.size) == ' ' { 1 } else { 0 }
-      has_enough = whole_words >= position.words_needed(line.place)
-      if has_enough or (is_whole and typing.ends_phrase(index)) {
-        longest = Match { line_index, word_count: index + 1 }
-        if is_whole or typing.ends_phrase(index) { ended = longest }
-      }
+    if search.matches is :one(line_index) {
+      findings.has_singled_out_line = true
+      strength = strength_of(book.lines[line_index], typed, space_count, position, typing, index)
+      found = Match { line_index, word_count: index + 1 }
+      if strength is :tentative | :firm { findings.clear = found }
+      if strength is :firm { findings.firm = found }
     }
 
-    if word.has_enter() or index == typing.words().size - 1 {
-      if longest is some(found) { return :matched(found) }
-      return if gives_up or has_stopped(typing, index) { :no_match } else { :undecided }
-    }
+    if is_last_to_compare(typing, index) { return findings.verdict_at_end(typing, index) }
   }
 
   :no_match
+}
+
+// Judges the words up to `index`, whose wording is `typed`, and starts only this line.
+fn strength_of(
+  line: Line,
+  typed: Str,
+  space_count: Int,
+  position: Position,
+  typing: Typing,
+  index: Size,
+) -> Strength {
+  require index < typing.words().size
+
+  if not typing.is_settled(index) { return :unclear }
+
+  // A word with no space after it is whole too, if the line's word ends there.
+  whole_word_count = space_count + if line.wording.get(typed.size) == ' ' { 1 } else { 0 }
+  if whole_word_count >= position.words_needed(line.place) {
+    return if is_all_of(line, typed) or typing.ends_phrase(index) { :firm } else { :tentative }
+  }
+
+  // A shorter line needs all its words, and the phrase has to end there.
+  if is_all_of(line, typed) and typing.ends_phrase(index) { :firm } else { :unclear }
+}
+
+// No line has the word at `index`. Until it has settled, it may be a slip.
+fn Findings.verdict_on_turning_away(
+  self,
+  book: Book,
+  typed: Str,
+  typing: Typing,
+  index: Size,
+) -> Verdict {
+  require index < typing.words().size
+
+  claim if result is :matched(found) { @firm == found }
+
+  // If more words had agreed since the firm match, a correction may yet make a longer one.
+  if @firm is some(found) and (found.word_count == index or typing.is_settled(index)) {
+    return :matched(found)
+  }
+
+  // A slip may yet be corrected, but that mustn't keep a tie going.
+  if @is_tie_out_of_time(typing) and not may_break_tie(book, typed, typing.words()[index]) {
+    return :no_match
+  }
+
+  if typing.is_settled(index) { :no_match } else { :undecided }
+}
+
+// All the typing up to `index` starts some line, and there's no more to compare.
+fn Findings.verdict_at_end(self, typing: Typing, index: Size) -> Verdict {
+  require index < typing.words().size
+
+  claim if result is :matched(found) { @clear == found }
+
+  if @clear is some(found) { return :matched(found) }
+  if @is_tie_out_of_time(typing) or has_stopped(typing, index) { :no_match } else { :undecided }
+}
+
+// Typing that starts just one line has no time limit.
+fn Findings.is_tie_out_of_time(self, typing: Typing) -> Bool {
+  not @has_singled_out_line and typing.is_out_of_time_for_tie()
 }
 
 // A word after a pause matches nothing until it's whole, but its start may already fit just one
@@ -125,7 +182,7 @@ pub fn recognize_rest(
       }
     }
 
-    if not agrees or word.has_enter() or index == typing.words().size - 1 {
+    if not agrees or is_last_to_compare(typing, index) {
       if word_count > 0 { return :matched(Match { line_index, word_count }) }
       is_decided = if agrees { has_stopped(typing, index) } else { typing.is_settled(index) }
       if not is_decided { return :undecided }
@@ -216,6 +273,13 @@ fn is_mostly_punctuation(typed: Str, word_count: Int) -> Bool { typed.size < wor
 
 // `typed` has to start the line.
 fn is_all_of(line: Line, typed: Str) -> Bool { typed.size >= line.wording.trim_end().size }
+
+// A line's typing never goes on past an Enter.
+fn is_last_to_compare(typing: Typing, index: Size) -> Bool {
+  require index < typing.words().size
+
+  typing.words()[index].has_enter() or index == typing.words().size - 1
+}
 
 // Whether the typist is done with the words up to this one, which is the last or has an Enter.
 fn has_stopped(typing: Typing, index: Size) -> Bool {
