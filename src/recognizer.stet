@@ -1,14 +1,12 @@
-// Decides whether the waiting words clearly begin a prepared line, or go on with one.
+// Decides whether the waiting words clearly begin a prepared line.
+part rest_of_line
+
 import unicode
 import ./book { Book, Line }
 import ./draft { Word }
 import ./position { Position }
 import ./typing { Typing }
 import ./wording
-
-// After a pause, the typist may have begun something new that only starts as the line goes on. This
-// many words rule that out, as they would make even an unexpected line clear.
-const words_to_outlast_pause = 4
 
 // The first `word_count` waiting words stand for the book's line at `line_index`.
 pub data Match { line_index: Size, word_count: Size }
@@ -30,7 +28,7 @@ pub fn recognize(book: Book, typing: Typing, position: Position) -> Verdict {
   claim if result is :matched(found) { is_sound(book, typing.words(), found) }
 
   var search = book.search(position.last_place), findings = Findings {}
-  var space_count = 0  // in `search.typed`, which is too long to count again for each word
+  var space_count: Size = 0  // in `search.typed`, which is too long to count again for each word
   mark_count = typing.opening_mark_count()
   for index, word in typing.words() {
     invariant identical(search.book, book) and search.typed == wording_of(typing.words()[..index])
@@ -65,7 +63,7 @@ pub fn recognize(book: Book, typing: Typing, position: Position) -> Verdict {
 fn strength_of(
   line: Line,
   typed: Str,
-  space_count: Int,
+  space_count: Size,
   position: Position,
   typing: Typing,
   index: Size,
@@ -128,110 +126,6 @@ fn Findings.is_tie_out_of_time(self, typing: Typing) -> Bool {
 // line. `typed` is the wording that ends with it.
 fn may_break_tie(book: Book, typed: Str, word: Word) -> Bool {
   word.gap.is_empty() and ends_in_letter(word) and book.find(typed.trim_end(), none) is :one(_)
-}
-
-// A typist often types on after a line has been substituted. This finds how many waiting words only
-// repeat what the line says next. `covered` is the words that it stands for so far. A word that
-// might begin something new isn't counted, since it's better shown twice than not at all.
-// `next_from` is none if the reader isn't ready for another line.
-pub fn recognize_rest(
-  book: Book,
-  line_index: Size,
-  covered: [Word],
-  typing: Typing,
-  next_from: Position?,
-) -> Verdict {
-  require line_index < book.lines.size
-
-  claim if result is :matched(found) {
-    1 <= found.word_count <= typing.words().size
-      and book.lines[line_index].wording.starts_with(
-        wording_of(covered) + wording_of(typing.words()[..found.word_count])
-      )
-  }
-
-  if covered.any(word => word.has_enter()) { return :no_match }
-
-  line = book.lines[line_index]
-  var typed = typed_wordings(covered), word_count = 0
-  if not line.wording.starts_with(typed) { return :no_match }
-
-  var last_pause = covered.find_last_where(word => word.is_before_pause)
-  was_whole = is_all_of(line, typed)
-  var is_finished = false  // by the waiting words so far
-  for index, word in typing.words() {
-    invariant typed == wording_of(covered) + wording_of(typing.words()[..index])
-    invariant line.wording.starts_with(typed)
-    invariant index > 0 or not is_finished
-
-    position = covered.size + index
-    more = typed_wording(word)
-    goes_on = line.wording.bytes[typed.size..].starts_with(more)
-    typed.add(more)
-    agrees = goes_on and not is_mostly_punctuation(typed, position + 1)
-    if agrees and typing.is_settled(index) {
-      is_whole = is_all_of(line, typed)
-      is_finished = is_whole and not was_whole
-      is_unbroken =
-        last_pause is not some(pause_at) or position - pause_at >= words_to_outlast_pause
-      is_alone = last_pause == position - 1 and not is_whole and not word.has_enter()
-      if (typing.ends_phrase(index) and not is_alone) or (is_unbroken and is_whole) {
-        word_count = index + 1
-      } else if is_unbroken {
-        word_count = index
-      }
-    }
-
-    if not agrees or is_last_to_compare(typing, index) {
-      if word_count > 0 { return :matched(Match { line_index, word_count }) }
-      is_decided = if agrees { has_stopped(typing, index) } else { typing.is_settled(index) }
-      if not is_decided { return :undecided }
-      if agrees or not is_finished { return :no_match }
-      rest = Match { line_index, word_count: index }
-      return recognize_run_on(book, rest, typing, next_from else return :no_match)
-    }
-
-    if word.leaves_pause() { last_pause = position }
-  }
-
-  :no_match
-}
-
-// Words that finish a line after a pause might begin something new. They don't if a clear match
-// comes straight after them.
-fn recognize_run_on(book: Book, rest: Match, typing: Typing, position: Position) -> Verdict {
-  require rest.word_count <= typing.words().size
-
-  claim if result is :matched(found) { found == rest }
-
-  match recognize(book, Typing { ..typing, skipped: typing.skipped + rest.word_count }, position) {
-    :matched(_) => :matched(rest)
-    :no_match => :no_match
-    // If they clearly begin a line themselves, it needn't wait.
-    :undecided => if recognize(book, typing, position) is :matched(_) {
-      :no_match
-    } else {
-      :undecided
-    }
-  }
-}
-
-// Whether the last of a line's typed words is only the start of the line's own word.
-pub fn is_cut_short(line: Line, covered: [Word]) -> Bool {
-  typed = typed_wordings(covered)
-  not line.wording.starts_with("{typed.trim_end()} ")
-}
-
-// Returns those of a line's typed words that reach beyond `start`, the first part of it.
-pub fn words_after(start: Str, covered: [Word]) -> [Word] {
-  start_size = wording.of(start).trim_end().size
-  var typed = ""
-  for index, word in covered {
-    typed.add(typed_wording(word))
-    if typed.trim_end().size > start_size { return covered[index..] }
-  }
-
-  []
 }
 
 // The first `count` words start this line, and start no line that's worded differently.
