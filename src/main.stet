@@ -38,7 +38,7 @@ data Options is cli.Cli {
 }
 
 // The exit code is 2 for a bad option, and 1 for any other failure.
-fn main() {
+pub fn main() {
   Options { listen: address } = cli.read<Options>("steady-captions")
   with Services = Directory(talk.max_services(), talk.memory_for_services()) {
     has_listened = listener.serve(

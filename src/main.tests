@@ -3,10 +3,9 @@ import net
 import tasks
 import unicode
 import server/scenarios { checkpoint, send_sigterm, wait, write_bytes, write_bytes_until }
-
-pub fn with_server(scenario: fn()) {
-  scenarios.run(main, settings: ["--listen", "127.0.0.1:8090"], scenario)
-}
+import ./backlog { BacklogSize, ReaderPause, numbered_words, plain_backlog, typing_of }
+import ./scene { with_server }
+import ./transcript { CaptionLine, captioned_words, captions_in }
 
 // Sends text on the named connection, which stays open, and returns what arrives within a second.
 fn send(connection: Str, text: Str) -> Text {
@@ -292,17 +291,9 @@ fn read_all(client: net.Conn, pause: Duration = 0s) -> List<Text> {
   bytes.utf8_lossy().lines().map(line => copy line)
 }
 
-pub fn captioned_words(lines: [Text]) -> List<Text> {
-  lines
-    .filter(line => line.starts_with("CAPTION "))
-    .flat_map(line => line.words().list()[4..].map(word => word.lower_ascii()))
-}
-
 fn moved_by(line: Str, ms: Int) -> Text {
-  words = line.split(' ').list()
-  ["CAPTION", number, time, ..] = words else return line
-  at = time.to_int() else panic("a caption's time is a number")
-  "CAPTION {number} {at + ms} {words[3..].join(" ")}"
+  caption = CaptionLine.parse(line) else return line
+  CaptionLine { ..caption, at_ms: caption.at_ms + ms }.line()
 }
 
 test "however a service ends, every word comes, and its clock only moves the times" (
@@ -348,9 +339,9 @@ test "any text comes back whole, in captions that fit and can't pass for other l
 
     var shown = ""
     for index, line in lines[1..lines.size - 1] {
-      row = line.split(' ').list()[4..].join(" ")
-      expect line.starts_with("CAPTION {index + 1} ") and unicode.display_width(row) <= 10
-      shown.add(row.replace(" ", ""))
+      caption = CaptionLine.parse(line) else panic("it's not a caption: {line}")
+      expect caption.number == index + 1 and unicode.display_width(caption.text) <= 10
+      shown.add(caption.text.replace(" ", ""))
     }
 
     expect shown.char_list() == "{opening}{text}x{text}".char_list()
@@ -396,16 +387,13 @@ test "BEHIND gives the time since a caption's first letter was typed, just when 
 // Returns the CAPTION lines, each after the report that it ought to have.
 fn with_reports(lines: [Text], letter_stamps: [Int], limit_ms: Int) -> List<Text> {
   var expected = List<Text>(), letters_shown = 0, was_behind = false
-  for line in lines {
-    words = line.words().list()
-    ["CAPTION", _, time, ..] = words else continue
-    at = time.to_int() else panic("a caption's time is a number")
-    delay = at - letter_stamps[letters_shown]
+  for caption in captions_in(lines) {
+    delay = caption.at_ms - letter_stamps[letters_shown]
     if delay > limit_ms { expected.push("BEHIND {delay}") }
     if delay <= limit_ms and was_behind { expected.push("CAUGHT-UP") }
-    expected.push(line)
+    expected.push(caption.line())
     was_behind = delay > limit_ms
-    letters_shown += words[4..].sum(word => word.size)
+    letters_shown += caption.letter_count()
   }
 
   expect letters_shown == letter_stamps.size
@@ -463,7 +451,7 @@ test "a program that reads nothing for two minutes still gets every caption" wit
 test "a program that reads nothing for over four hours is dropped" with scenarios {
   with_server(() => {
     client = net.connect("127.0.0.1", scenarios.port)
-    client.add("START\n{"TYPE 0 {"Go. ".repeat(1000)}\n".repeat(4)}OOPS\n".bytes)
+    client.add("START\n{plain_backlog()}OOPS\n".bytes)
     wait(5h)
     expect read_all(client) fails _
   })
@@ -491,20 +479,13 @@ table Stage   | last_input: Str           | last_line: Str {
   refused     | "OOPS\nEND\n"             | "ERR bad-line"
 }
 
-type BacklogSize = Int where 1 <= it <= 4000  // The longest fill the network's buffers a few times.
-type ReaderPause = Duration where 0s <= it <= 2s
-
-pub fn typing_of(words: [Text]) -> Text {
-  words.chunks(500).map(chunk => "TYPE 0 {chunk.join(" ")} \n").join("")
-}
-
 test "a shutdown sends any backlog to a program that keeps reading" (
   size: BacklogSize,
   pause: ReaderPause,
   stage: Stage,
 ) with scenarios {
   with_server(() => {
-    words = List.filled_by(size, index => "{index}.")
+    words = numbered_words(size)
     client = net.connect("127.0.0.1", scenarios.port)
     client.add("START wait=10000\n{typing_of(words)}{stage.last_input}".bytes)
     if stage is :closed { Net.shutdown(client) }
@@ -520,7 +501,7 @@ test "a program that has stopped reading doesn't hold up a shutdown" with scenar
   last_input = each("", "OOPS\n")
   with_server(() => {
     client = net.connect("127.0.0.1", scenarios.port)
-    client.add("START\n{"TYPE 0 {"Go. ".repeat(1000)}\n".repeat(4)}{last_input}".bytes)
+    client.add("START\n{plain_backlog()}{last_input}".bytes)
     wait(1s)
     since = checkpoint()
     send_sigterm()
@@ -533,7 +514,7 @@ test "nor does one that has stopped reading within its last captions" (size: Bac
   last_input = each("", "OOPS\nEND\n")
   with_server(() => {
     client = net.connect("127.0.0.1", scenarios.port)
-    client.add("START\n{typing_of(List.filled(size, "Go."))}{last_input}".bytes)
+    client.add("START\n{plain_backlog(size)}{last_input}".bytes)
     wait(1s)
     since = checkpoint()
     send_sigterm()
@@ -556,7 +537,7 @@ fn read_all_while_typing(client: net.Conn, pause: Duration) -> List<Text> {
 test "a key that's sent after an error doesn't lose the captions on their way" with scenarios {
   with_server(() => {
     client = net.connect("127.0.0.1", scenarios.port)
-    client.add("START\n{"TYPE 0 {"Go. ".repeat(1000)}\n".repeat(4)}OOPS\n".bytes)
+    client.add("START\n{plain_backlog()}OOPS\n".bytes)
     lines = read_all_while_typing(client, pause: 20s)
     expect captioned_words(lines).size == 4000 and lines.last() == "ERR bad-line"
   })
@@ -577,7 +558,7 @@ test "however a service is cut short, a program that goes on typing gets any bac
   cause: Cause,
 ) with scenarios {
   with_server(() => {
-    words = List.filled_by(size, index => "{index}.")
+    words = numbered_words(size)
     client = net.connect("127.0.0.1", scenarios.port)
     client.add("START wait=10000\n{typing_of(words)}{cause.last_input}".bytes)
     if cause is :too_long { client.add("x".repeat(5000).bytes) }
@@ -725,7 +706,7 @@ test "after eight seconds on a tie, the words are captioned as typed" with scena
   with_server(() => {
     lines = captions_for(lamb_of_god(1000))
     expect lines[0].starts_with("CAPTION 1 9500 typed lamb of god")
-    expect lines.all(line => line.words().list() is ["CAPTION", _, _, "typed", ..])
+    expect lines.all(line => CaptionLine.parse(line)?.source == "typed")
     expect captioned_words(lines).join(" ") == prayer
   })
 }

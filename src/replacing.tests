@@ -1,8 +1,10 @@
 // These tests run the real main on a simulated network and clock, with a typist who starts again.
 import tasks
 import server/scenarios { checkpoint, send_sigterm, wait }
+import ./backlog { BacklogSize, ReaderPause, numbered_words, typing_of }
 import ./client { Client, refusal }
-import ./main { captioned_words, typing_of, with_server }
+import ./scene { with_server }
+import ./transcript { captioned_words }
 
 const start = "START name=grace pin=2468"
 const ready = "READY width=32 speed=12 wait=1500"
@@ -178,10 +180,6 @@ test "a service that has given up its name isn't replaced, and its homes read on
 
 // ## An old typist who isn't reading
 
-type BacklogSize = Int where 1 <= it <= 4000  // The longest fill the network's buffers a few times.
-
-fn numbered_words(count: Size) -> List<Text> { List.filled_by(count, index => "{index}.") }
-
 test "a typist who isn't reading holds up no home, and gets every word if it reads again" (
   size: BacklogSize,
   is_due: Bool,
@@ -202,7 +200,7 @@ test "a typist who isn't reading holds up no home, and gets every word if it rea
 test "the whole lines that had arrived are taken, up to one that's refused" with scenarios {
   last_input = each("", "END\n", "TYPE 0 No.", "OOPS\nTYPE 0 No.\n", "END\nTYPE 0 No.\n")
   with_service((typist, home) => {
-    words = numbered_words(4000)
+    words = numbered_words()
     typist.say("{typing_of(words)}TYPE 100000000 Og")
     wait(1s)
 
@@ -222,7 +220,7 @@ test "the whole lines that had arrived are taken, up to one that's refused" with
 test "a service is replaced while its typist has yet to read its last captions" with scenarios {
   last_input = each("OOPS", "END", "ENTER 100000000\nEND")
   with_service((typist, home) => {
-    words = numbered_words(4000)
+    words = numbered_words()
     typist.say("{typing_of(words)}{last_input}")
     typist.stop_sending()
     wait(1s)
@@ -240,7 +238,7 @@ type Exit = ends | closes | resets | never_reads
 test "however a replaced typist leaves in the end, the new service goes on" with scenarios {
   exit = each(Exit.all)
   with_service((typist, _) => {
-    typist.say("{typing_of(numbered_words(4000))}ENTER 100000000")
+    typist.say("{typing_of(numbered_words())}ENTER 100000000")
     wait(1s)
     var successor = Client.ready(start), home = Client.ready("WATCH grace")
     typist.say("TYPE 200000000 Stale.")
@@ -277,7 +275,7 @@ test "READY comes first, even if captions are due from lines that came with STAR
 test "a typist with a pin may read nothing for up to four hours" with scenarios {
   is_dropped = each(false, true)
   with_service((typist, home) => {
-    words = numbered_words(4000)
+    words = numbered_words()
     typist.say("{typing_of(words)}TYPE 100000000 Amen.\nEND")
     wait(if is_dropped { 5h } else { 4h - 1m })
     if is_dropped {
@@ -290,8 +288,6 @@ test "a typist with a pin may read nothing for up to four hours" with scenarios 
     expect captioned_words(lines) == words + ["amen."] and lines.last() == "DONE"
   })
 }
-
-type ReaderPause = Duration where 0s <= it <= 2s
 
 test "a shutdown sends any backlog to a typist with a pin" (
   size: BacklogSize,
@@ -310,7 +306,7 @@ test "a shutdown sends any backlog to a typist with a pin" (
 
 test "a typist with a pin gets every word if its END is taken during a shutdown" with scenarios {
   with_service((typist, home) => {
-    words = numbered_words(4000)
+    words = numbered_words()
     typist.say("{typing_of(words)}ENTER 100000000\nEND")
     wait(1s)
     (lines, _, _) = tasks.all(() => typist.rest(1s), () => home.ignore_rest(), () => send_sigterm())
@@ -321,7 +317,7 @@ test "a typist with a pin gets every word if its END is taken during a shutdown"
 test "a typist who isn't reading doesn't hold up a shutdown, replaced or not" with scenarios {
   is_replaced = each(false, true)
   with_service((typist, home) => {
-    words = numbered_words(4000)
+    words = numbered_words()
     typist.say("{typing_of(words)}ENTER 100000000")
     wait(1s)
     _other = Client.ready(if is_replaced { start } else { "START" })

@@ -1,6 +1,7 @@
 // Silences may be long, so these check who gets a place when the server is full.
 import server/scenarios { wait, write_bytes }
 import ./client { Client, refusal }
+import ./transcript { captions_in }
 
 fn serve_only_two() -> u8 { serve(max_connections: 2, max_services: 2) }
 
@@ -106,7 +107,7 @@ test "when others have filled the memory, homes get what's promised, and then ST
 
       home.stop_sending()
       lines = home.rest()
-      expect lines.count(line => line.starts_with("CAPTION ")) == 5000 and lines.last() == "DONE"
+      expect captions_in(lines).size == 5000 and lines.last() == "DONE"
       hoarder.stop_sending()
       expect hoarder.rest().last() == "ERR cut-off"
       _ = Client.ready("START")

@@ -2,10 +2,12 @@
 import tasks
 import unicode
 import server/scenarios { checkpoint, send_sigterm, wait }
+import ./backlog { BacklogSize, ReaderPause, numbered_words, plain_backlog, typing_of }
 import ./client { Client, refusal }
-import ./main { captioned_words, typing_of, with_server }
 import ./rows
+import ./scene { with_server }
 import ./terms { Speed, Width }
+import ./transcript { captioned_words, captions_in }
 
 const greeting = "TYPE 0 Please stand. We sing the first hymn."
 
@@ -126,10 +128,6 @@ test "a service that's full of homes is busy, whatever `after` says" with scenar
 
 // ## Joining late, and coming back
 
-fn time_of(caption: Str) -> Int {
-  caption.words().list()[2].to_int() else panic("a caption's time is a number")
-}
-
 test "a late home begins with the next caption, or after the number that it gives" with scenarios {
   with_typist(typist => {
     typist.say(greeting)
@@ -138,9 +136,9 @@ test "a late home begins with the next caption, or after the number that it give
     var first = Client.ready("WATCH grace width=14")
     var second = Client.ready("WATCH grace width=14 after=2")
     expect refusal("WATCH grace width=14 after=4") == ["ERR bad-setting"]
-    [caption] = second.lines_within(100ms) else panic("one caption comes at once")
-    expect caption == "CAPTION 3 {time_of(caption)} typed first hymn."
-    expect 3000 <= time_of(caption) < 3200
+    lines = second.lines_within(100ms)
+    at = captions_in(lines)[0].at_ms
+    expect lines == ["CAPTION 3 {at} typed first hymn."] and 3000 <= at < 3200
 
     typist.say("TYPE 60000  Amen.\nEND")
     expect first.rest() == ["CAPTION 4 61500 typed Amen.", "DONE"]
@@ -157,7 +155,7 @@ test "after=0 gives the whole service, from the clock when the home joined" with
     var up_to_date = Client.ready("WATCH grace after=2"), home = Client.ready("WATCH grace after=0")
     typist.say("END")
     lines = home.rest()
-    at = time_of(lines[1])
+    at = captions_in(lines)[0].at_ms
     expect 19_900 < at < 20_200
     expect lines == [
       "BEHIND {at}",
@@ -175,7 +173,7 @@ test "a home is numbered rightly however many captions it has missed" with scena
   with_typist(typist => {
     typist.say("TYPE 0 {"Hosanna Amen. ".repeat(count / 2)}")
     typist.say("TYPE 0 {"Hosanna Amen. ".repeat(count - count / 2)}\nENTER 10000000")
-    expect typist.lines_within(1s).count(line => line.starts_with("CAPTION")) == count
+    expect captions_in(typist.lines_within(1s)).size == count
     var home = Client.ready("WATCH grace width=10")
     typist.say("TYPE 20000000 Go.\nEND")
     expect home.rest() == ["CAPTION {count * 2 + 1} 20001500 typed Go.", "DONE"]
@@ -227,7 +225,7 @@ test "any further line ends a home, after its waiting captions" with scenarios {
 
 test "a line ends a home that sent it while it was too busy to read" with scenarios {
   with_typist(typist => {
-    words = List.filled_by(4000, index => "{index}.")
+    words = numbered_words()
     var home = Client.ready("WATCH grace")
     typist.say("{typing_of(words)}ENTER 100000000\nEND")
     typist.ignore_rest()
@@ -252,7 +250,7 @@ test "silence never ends a home, even within a line" with scenarios {
   })
 }
 
-// The simulated network shows no reset after a close until a write fails. So test/run.stet checks
+// The simulated network shows no reset after a close until a write fails. So test/homes.stet checks
 // that one caption is enough.
 test "homes that have closed altogether give up their places once captions come" with scenarios {
   with_typist(typist => {
@@ -322,7 +320,7 @@ test "a typist who is silent for four hours cuts its homes off" with scenarios {
 
 test "a home gets the words that had arrived when a write to the typist failed" with scenarios {
   with_typist(typist => {
-    words = List.filled_by(4000, index => "{index}.")
+    words = numbered_words()
     var home = Client.ready("WATCH grace")
     home.stop_sending()
 
@@ -338,7 +336,7 @@ test "a home gets the words that had arrived when a write to the typist failed" 
 
 test "homes don't wait for a typist to read its last captions, but its name does" with scenarios {
   with_typist(typist => {
-    words = List.filled_by(4000, index => "{index}.")
+    words = numbered_words()
     var home = Client.ready("WATCH grace")
     home.stop_sending()
     typist.say("{typing_of(words)}OOPS")
@@ -378,9 +376,6 @@ test "a shutdown sends a home its remaining captions at once, with the last word
   })
 }
 
-type BacklogSize = Int where 1 <= it <= 4000  // The longest fill the network's buffers a few times.
-type ReaderPause = Duration where 0s <= it <= 2s
-
 // What a home did last, before the server was told to stop.
 table Stage   | last_input: Str | last_line: Str {
   resting     | ""              | "ERR shutting-down"
@@ -396,7 +391,7 @@ test "a shutdown sends any backlog to a home that keeps reading" (
   is_due: Bool,
 ) with scenarios {
   with_server(() => {
-    words = List.filled_by(size, index => "{index}.")
+    words = numbered_words(size)
     var typist = Client.ready("START name=grace wait=10000"), home = Client.ready("WATCH grace")
     typist.say("{typing_of(words)}ENTER {if is_due { 100_000_000 } else { 0 }}")
     _ = typist.lines_within(1s)
@@ -416,7 +411,7 @@ test "a home that has stopped reading doesn't hold up a shutdown" (size: Backlog
     with scenarios {
   with_typist(typist => {
     _home = Client.ready("WATCH grace")
-    typist.say("{typing_of(List.filled(size, "Go."))}ENTER {if is_due { 100_000_000 } else { 0 }}")
+    typist.say("{plain_backlog(size)}ENTER {if is_due { 100_000_000 } else { 0 }}")
     _ = typist.lines_within(1s)
     since = checkpoint()
     _ = tasks.all(() => typist.rest(), () => send_sigterm())
@@ -427,7 +422,7 @@ test "a home that has stopped reading doesn't hold up a shutdown" (size: Backlog
 test "a typist that has stopped reading keeps no words from a home at a shutdown" with scenarios {
   last_input = each("HYMN", "ENTER 100000000", "OOPS")
   with_typist(typist => {
-    words = List.filled_by(4000, index => "{index}.")
+    words = numbered_words()
     var home = Client.ready("WATCH grace speed=1")
     typist.say("{typing_of(words)}{last_input}")
     wait(1s)
@@ -476,18 +471,17 @@ fn lines_for_home(
   speed: Speed,
 ) -> List<Text> {
   var lines = List<Text>(), number = 0, read_at = 0, was_behind = false, letters_shown = 0
-  for line in typist_lines.filter(line => line.starts_with("CAPTION ")) {
-    words = line.words().list()
-    service_delay = time_of(line) - letter_stamps[letters_shown]
-    letters_shown += words[4..].sum(word => word.size)
+  for caption in captions_in(typist_lines) {
+    service_delay = caption.at_ms - letter_stamps[letters_shown]
+    letters_shown += caption.letter_count()
 
-    var text = words[4..].join(" ")
+    var text = copy caption.text
     while text != "" {
       row = copy text[..rows.first_row_size(text, width)]
       text = copy text[row.size..].trim_start()
-      at = max(time_of(line), read_at)
+      at = max(caption.at_ms, read_at)
       read_at = at + max(1500, (unicode.display_width(row) * 1000).ceil_div(speed))
-      delay = service_delay + at - time_of(line)
+      delay = service_delay + at - caption.at_ms
       if delay > 11_500 {
         lines.push("BEHIND {delay}")
       } else if was_behind {
@@ -496,7 +490,7 @@ fn lines_for_home(
 
       was_behind = delay > 11_500
       number += 1
-      lines.push("CAPTION {number} {at} {words[3]} {row}")
+      lines.push("CAPTION {number} {at} {caption.source} {row}")
     }
   }
 
@@ -538,10 +532,7 @@ test "a home gets what the model says, on any terms, any clock and any ending" (
 }
 
 fn numbered_texts(lines: [Text]) -> List<Text> {
-  lines
-    .filter(line => line.starts_with("CAPTION "))
-    .map(line => line.words().list())
-    .map(words => "{words[1]} {words[3..].join(" ")}")
+  captions_in(lines).map(caption => "{caption.number} {caption.source} {caption.text}")
 }
 
 type Visits = List<(Silence, Silence)> where it.size <= 5  // how long it stays, and stays away
@@ -550,13 +541,13 @@ type Visits = List<(Silence, Silence)> where it.size <= 5  // how long it stays,
 fn watch_in_visits(settings: Str, visits: Visits) -> List<Text> {
   var lines = List<Text>()
   for (stay, absence) in visits {
-    var home = Client.ready("WATCH grace {settings} after={numbered_texts(lines).size}")
+    var home = Client.ready("WATCH grace {settings} after={captions_in(lines).size}")
     lines.append(home.lines_within(Duration.from_ms(stay)))
     home.reset()
     _ = tasks.sleep(Duration.from_ms(absence))
   }
 
-  var home = Client.ready("WATCH grace {settings} after={numbered_texts(lines).size}")
+  var home = Client.ready("WATCH grace {settings} after={captions_in(lines).size}")
   lines + home.rest()
 }
 
@@ -606,7 +597,7 @@ test "homes that join, speak and drop at the same time don't disturb the others"
 test "a home that reads nothing for a day holds up nobody, and still gets every word"
     with scenarios {
   with_typist(typist => {
-    words = List.filled_by(4000, index => "{index}.")
+    words = numbered_words()
     var stalled = Client.ready("WATCH grace"), neighbor = Client.ready("WATCH grace")
     typist.say("{typing_of(words)}ENTER 100000000\nEND")
     lines = typist.lines_within(1s)
