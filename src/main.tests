@@ -1,60 +1,45 @@
 // These tests run the real main on a simulated network and clock.
-import net
 import tasks
 import unicode
-import server/scenarios { checkpoint, send_sigterm, wait, write_bytes, write_bytes_until }
+import server/scenarios { checkpoint, send_sigterm, wait }
 import ./backlog { BacklogSize, ReaderPause, numbered_words, plain_backlog, typing_of }
+import ./client { Client, refusal }
 import ./scene { with_server }
 import ./transcript { CaptionLine, captioned_words, captions_in }
 
-// Sends text on the named connection, which stays open, and returns what arrives within a second.
-fn send(connection: Str, text: Str) -> Text {
-  write_bytes(connection, text, 1s).bytes().utf8_lossy()
-}
-
-// Sends text, and returns all that arrives until the server closes the connection.
-fn send_last(connection: Str, text: Str) -> Text {
-  reply = write_bytes_until(connection, text, 1m, _ => false)
-  expect reply.is_closed()
-  reply.bytes().utf8_lossy()
-}
-
-fn begin(connection: Str, settings: Str = "") {
-  expect send(connection, "START {settings}\n").starts_with("READY ")
-}
-
 test "each connection agrees on its own terms" with scenarios {
   with_server(() => {
-    expect send("a", "START\n") == "READY width=32 speed=12 wait=1500\n"
-    expect send("b", "START width=20 wait=800\r\n") == "READY width=20 speed=12 wait=800\n"
+    var first = Client("START"), second = Client("START width=20 wait=800\r")
+    expect first.lines_within(1s) == ["READY width=32 speed=12 wait=1500"]
+    expect second.lines_within(1s) == ["READY width=20 speed=12 wait=800"]
   })
 }
 
 test "a connection that doesn't begin with good terms is closed" with scenarios {
   with_server(() => {
-    reply = write_bytes("a", "START width=3\nSTART\n", 1s)
-    expect reply.bytes() == "ERR bad-setting\n" and reply.is_closed()
-    expect send("b", "TYPE 0 Hello\n") == "ERR expected-start\n"
-    expect send("c", "START {"x".repeat(5000)}\n") == "ERR too-long\n"
+    expect refusal("START width=3\nSTART") == ["ERR bad-setting"]
+    expect refusal("TYPE 0 Hello") == ["ERR expected-start"]
+    expect refusal("START {"x".repeat(5000)}") == ["ERR too-long"]
   })
 }
 
 test "a caption comes by itself, after the wait for corrections" with scenarios {
   with_server(() => {
-    begin("a")
-    expect send("a", "TYPE 1000 Welcmoe\nBACK 1200 3\nTYPE 1400 ome.\n") == ""
-    expect send("a", "") == "CAPTION 1 2900 typed Welcome.\n"
+    var typist = Client.ready("START")
+    typist.say("TYPE 1000 Welcmoe\nBACK 1200 3\nTYPE 1400 ome.")
+    expect typist.lines_within(1s) == []
+    expect typist.lines_within(1s) == ["CAPTION 1 2900 typed Welcome."]
   })
 }
 
 test "the start of a prepared line brings all of it, with its place" with scenarios {
   with_server(() => {
-    begin("a")
-    expect send(
-      "a",
-      "HYMN\nLINE Amen\nREADING Psalm 23\nLINE\nLINE The Lord is my shepherd; I shall not want.\n",
-    ) == ""
-    expect send_last("a", "TYPE 0 the lord is my \nEND\n").lines() == [
+    var typist = Client.ready("START")
+    typist.say("HYMN\nLINE Amen")
+    typist.say("READING Psalm 23\nLINE\nLINE The Lord is my shepherd; I shall not want.")
+    expect typist.lines_within(1s) == []
+    typist.say("TYPE 0 the lord is my \nEND")
+    expect typist.rest_within(1m) == [
       "CAPTION 1 1500 2.2 The Lord is my shepherd;",
       "CAPTION 2 3500 2.2 I shall not want.",
       "DONE",
@@ -64,18 +49,21 @@ test "the start of a prepared line brings all of it, with its place" with scenar
 
 test "half a line doesn't hold up a caption" with scenarios {
   with_server(() => {
-    begin("a", "wait=500")
-    expect send("a", "TYPE 0 Amen.\nTYPE 90") == "CAPTION 1 500 typed Amen.\n"
-    expect send_last("a", "00  Go.\nEND\n") == "CAPTION 2 9500 typed Go.\nDONE\n"
+    var typist = Client.ready("START wait=500")
+    typist.write("TYPE 0 Amen.\nTYPE 90")
+    expect typist.lines_within(1s) == ["CAPTION 1 500 typed Amen."]
+    typist.say("00  Go.\nEND")
+    expect typist.rest_within(1m) == ["CAPTION 2 9500 typed Go.", "DONE"]
   })
 }
 
 test "after END, the last captions still come at the reader's pace" with scenarios {
   with_server(() => {
-    begin("a", "speed=5 wait=500")
-    expect send("a", "TYPE 0 Go in peace. Amen.\nEND\n") == "CAPTION 1 500 typed Go in peace.\n"
-    expect send("a", "") == ""
-    expect send_last("a", "") == "CAPTION 2 2900 typed Amen.\nDONE\n"
+    var typist = Client.ready("START speed=5 wait=500")
+    typist.say("TYPE 0 Go in peace. Amen.\nEND")
+    expect typist.lines_within(1s) == ["CAPTION 1 500 typed Go in peace."]
+    expect typist.lines_within(1s) == []
+    expect typist.rest_within(1m) == ["CAPTION 2 2900 typed Amen.", "DONE"]
   })
 }
 
@@ -87,39 +75,47 @@ test "what was typed is sent before any error" with scenarios {
     ("x".repeat(5000), "too-long"),
   )
   with_server(() => {
-    begin("a")
-    expect send_last("a", "TYPE 0 Go in peace. Amen.\n{ending}")
-      == "CAPTION 1 1500 typed Go in peace.\nCAPTION 2 3000 typed Amen.\nERR {error}\n"
+    var typist = Client.ready("START")
+    typist.write("TYPE 0 Go in peace. Amen.\n{ending}")
+    expect typist.rest_within(1m)
+      == ["CAPTION 1 1500 typed Go in peace.", "CAPTION 2 3000 typed Amen.", "ERR {error}"]
   })
 }
 
 test "a shutdown sends the backlog at once" with scenarios {
   with_server(() => {
-    begin("a", "speed=1")
-    expect send("a", "TYPE 0 Go in peace. Amen.\n") == ""
+    var typist = Client.ready("START speed=1")
+    typist.say("TYPE 0 Go in peace. Amen.")
+    expect typist.lines_within(1s) == []
     since = checkpoint()
     send_sigterm()
     expect since.exit_codes() == [0] and checkpoint().at - since.at < 1000
-    expect send_last("a", "")
-      == "CAPTION 1 1500 typed Go in peace.\nBEHIND 13500\nCAPTION 2 13500 typed Amen.\nERR shutting-down\n"
+    expect typist.rest_within(1m) == [
+      "CAPTION 1 1500 typed Go in peace.",
+      "BEHIND 13500",
+      "CAPTION 2 13500 typed Amen.",
+      "ERR shutting-down",
+    ]
   })
 }
 
 test "a shutdown sends all of a long backlog" with scenarios {
   with_server(() => {
-    begin("a")
-    expect send("a", "TYPE 0 {"Amen. ".repeat(200)}\n") == ""
+    var typist = Client.ready("START")
+    typist.say("TYPE 0 {"Amen. ".repeat(200)}")
+    expect typist.lines_within(1s) == []
     send_sigterm()
-    reply = send_last("a", "")
-    expect reply.count("Amen.") == 200
-    expect reply.ends_with("CAPTION 200 300000 typed Amen.\nERR shutting-down\n")
+    lines = typist.rest_within(1m)
+    expect lines.sum(line => line.count("Amen.")) == 200
+    expect lines.last_items(2) == ["CAPTION 200 300000 typed Amen.", "ERR shutting-down"]
   })
 }
 
 test "the last words come before an error, on a clock that tells Unix time" with scenarios {
   with_server(() => {
-    begin("a")
-    expect send_last("a", "TYPE 1800000000000 Go in peace. Amen.\nOOPS\n").lines() == [
+    var typist = Client.ready("START")
+    typist.say("TYPE 1800000000000 Go in peace. Amen.\nOOPS")
+    expect typist.rest_within(1m) == [
       "CAPTION 1 1800000001500 typed Go in peace.",
       "CAPTION 2 1800000003000 typed Amen.",
       "ERR bad-line",
@@ -129,10 +125,11 @@ test "the last words come before an error, on a clock that tells Unix time" with
 
 test "the last words come before a shutdown, on a clock that tells Unix time" with scenarios {
   with_server(() => {
-    begin("a", "wait=10000")
-    expect send("a", "TYPE 1800000000000 Go in peace. Amen.\n") == ""
+    var typist = Client.ready("START wait=10000")
+    typist.say("TYPE 1800000000000 Go in peace. Amen.")
+    expect typist.lines_within(1s) == []
     send_sigterm()
-    expect send_last("a", "").lines() == [
+    expect typist.rest_within(1m) == [
       "CAPTION 1 1800000010000 typed Go in peace.",
       "CAPTION 2 1800000011500 typed Amen.",
       "ERR shutting-down",
@@ -142,15 +139,17 @@ test "the last words come before a shutdown, on a clock that tells Unix time" wi
 
 test "a stamp over 10^13 is refused" with scenarios {
   with_server(() => {
-    begin("a")
-    expect send_last("a", "TYPE 10000000000001 Amen.\n") == "ERR bad-line\n"
+    var typist = Client.ready("START")
+    typist.say("TYPE 10000000000001 Amen.")
+    expect typist.rest_within(1m) == ["ERR bad-line"]
   })
 }
 
 test "a backlog is reported and kept, until the captions catch up" with scenarios {
   with_server(() => {
-    begin("a", "speed=1")
-    expect send_last("a", "TYPE 0 Go in peace. Amen. Amen.\nTYPE 60000  Bye.\nEND\n").lines() == [
+    var typist = Client.ready("START speed=1")
+    typist.say("TYPE 0 Go in peace. Amen. Amen.\nTYPE 60000  Bye.\nEND")
+    expect typist.rest_within(1m) == [
       "CAPTION 1 1500 typed Go in peace.",
       "BEHIND 13500",
       "CAPTION 2 13500 typed Amen.",
@@ -165,31 +164,34 @@ test "a backlog is reported and kept, until the captions catch up" with scenario
 
 test "a key that the network held up counts as a delay, and can still be corrected" with scenarios {
   with_server(() => {
-    begin("a", "wait=500")
-    expect send("a", "TYPE 30000 Amen.\n") == "CAPTION 1 30500 typed Amen.\n"
-    reply = send_last("a", "TYPE 5000  No.\nBACK 5100 3\nTYPE 5200 Yes.\nEND\n")
-    expect reply == "BEHIND 26800\nCAPTION 2 32000 typed Yes.\nDONE\n"
+    var typist = Client.ready("START wait=500")
+    typist.say("TYPE 30000 Amen.")
+    expect typist.lines_within(1s) == ["CAPTION 1 30500 typed Amen."]
+    typist.say("TYPE 5000  No.\nBACK 5100 3\nTYPE 5200 Yes.\nEND")
+    expect typist.rest_within(1m) == ["BEHIND 26800", "CAPTION 2 32000 typed Yes.", "DONE"]
   })
 }
 
 test "a service may be silent for hours, but not forever" with scenarios {
   with_server(() => {
-    begin("a", "wait=0")
+    var typist = Client.ready("START wait=0")
     wait(3h)
-    expect send("a", "TYPE 0 Amen.\n") == "CAPTION 1 100 typed Amen.\n"
+    typist.say("TYPE 0 Amen.")
+    expect typist.lines_within(1s) == ["CAPTION 1 100 typed Amen."]
     wait(4h)
-    expect send_last("a", "") == "ERR idle\n"
+    expect typist.rest_within(1m) == ["ERR idle"]
   })
 }
 
 test "services that run at once don't mix" with scenarios {
   with_server(() => {
     replies = simulate(only: [], () => tasks.map_index(3, i => {
-      begin("church-{i}")
-      send_last("church-{i}", "TYPE 0 Hymn {i}.\nEND\n")
+      var typist = Client.ready("START")
+      typist.say("TYPE 0 Hymn {i}.\nEND")
+      typist.rest_within(1m)
     }))
 
-    for i, reply in replies { expect reply == "CAPTION 1 1500 typed Hymn {i}.\nDONE\n" }
+    for i, reply in replies { expect reply == ["CAPTION 1 1500 typed Hymn {i}.", "DONE"] }
   })
 }
 
@@ -199,37 +201,42 @@ const short_service = "START wait=0\nTYPE 0 Amen.\nEND\n"
 
 test "a silence of just under four hours is allowed before every byte" with scenarios {
   with_server(() => {
-    var reply = send("a", "")
-    for c in short_service.chars {
+    var typist = Client.silent()
+    var lines = typist.lines_within(1s)
+    for byte in short_service.bytes {
       wait(4h - 5s)
-      reply.add(send("a", "{c}"))
+      typist.write([byte])
+      lines.append(typist.lines_within(1s))
     }
 
-    expect reply.lines()[1..] == ["CAPTION 1 100 typed Amen.", "DONE"]
+    expect lines[1..] == ["CAPTION 1 100 typed Amen.", "DONE"]
   })
 }
 
 test "a silence of four hours ends a service, wherever it comes" with scenarios {
   sent = short_service[..each(0..short_service.size)]
   with_server(() => {
-    _ = send("a", sent)
-    _ = send("a", "")  // A caption may follow READY.
+    var typist = Client.silent()
+    typist.write(sent)
+    _ = typist.lines_within(2s)  // A caption may follow READY.
     wait(4h - 5s)
-    expect send("a", "") == ""
+    expect typist.lines_within(1s) == []
     wait(5s)
-    expect send("a", "") == "ERR idle\n"
+    expect typist.rest_within(1s) == ["ERR idle"]
   })
 }
 
 test "a program that hasn't started doesn't hold up a shutdown" with scenarios {
   sent = each("", "STA")
   with_server(() => {
-    expect send("a", sent) == ""
+    var client = Client.silent()
+    client.write(sent)
+    expect client.lines_within(1s) == []
     wait(1h)
     since = checkpoint()
     send_sigterm()
     expect since.exit_codes() == [0] and checkpoint().at - since.at <= 4000
-    expect send_last("a", "") == "ERR shutting-down\n"
+    expect client.rest_within(1m) == ["ERR shutting-down"]
   })
 }
 
@@ -269,26 +276,16 @@ fn replay(entries: [Entry], clock_start: ClockStart, ending: Ending) -> List<Tex
     if entry.has_enter { commands.add("ENTER {stamp}\n") }
   }
 
-  client = net.connect("127.0.0.1", scenarios.port)
-  client.add((commands + ending.last_input).bytes)
-  if ending is :closed | :closed_at_end | :cut_off { Net.shutdown(client) }
+  var typist = Client.silent()
+  typist.write(commands + ending.last_input)
+  if ending is :closed | :closed_at_end | :cut_off { typist.stop_sending() }
   if ending is :shutdown {
     wait(1s)
     send_sigterm()
     scenarios.start([])
   }
 
-  copy read_all(client)[1..]
-}
-
-fn read_all(client: net.Conn, pause: Duration = 0s) -> List<Text> {
-  var bytes = List<u8>()
-  while client.next() is some(piece) {
-    bytes.append(piece)
-    _ = tasks.sleep(pause)
-  }
-
-  bytes.utf8_lossy().lines().map(line => copy line)
+  copy typist.rest()[1..]
 }
 
 fn moved_by(line: Str, ms: Int) -> Text {
@@ -327,14 +324,14 @@ test "any text comes back whole, in captions that fit and can't pass for other l
     "START width=10\nHYMN\nLINE {opening} {text}\nTYPE 0 {opening}\nENTER 0\nTYPE 0 x{text}\n"
 
   with_server(() => {
-    client = net.connect("127.0.0.1", scenarios.port)
+    var typist = Client.silent()
     for packet in commands.bytes.chunks(packet_size) {
-      client.add(packet)
+      typist.write(packet)
       _ = tasks.sleep(1ms)
     }
 
-    Net.shutdown(client)
-    lines = read_all(client).filter(line => not line.starts_with("BEHIND ") and line != "CAUGHT-UP")
+    typist.stop_sending()
+    lines = typist.rest().filter(line => not line.starts_with("BEHIND ") and line != "CAUGHT-UP")
     expect lines.last() == "DONE"
 
     var shown = ""
@@ -351,9 +348,9 @@ test "any text comes back whole, in captions that fit and can't pass for other l
 
 test "bytes that aren't UTF-8 don't lose the words around them" with scenarios {
   with_server(() => {
-    begin("a", "wait=500")
-    reply = write_bytes("a", concat(["TYPE 0 No", [0xeb], "l.\n"]), 1s)
-    expect reply.bytes() == "CAPTION 1 500 typed No\u{fffd}l.\n"
+    var typist = Client.ready("START wait=500")
+    typist.write(concat(["TYPE 0 No", [0xeb], "l.\n"]))
+    expect typist.lines_within(1s) == ["CAPTION 1 500 typed No\u{fffd}l."]
   })
 }
 
@@ -377,9 +374,8 @@ test "BEHIND gives the time since a caption's first letter was typed, just when 
   }
 
   with_server(() => {
-    client = net.connect("127.0.0.1", scenarios.port)
-    client.add("{commands}END\n".bytes)
-    lines = read_all(client)
+    var typist = Client("{commands}END")
+    lines = typist.rest()
     expect lines[1..] == with_reports(lines, letter_stamps, limit_ms: 10_500) + ["DONE"]
   })
 }
@@ -403,23 +399,16 @@ fn with_reports(lines: [Text], letter_stamps: [Int], limit_ms: Int) -> List<Text
 // ## A program that reads slowly
 
 // Sends a recording that has more captions than the network holds, and then closes the sending
-// side. `read` gets the lines that come back.
-fn replay_long_recording(read: fn(net.Conn) -> List<Text>) -> List<Text> {
+// side. It begins to read after a delay, and pauses after each read.
+fn replay_long_recording(delay: Duration = 0s, pause: Duration = 0s) -> List<Text> {
   var commands = "START\n"
   for index in 0..4000 {
     stamp = index * 4000
     commands.add("TYPE {stamp} Og\nBACK {stamp + 300} 2\nTYPE {stamp + 600} Go {index}. \n")
   }
 
-  client = net.connect("127.0.0.1", scenarios.port)
-  (_, lines) = tasks.all(
-    () => {
-      tasks.idle_write_timeout(5h, () => client.add(commands.bytes))
-      Net.shutdown(client)
-    },
-    () => read(client),
-  )
-  lines
+  var typist = Client.silent()
+  typist.rest_while_sending(commands, delay, pause)
 }
 
 const long_recording_lines: List<Text> = ["READY width=32 speed=12 wait=1500"]
@@ -428,32 +417,21 @@ const long_recording_lines: List<Text> = ["READY width=32 speed=12 wait=1500"]
 
 test "a recording's captions don't change if the program is late to read them" with scenarios {
   with_server(() => {
-    lines = replay_long_recording(client => {
-      _ = tasks.sleep(20s)
-      read_all(client)
-    })
-
-    expect lines == long_recording_lines
+    expect replay_long_recording(delay: 20s) == long_recording_lines
   })
 }
 
 test "a program that reads nothing for two minutes still gets every caption" with scenarios {
   with_server(() => {
-    lines = replay_long_recording(client => {
-      _ = tasks.sleep(2m)
-      read_all(client)
-    })
-
-    expect lines == long_recording_lines
+    expect replay_long_recording(delay: 2m) == long_recording_lines
   })
 }
 
 test "a program that reads nothing for over four hours is dropped" with scenarios {
   with_server(() => {
-    client = net.connect("127.0.0.1", scenarios.port)
-    client.add("START\n{plain_backlog()}OOPS\n".bytes)
+    var typist = Client("START\n{plain_backlog()}OOPS")
     wait(5h)
-    expect read_all(client) fails _
+    expect typist.rest() fails _
   })
 }
 
@@ -462,7 +440,7 @@ type Stall = Duration where 0s <= it <= 4h - 1m
 test "a recording's captions are the same at any pace of reading" (stall: Stall) with scenarios {
   set_time_limit(120s)
   with_server(() => {
-    expect replay_long_recording(client => read_all(client, pause: stall)) == long_recording_lines
+    expect replay_long_recording(pause: stall) == long_recording_lines
   })
 }
 
@@ -486,11 +464,11 @@ test "a shutdown sends any backlog to a program that keeps reading" (
 ) with scenarios {
   with_server(() => {
     words = numbered_words(size)
-    client = net.connect("127.0.0.1", scenarios.port)
-    client.add("START wait=10000\n{typing_of(words)}{stage.last_input}".bytes)
-    if stage is :closed { Net.shutdown(client) }
+    var typist = Client.silent()
+    typist.write("START wait=10000\n{typing_of(words)}{stage.last_input}")
+    if stage is :closed { typist.stop_sending() }
     wait(1s)
-    (_, lines) = tasks.all(() => send_sigterm(), () => read_all(client, pause))
+    (lines, _) = tasks.all(() => typist.rest(pause), () => send_sigterm())
     expect captioned_words(lines) == words
     expect lines.filter(line => line == "DONE" or line.starts_with("ERR ")) == [stage.last_line]
     expect lines.last() == stage.last_line
@@ -500,8 +478,8 @@ test "a shutdown sends any backlog to a program that keeps reading" (
 test "a program that has stopped reading doesn't hold up a shutdown" with scenarios {
   last_input = each("", "OOPS\n")
   with_server(() => {
-    client = net.connect("127.0.0.1", scenarios.port)
-    client.add("START\n{plain_backlog()}{last_input}".bytes)
+    var typist = Client.silent()
+    typist.write("START\n{plain_backlog()}{last_input}")
     wait(1s)
     since = checkpoint()
     send_sigterm()
@@ -513,8 +491,8 @@ test "nor does one that has stopped reading within its last captions" (size: Bac
     with scenarios {
   last_input = each("", "OOPS\nEND\n")
   with_server(() => {
-    client = net.connect("127.0.0.1", scenarios.port)
-    client.add("START\n{plain_backlog(size)}{last_input}".bytes)
+    var typist = Client.silent()
+    typist.write("START\n{plain_backlog(size)}{last_input}")
     wait(1s)
     since = checkpoint()
     send_sigterm()
@@ -524,21 +502,10 @@ test "nor does one that has stopped reading within its last captions" (size: Bac
 
 // ## A typist who goes on after the service has been cut short
 
-// Reads until the server closes, and presses a key every 200 ms meanwhile.
-fn read_all_while_typing(client: net.Conn, pause: Duration) -> List<Text> {
-  tasks.cancel_when(
-    () => read_all(client, pause),
-    () => {
-      while tasks.sleep(200ms) is :woke { _ = Net.write(client, "ENTER 0\n") }
-    },
-  )
-}
-
 test "a key that's sent after an error doesn't lose the captions on their way" with scenarios {
   with_server(() => {
-    client = net.connect("127.0.0.1", scenarios.port)
-    client.add("START\n{plain_backlog()}OOPS\n".bytes)
-    lines = read_all_while_typing(client, pause: 20s)
+    var typist = Client("START\n{plain_backlog()}OOPS")
+    lines = typist.rest_while_typing(pause: 20s)
     expect captioned_words(lines).size == 4000 and lines.last() == "ERR bad-line"
   })
 }
@@ -559,13 +526,13 @@ test "however a service is cut short, a program that goes on typing gets any bac
 ) with scenarios {
   with_server(() => {
     words = numbered_words(size)
-    client = net.connect("127.0.0.1", scenarios.port)
-    client.add("START wait=10000\n{typing_of(words)}{cause.last_input}".bytes)
-    if cause is :too_long { client.add("x".repeat(5000).bytes) }
+    var typist = Client.silent()
+    typist.write("START wait=10000\n{typing_of(words)}{cause.last_input}")
+    if cause is :too_long { typist.write("x".repeat(5000)) }
     wait(1s)
-    (_, lines) = tasks.all(
+    (lines, _) = tasks.all(
+      () => typist.rest_while_typing(pause: cause.slowest_read * slowness / 100),
       () => if cause is :shutdown { send_sigterm() },
-      () => read_all_while_typing(client, pause: cause.slowest_read * slowness / 100),
     )
     expect captioned_words(lines) == words
     expect lines.filter(line => line.starts_with("ERR ")) == ["ERR {cause.problem}"]
@@ -577,9 +544,8 @@ test "however a service is cut short, a program that goes on typing gets any bac
 
 // Returns the lines between READY and DONE.
 fn captions_for(commands: Str, settings: Str = "") -> List<Text> {
-  client = net.connect("127.0.0.1", scenarios.port)
-  client.add("START {settings}\n{commands}END\n".bytes)
-  lines = read_all(client)
+  var typist = Client("START {settings}\n{commands}END")
+  lines = typist.rest()
   expect lines[0].starts_with("READY ") and lines.last() == "DONE"
   copy lines[1..lines.size - 1]
 }
@@ -795,9 +761,9 @@ test "a service may have just 500,000 keystrokes, and the line that passes that 
     typing = "{"BACK 0 4096\n".repeat(122)}BACK 0 280\nTYPE 0 Amen.\n"
     expect captions_for("{typing}TYPE 0  Go\n", "width=40")
       == ["CAPTION 1 1500 typed Amen.", "CAPTION 2 3500 typed Go"]
-    begin("a", "width=40")
-    expect send_last("a", "{typing}TYPE 0  Go.\nEND\n")
-      == "CAPTION 1 1500 typed Amen.\nERR over-quota\n"
+    var typist = Client.ready("START width=40")
+    typist.say("{typing}TYPE 0  Go.\nEND")
+    expect typist.rest_within(1m) == ["CAPTION 1 1500 typed Amen.", "ERR over-quota"]
   })
 }
 
@@ -805,31 +771,36 @@ test "a service may have just 500,000 keystrokes, and the line that passes that 
 
 test "a name is taken for as long as its service goes on" with scenarios {
   with_server(() => {
-    expect send("a", "START name=grace\n") == "READY width=32 speed=12 wait=1500\n"
-    expect send_last("b", "START name=Grace\n") == "ERR name-taken\n"
-    expect send_last("c", "START name=a_b\n") == "ERR bad-setting\n"
-    begin("d", "name=hope")
-    expect send("a", "TYPE 0 Amen.\nEND\n") == ""
-    expect send_last("e", "START name=grace\n") == "ERR name-taken\n"
+    var typist = Client("START name=grace")
+    expect typist.lines_within(1s) == ["READY width=32 speed=12 wait=1500"]
+    expect refusal("START name=Grace") == ["ERR name-taken"]
+    expect refusal("START name=a_b") == ["ERR bad-setting"]
+    _neighbor = Client.ready("START name=hope")
+    typist.say("TYPE 0 Amen.\nEND")
+    expect typist.lines_within(1s) == []
+    expect refusal("START name=grace") == ["ERR name-taken"]
   })
 }
 
 test "a name is free as soon as its typist has been sent DONE or ERR" with scenarios {
-  (ending, last_line) = each(("END\n", "DONE\n"), ("OOPS\n", "ERR bad-line\n"))
+  (ending, last_line) = each(("END", "DONE"), ("OOPS", "ERR bad-line"))
   with_server(() => {
-    begin("a", "name=grace")
-    expect send_last("a", ending) == last_line
-    begin("b", "name=grace")
+    var typist = Client.ready("START name=grace")
+    typist.say(ending)
+    expect typist.rest_within(1m) == [last_line]
+    _successor = Client.ready("START name=grace")
     wait(1m)
-    expect send_last("c", "START name=grace\n") == "ERR name-taken\n"
+    expect refusal("START name=grace") == ["ERR name-taken"]
   })
 }
 
 test "of typists who ask for one name at once, just one gets it" with scenarios {
   with_server(() => {
-    replies =
-      simulate(only: [], () => tasks.map_index(3, i => send("typist-{i}", "START name=grace\n")))
-    expect replies.count(reply => reply.starts_with("READY ")) == 1
-    expect replies.count(reply => reply == "ERR name-taken\n") == 2
+    var typists = simulate(only: [], () => tasks.map_index(3, _ => Client("START name=grace")))
+    var replies = List<List<Text>>()
+    for edit typist in typists { replies.push(typist.lines_within(1s)) }
+
+    expect replies.count(reply => reply is [line] and line.starts_with("READY ")) == 1
+    expect replies.count(reply => reply == ["ERR name-taken"]) == 2
   })
 }

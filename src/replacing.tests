@@ -101,9 +101,9 @@ test "replaced typists who close don't free the name, and the last one's END doe
   with_service((first, home) => {
     var second = Client.ready(start), third = Client.ready(start)
     for lines in [first.rest(), second.rest(), home.rest()] { expect lines == ["ERR replaced"] }
-    Net.close(first.socket)
-    Net.close(second.socket)
-    Net.close(home.socket)
+    first.close()
+    second.close()
+    home.close()
     wait(10s)
 
     expect refusal("START name=grace") == ["ERR name-taken"]
@@ -151,7 +151,7 @@ test "the waiting words come at once before ERR replaced, even after END" with s
   with_service((typist, home) => {
     var slow_home = Client.ready("WATCH grace speed=1")
     if has_closed { slow_home.stop_sending() }
-    typist.socket.add("TYPE 0 Go in peace. Amen.\n{last_input}".bytes)
+    typist.write("TYPE 0 Go in peace. Amen.\n{last_input}")
     _ = tasks.sleep(200ms)
 
     began = Clock.monotonic()
@@ -206,7 +206,7 @@ test "the whole lines that had arrived are taken, up to one that's refused" with
 
     // The server is stuck on a write, so it hasn't read these.
     typist.say("BACK 100000000 2\n{"HYMN\n".repeat(2000)}TYPE 100000000 Go. Amen. \r")
-    typist.socket.add(last_input.bytes)
+    typist.write(last_input)
     wait(1s)
 
     _successor = Client.ready(start)

@@ -1,5 +1,5 @@
 // Silences may be long, so these check who gets a place when the server is full.
-import server/scenarios { wait, write_bytes }
+import server/scenarios { wait }
 import ./client { Client, refusal }
 import ./transcript { captions_in }
 
@@ -20,30 +20,32 @@ fn serve(max_connections: Int, max_services: Int, memory: Size = 1 << 30) -> u8 
   0
 }
 
-fn exchange(connection: Str, text: Str) -> Text {
-  write_bytes(connection, text, 10s).bytes().utf8_lossy()
-}
-
 test "connections that never start can't keep a service out" with scenarios {
   sent = each("", "STA")
   scenarios.run(serve_only_two, () => {
-    for name in ["a", "b"] { expect exchange(name, sent) == "" }
-    expect exchange("c", "START\n").starts_with("READY ")
+    _idlers = List.filled_by(2, _ => {
+      var idler = Client.silent()
+      idler.write(sent)
+      expect idler.lines_within(10s) == []
+      idler
+    })
+
+    _ = Client.ready("START")
   })
 }
 
 test "a silent service keeps its place, and a newcomer is told that the server is busy"
     with scenarios {
-  (before, after) = each(("", "TYPE 0 Amen.\n"), ("TYPE 0 Am", "en.\n"))
+  (before, after) = each(("", "TYPE 0 Amen."), ("TYPE 0 Am", "en."))
   scenarios.run(serve_only_two, () => {
-    for name in ["a", "b"] {
-      expect exchange(name, "START\n{before}").starts_with("READY ")
-    }
+    var typists = List.filled_by(2, _ => Client.ready("START"))
+    for typist in typists { typist.write(before) }
 
     wait(3h)
-    expect exchange("c", "START\n") == "ERR busy\n"
-    for name in ["a", "b"] {
-      expect exchange(name, after) == "CAPTION 1 1500 typed Amen.\n"
+    expect refusal("START") == ["ERR busy"]
+    for edit typist in typists {
+      typist.say(after)
+      expect typist.lines_within(10s) == ["CAPTION 1 1500 typed Amen."]
     }
   })
 }
@@ -52,12 +54,12 @@ test "homes take no service's place, even once their own service has ended" with
   scenarios.run(
     () => serve(max_connections: 10, max_services: 1),
     () => {
-      expect exchange("typist", "START name=grace\n").starts_with("READY ")
-      expect exchange("home", "WATCH grace speed=1\n").starts_with("READY ")
-      expect exchange("early", "START\n") == "ERR busy\n"
-      expect exchange("typist", "TYPE 0 {"Go in peace. ".repeat(9)}\nOOPS\n")
-        .ends_with("ERR bad-line\n")
-      expect exchange("late", "START\n").starts_with("READY ")
+      var typist = Client.ready("START name=grace")
+      _home = Client.ready("WATCH grace speed=1")
+      expect refusal("START") == ["ERR busy"]
+      typist.say("TYPE 0 {"Go in peace. ".repeat(9)}\nOOPS")
+      expect typist.rest_within(10s).last() == "ERR bad-line"
+      _ = Client.ready("START")
     },
   )
 }
@@ -67,14 +69,16 @@ test "the right pin needs room for one more service, and the old one then gives 
   scenarios.run(
     () => serve(max_connections: 10, max_services: 2),
     () => {
-      start = "START name=grace pin=2468\n"
-      expect exchange("first", start).starts_with("READY ")
-      expect exchange("second", start).starts_with("READY ")
-      expect exchange("neighbor", "START\n").starts_with("READY ")
+      start = "START name=grace pin=2468"
+      _first = Client.ready(start)
+      var second = Client.ready(start)
+      wait(100ms)
+      _neighbor = Client.ready("START")
 
-      expect exchange("third", start) == "ERR busy\n"
-      expect exchange("guess", "START name=grace pin=1357\n") == "ERR name-taken\n"
-      expect exchange("second", "TYPE 0 Amen.\n") == "CAPTION 1 1500 typed Amen.\n"
+      expect refusal(start) == ["ERR busy"]
+      expect refusal("START name=grace pin=1357") == ["ERR name-taken"]
+      second.say("TYPE 0 Amen.")
+      expect second.lines_within(10s) == ["CAPTION 1 1500 typed Amen."]
     },
   )
 }

@@ -216,7 +216,7 @@ test "any further line ends a home, after its waiting captions" with scenarios {
     var home = Client.ready("WATCH grace speed=1")
     typist.say(greeting)
     expect home.lines_within(5s) == [greeting_captions[0]]
-    home.socket.add(sent.bytes)
+    home.write(sent)
     if then_closes { home.stop_sending() }
     expect home.lines_within(1s)
       == ["BEHIND 14500", "CAPTION 2 14500 typed We sing the first hymn.", "ERR bad-line"]
@@ -239,7 +239,7 @@ test "silence never ends a home, even within a line" with scenarios {
   sent = each("", "TY")
   with_typist(typist => {
     var home = Client.ready("WATCH grace")
-    home.socket.add(sent.bytes)
+    home.write(sent)
     for _ in 0..3 {
       wait(3h)
       typist.say("HYMN")
@@ -254,7 +254,7 @@ test "silence never ends a home, even within a line" with scenarios {
 // that one caption is enough.
 test "homes that have closed altogether give up their places once captions come" with scenarios {
   with_typist(typist => {
-    for _ in 0..100 { Net.close(Client.ready("WATCH grace").socket) }
+    for _ in 0..100 { Client.ready("WATCH grace").close() }
     typist.say(greeting)
     wait(4s)
     _homes = List.filled_by(100, _ => Client.ready("WATCH grace"))
@@ -275,7 +275,7 @@ table Exit      | last_input: Str | last_line: Str {
 }
 
 fn Client.leave(self, exit: Exit) {
-  @socket.add(exit.last_input.bytes)
+  @write(exit.last_input)
   _ = tasks.sleep(10ms)
   if exit is :closed | :closed_at_end | :cut_off { @stop_sending() }
   if exit is :reset | :reset_at_end { @reset() }
@@ -395,7 +395,7 @@ test "a shutdown sends any backlog to a home that keeps reading" (
     var typist = Client.ready("START name=grace wait=10000"), home = Client.ready("WATCH grace")
     typist.say("{typing_of(words)}ENTER {if is_due { 100_000_000 } else { 0 }}")
     _ = typist.lines_within(1s)
-    home.socket.add(stage.last_input.bytes)
+    home.write(stage.last_input)
     if stage is :closed { home.stop_sending() }
     wait(1s)
 
@@ -517,7 +517,7 @@ test "a home gets what the model says, on any terms, any clock and any ending" (
     var homes =
       widths.map(each_width => Client.ready("WATCH grace width={each_width} speed={speed}"))
     if has_closed { homes[0].stop_sending() }
-    typist.socket.add(commands.bytes)
+    typist.write(commands)
     typist.leave(exit)
     for index, edit home in homes {
       expect home.rest()
@@ -562,7 +562,7 @@ test "homes that keep coming back get every word once and in order, and the typi
     alone.say("{commands}END")
     service_lines = alone.rest()
 
-    typist.socket.add(commands.bytes)
+    typist.write(commands)
     (_, seen) = tasks.all(
       () => {
         _ = tasks.sleep(5m)
