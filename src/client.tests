@@ -30,6 +30,14 @@ pub fn refusal(first_line: Str) -> List<Text> {
   client.rest_within(1s)
 }
 
+// Sends a whole service, and returns the lines between READY and DONE.
+pub fn captions_for(commands: Str, settings: Str = "") -> List<Text> {
+  var typist = Client("START {settings}\n{commands}END")
+  lines = typist.rest()
+  expect lines[0].starts_with("READY ") and lines.last() == "DONE"
+  copy lines[1..lines.size - 1]
+}
+
 // ## Sending
 
 // This adds the last newline, and `write` doesn't.
