@@ -1,6 +1,7 @@
 // The services that are going on or still being watched. It's all that connections share.
 import tasks
-import ./feed { Ending, Feed, Status, memory_for }
+import ./budget { Budget, memory_per_place, memory_per_typist, promised_room }
+import ./feed { Ending, Feed, Status }
 import ./pacer { Caption }
 import ./pin { Pin }
 import ./protocol { Problem }
@@ -9,13 +10,6 @@ import ./terms { Terms }
 
 const max_homes = 100
 const feed_changed = tasks.Notify.new()
-
-// It's measured with the whole quota typed as one-letter words.
-pub const memory_per_typist = 40 << 20
-
-// Homes are promised 200,000 bytes. They don't count the spaces where they break a caption.
-const promised_room = memory_for(caption_count: 5000, text_size: 250_000)
-const memory_per_place = memory_per_typist + promised_room
 
 pub shared port Services = Directory {
   open,
@@ -58,8 +52,7 @@ fn Listing.share(self) -> Int {
 
 // An id is never used twice, so no home hears of a later service with the same name.
 pub type Directory {
-  max_services: Int,
-  memory: Size,  // for all typists and feeds together
+  budget: Budget,
   free_memory: Size,
   last_id: Int = 0,
   names: Map<Text, Int> = Map(),  // the id of each name's service
@@ -68,7 +61,7 @@ pub type Directory {
   claim every _, listing in @listings { listing.seats.size <= 100 }
   claim every id, _ in @listings { id <= @last_id }
   // No memory is set aside twice, and a service keeps its own for as long as it has a typist.
-  claim @free_memory + @listings.values().sum(listing => listing.share()) == @memory
+  claim @free_memory + @listings.values().sum(listing => listing.share()) == @budget.memory
   claim every _, listing in @listings { not listing.has_typist or listing.room >= promised_room }
   // A service has at most one name, and none once it's been replaced.
   claim every name, id in @names {
@@ -84,8 +77,8 @@ pub type Directory {
     }
   }
 
-pub fn Directory.new(max_services: Int, memory: Size) -> Directory {
-  Directory { max_services, memory, free_memory: memory }
+pub fn Directory.new(budget: Budget) -> Directory {
+  Directory { budget, free_memory: budget.memory }
 }
 
 // What to wait on for a service's feed to change.
@@ -101,7 +94,7 @@ pub fn Directory.open(edit self, name: Text?, pin: Pin?, terms: Terms) -> Lease 
       and (old @names).get(wanted) is some(id)
       and not (old self).has_pin(id, pin) {
     fails :name_taken
-  } else if (old @listings).count((_, listing) => listing.has_typist) >= @max_services
+  } else if (old @listings).count((_, listing) => listing.has_typist) >= @budget.max_services
       or old @free_memory < memory_per_place {
     fails :busy
   } else {
@@ -133,7 +126,7 @@ pub fn Directory.open(edit self, name: Text?, pin: Pin?, terms: Terms) -> Lease 
 
   holder = @holder_of(name)
   if holder is some(id) and (pin is none or pin != @listing(id).pin) { fail Problem.name_taken }
-  if @typist_count() >= @max_services or @free_memory < memory_per_place { fail Problem.busy }
+  if not @budget.has_place(@typist_count(), @free_memory) { fail Problem.busy }
 
   @free_memory -= memory_per_place
   @last_id += 1
@@ -147,8 +140,7 @@ pub fn Directory.open(edit self, name: Text?, pin: Pin?, terms: Terms) -> Lease 
   Lease { id: @last_id }
 }
 
-// Keeps a caption, and returns whether there's room to go on. A feed that outgrows its room gets
-// more until feeds have a quarter of the memory, which leaves the rest for services to start in.
+// Keeps a caption, and returns whether there's room to go on.
 pub fn Directory.add_caption(edit self, id: Int, take caption: Caption) -> Bool {
   claim @changes_only(id, old self)
   claim @listings.get(id) is some(listing) and result == (listing.feed.memory() <= listing.room)
@@ -163,10 +155,7 @@ pub fn Directory.add_caption(edit self, id: Int, take caption: Caption) -> Bool 
   shortfall = @listing(id).feed.memory() - @listing(id).room
   if shortfall <= 0 { return true }
 
-  more = shortfall + promised_room
-  for_feeds = @memory - @free_memory - i128(@typist_count()) * memory_per_typist
-  if more > @free_memory or for_feeds + more > @memory / 4 { return false }
-
+  more = @budget.room_to_grow(shortfall, @typist_count(), @free_memory) else return false
   @free_memory -= more
   @listing(id).room += more
   true

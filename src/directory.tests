@@ -1,5 +1,5 @@
 test "a service is kept for just as long as it has a typist or a home" {
-  var directory = Directory(max_services: 1, memory: 1 << 30)
+  var directory = Directory(Budget { max_services: 1, memory: 1 << 30 })
   now = Clock.monotonic()
   lease = directory.open("grace", none, Terms {})
   seat = directory.join("grace", now)

@@ -1,10 +1,9 @@
 // What a named service keeps for its homes: all its captions, its clock and how it ended. Homes
 // only read it, each at its own place, so none of them can hold it up.
+import ./budget
 import ./pacer { Caption }
 import ./service_clock { ServiceClock }
 import ./terms { Terms }
-
-const memory_per_caption = 110  // measured, with the list's spare room but not the text
 
 pub type Ending = done | cut_off
 
@@ -49,12 +48,7 @@ pub fn Feed.add(edit self, take caption: Caption) {
   @revision += 1
 }
 
-pub fn Feed.memory(self) -> Int { memory_for(@captions.size, @text_size) }
-
-// The allocator may round each text up by a quarter.
-pub fn memory_for(caption_count: Size, text_size: Size) -> Int {
-  caption_count * memory_per_caption + text_size + text_size / 4
-}
+pub fn Feed.memory(self) -> Int { budget.memory_for_feed(@captions.size, @text_size) }
 
 pub fn Feed.set_clock(edit self, clock: ServiceClock, running_since: MonotonicTime?) {
   @clock = clock

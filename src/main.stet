@@ -9,6 +9,7 @@ import cli
 import net
 import tasks
 import server/listener
+import ./budget { Budget }
 import ./captioner { Captioner }
 import ./directory { Directory, Services }
 import ./draft { Draft }
@@ -40,7 +41,7 @@ data Options is cli.Cli {
 // The exit code is 2 for a bad option, and 1 for any other failure.
 pub fn main() {
   Options { listen: address } = cli.read<Options>("steady-captions")
-  with Services = Directory(talk.max_services(), talk.memory_for_services()) {
+  with Services = Directory(Budget.of_machine(talk.options)) {
     has_listened = listener.serve(
       address.host,
       address.port,

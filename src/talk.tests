@@ -1,12 +1,13 @@
 // Silences may be long, so these check who gets a place when the server is full.
 import server/scenarios { wait }
 import ./client { Client, refusal }
+import ./directory { Directory, Services }
 import ./transcript { captions_in }
 
 fn serve_only_two() -> u8 { serve(max_connections: 2, max_services: 2) }
 
 fn serve(max_connections: Int, max_services: Int, memory: Size = 1 << 30) -> u8 {
-  with directory.Services = directory.Directory(max_services, memory) {
+  with Services = Directory(budget.Budget { max_services, memory }) {
     _ = listener.serve(
       "127.0.0.1",
       scenarios.port,
