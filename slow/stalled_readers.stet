@@ -2,19 +2,15 @@
 // progress. This checks that a reader who stalls for longer still gets its last captions.
 //
 //     stet build && PROGRAM=tmp/main PORT=7071 stet run slow/stalled_readers.stet
-import exec
 import net
-import settings
 import tasks
-import ../test/harness { begin, check, read_all, start_server }
+import ../test/harness { Server, check, read_all }
 
 fn main() {
-  program = Env.get("PROGRAM") else panic("PROGRAM isn't set")
-  port = settings.port("PORT") else panic("PORT isn't set")
-  server = start_server(program, port)
+  server = Server.start()
 
-  typist = begin(port, "START name=grace")
-  home = begin(port, "WATCH grace")
+  typist = server.begin("START name=grace")
+  home = server.begin("WATCH grace")
   Net.shutdown(home)
   typist.add("TYPE 0 {"Go. ".repeat(1000)}\n".repeat(8).bytes)
   Net.shutdown(typist)
@@ -25,5 +21,5 @@ fn main() {
     check(captions == 8000 and lines.last() == last_line, "a reader that stalled")
   }
 
-  check(exec.stop(server, :term, 10s) is :exited(0), "stopping")
+  server.stop(after: "readers that stalled")
 }

@@ -1,18 +1,41 @@
 // What the scripts share.
 import exec
 import net
+import settings
 import tasks
 
-pub fn start_server(
-  program: Str,
-  port: net.Port,
-  take settings: List<exec.EnvVar> = [],
-) -> exec.Child {
+// The built program, running.
+pub type Server { pub readonly process: exec.Child, port: net.Port }
+
+// `memory` is its limit, as in "80M". Servers that run at once each need their own `port_offset`.
+pub fn Server.start(memory: Setting? = none, port_offset: Int = 0) -> Server {
+  program = Env.get("PROGRAM") else panic("PROGRAM isn't set")
+  first_port = settings.port("PORT") else panic("PORT isn't set")
+  port = net.Port.of(Int(first_port) + port_offset) else panic("there's no such port")
+  var start = exec.Start { output: :pipe, error: :inherit }
+  if memory is some(value) {
+    start.settings.push(exec.EnvVar { name: "STET_MEMORY", value })
+  }
+
   command = exec.any_program(program, ["--listen", "127.0.0.1:{port}"])
-  :started(server) = exec.start(command, exec.Start { output: :pipe, error: :inherit, settings })
-    else panic("the server didn't start")
-  if Exec.stream(server, :output)?.next() is none { panic("the server didn't start") }
-  server
+  :started(process) = exec.start(command, start) else panic("the server didn't start")
+  if Exec.stream(process, :output)?.next() is none { panic("the server didn't start") }
+  Server { process, port }
+}
+
+// Checks that it shuts down cleanly and in time.
+pub fn Server.stop(self, after: Str, time_limit: Duration = 10s) {
+  check(exec.stop(@process, :term, time_limit) is :exited(0), "stopping after {after}")
+}
+
+pub fn Server.connect(self) -> net.Conn { net.connect("127.0.0.1", @port) }
+
+// Connects, sends a first line and reads the READY that has to follow it.
+pub fn Server.begin(self, first_line: Str) -> net.Conn {
+  client = @connect()
+  client.add("{first_line}\n".bytes)
+  check(client.next() is some(reply) and reply.starts_with("READY "), first_line)
+  client
 }
 
 pub fn read_all(client: net.Conn, time_per_byte: Duration = 0s) -> List<Text> {
@@ -35,12 +58,4 @@ pub fn count_captions(lines: [Text]) -> Int { lines.count(line => line.starts_wi
 
 pub fn check(is_right: Bool, what: Str) {
   if not is_right { panic("wrong: {what}") }
-}
-
-// Connects, sends a first line and reads the READY that has to follow it.
-pub fn begin(port: net.Port, first_line: Str) -> net.Conn {
-  client = net.connect("127.0.0.1", port)
-  client.add("{first_line}\n".bytes)
-  check(client.next() is some(reply) and reply.starts_with("READY "), first_line)
-  client
 }

@@ -1,40 +1,35 @@
 // Checks the built server's homes for what a simulation can't show: real sockets, the time that
 // work takes, and memory.
-import exec
 import net
-import settings
 import tasks
-import ./harness { begin, check, count_bytes, count_captions, read_all, start_server }
+import ./harness { Server, check, count_bytes, count_captions, read_all }
 
 fn main() {
-  program = Env.get("PROGRAM") else panic("PROGRAM isn't set")
-  port = settings.port("PORT") else panic("PORT isn't set")
-
   // This is only enough for three services, which mustn't limit their homes.
-  server = start_server(program, port, [exec.EnvVar { name: "STET_MEMORY", value: "256M" }])
+  server = Server.start(memory: "256M")
 
-  check_departed_homes(port)
-  check_busy_homes(port)
-  check_largest_backlog(port)
-  check_service_too_large_to_keep(port)
+  check_departed_homes(server)
+  check_busy_homes(server)
+  check_largest_backlog(server)
+  check_service_too_large_to_keep(server)
 
-  check(exec.stop(server, :term, 10s) is :exited(0), "stopping")
+  server.stop(after: "serving homes")
 }
 
 // Only a caption can show that these homes have closed altogether.
-fn check_departed_homes(port: net.Port) {
-  typist = begin(port, "START name=departed wait=0")
-  for _ in 0..100 { Net.close(begin(port, "WATCH departed")) }
+fn check_departed_homes(server: Server) {
+  typist = server.begin("START name=departed wait=0")
+  for _ in 0..100 { Net.close(server.begin("WATCH departed")) }
   typist.add("TYPE 0 Amen.\n".bytes)
   _ = tasks.sleep(2s)
-  _homes = List.filled_by(100, _ => begin(port, "WATCH departed"))
+  _homes = List.filled_by(100, _ => server.begin("WATCH departed"))
 }
 
 // Each sentence takes three lines, so its caption is late if the clock runs between two of them.
-fn check_busy_homes(port: net.Port) {
+fn check_busy_homes(server: Server) {
   count = 20_000
-  typist = begin(port, "START name=busy")
-  homes = List.filled_by(100, _ => begin(port, "WATCH busy width=10"))
+  typist = server.begin("START name=busy")
+  homes = List.filled_by(100, _ => server.begin("WATCH busy width=10"))
   recording =
     List.filled_by(count, i => ["Go", " on", ". "].map(keys => "TYPE {i * 5000} {keys}\n").join(""))
   expected = List.filled_by(count, i => "CAPTION {i + 1} {i * 5000 + 1500} typed Go on.") + ["DONE"]
@@ -48,9 +43,9 @@ fn check_busy_homes(port: net.Port) {
 }
 
 // The quota of keystrokes allows no more captions of typed text than this.
-fn check_largest_backlog(port: net.Port) {
-  typist = begin(port, "START name=largest")
-  home = begin(port, "WATCH largest width=10 speed=1")
+fn check_largest_backlog(server: Server) {
+  typist = server.begin("START name=largest")
+  home = server.begin("WATCH largest width=10 speed=1")
   Net.shutdown(home)
   typist.add("{"TYPE 0 {". ".repeat(2000)}\n".repeat(125)}TYPE 1000000000 \n".bytes)
   var latest = ""
@@ -59,7 +54,7 @@ fn check_largest_backlog(port: net.Port) {
     latest = latest.last_bytes(20) + piece.utf8_lossy()
   }
 
-  latecomer = begin(port, "WATCH largest after=250000")
+  latecomer = server.begin("WATCH largest after=250000")
   typist.add("END\n".bytes)
   check(read_all(latecomer) == ["DONE"], "coming back after the most captions")
   lines = read_all(home)
@@ -67,10 +62,10 @@ fn check_largest_backlog(port: net.Port) {
 }
 
 // Each time, two keys bring eleven captions.
-fn check_service_too_large_to_keep(port: net.Port) {
-  (neighbor, neighbor_home) = (begin(port, "START name=small"), begin(port, "WATCH small"))
-  typist = begin(port, "START name=huge width=10")
-  home = begin(port, "WATCH huge")
+fn check_service_too_large_to_keep(server: Server) {
+  (neighbor, neighbor_home) = (server.begin("START name=small"), server.begin("WATCH small"))
+  typist = server.begin("START name=huge width=10")
+  home = server.begin("WATCH huge")
   Net.shutdown(home)
   typist.add("HYMN\nLINE a {"-".repeat(100)}\n{"TYPE 0 a\nENTER 0\n".repeat(60_000)}".bytes)
   Net.shutdown(typist)

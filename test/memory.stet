@@ -1,41 +1,30 @@
 // Checks that what's kept for others on the built server costs a service none of its words.
-import exec
 import net
-import settings
 import tasks
-import ./harness { begin, check, count_bytes, count_captions, read_all, start_server }
+import ./harness { Server, check, count_bytes, count_captions, read_all }
 
 fn main() {
-  program = Env.get("PROGRAM") else panic("PROGRAM isn't set")
-  port = settings.port("PORT") else panic("PORT isn't set")
-
-  check_places(start_with_memory(program, port, "48M"), port, count: 0)
-  check_places(start_with_memory(program, port, "80M"), port, count: 1)
-  check_ended_services(start_with_memory(program, port, "256M"), port)
+  check_places(Server.start(memory: "48M"), count: 0)
+  check_places(Server.start(memory: "80M"), count: 1)
+  check_ended_services(Server.start(memory: "256M"))
 
   // With 80 or 160 MB, the places for services take the largest share that they can.
   sizes: List<(Setting, Int)> = [("48M", 48), ("80M", 80), ("160M", 160)]
   for (memory, megabytes) in sizes {
-    for hoard in Hoard.all {
-      check_hoard(start_with_memory(program, port, memory), port, hoard, megabytes)
-    }
+    for hoard in Hoard.all { check_hoard(Server.start(memory), hoard, megabytes) }
   }
 }
 
-fn start_with_memory(program: Str, port: net.Port, memory: Setting) -> exec.Child {
-  start_server(program, port, [exec.EnvVar { name: "STET_MEMORY", value: memory }])
-}
-
-fn check_places(take server: exec.Child, port: net.Port, count: Size) {
-  var typists = List.filled_by(count, _ => begin(port, "START"))
-  check(try_to_start(port, "x") is none, "a START beside {count} services")
+fn check_places(server: Server, count: Size) {
+  var typists = List.filled_by(count, _ => server.begin("START"))
+  check(try_to_start(server, "x") is none, "a START beside {count} services")
   for typist in typists {
     typist.add("TYPE 0 Amen.\nEND\n".bytes)
     check(read_all(typist) == ["CAPTION 1 1500 typed Amen.", "DONE"], "a service that goes on")
   }
 
   typists.clear()
-  check(exec.stop(server, :term, 10s) is :exited(0), "stopping")
+  server.stop(after: "a START was refused")
 }
 
 // Each time, two keys bring 4,000 bytes that take up no room on the screen.
@@ -43,12 +32,12 @@ fn bulky_captions(count: Int) -> Text {
   "HYMN\nLINE a {"\u{200d}".repeat(1333)}\n{"TYPE 0 a\nENTER 0\n".repeat(count)}"
 }
 
-fn check_ended_services(take server: exec.Child, port: net.Port) {
-  (neighbor, neighbor_home) = (begin(port, "START name=small"), begin(port, "WATCH small"))
+fn check_ended_services(server: Server) {
+  (neighbor, neighbor_home) = (server.begin("START name=small"), server.begin("WATCH small"))
   var slow_homes = List<net.Conn>(), count = 12_000
   for round in 0..25 {
-    stranger = begin(port, "START name=x")
-    slow_homes.push(begin(port, "WATCH x speed=1"))
+    stranger = server.begin("START name=x")
+    slow_homes.push(server.begin("WATCH x speed=1"))
     stranger.add(bulky_captions(count).bytes)
     Net.shutdown(stranger)
     _ = count_bytes(stranger)
@@ -56,7 +45,7 @@ fn check_ended_services(take server: exec.Child, port: net.Port) {
     neighbor.add("TYPE {round * 10_000} Hymn {round}. \n".bytes)
   }
 
-  typist = begin(port, "START")
+  typist = server.begin("START")
   typist.add("TYPE 0 {"word ".repeat(200)}\n".repeat(499).bytes)
   Net.shutdown(typist)
   lines = read_all(typist)
@@ -67,7 +56,7 @@ fn check_ended_services(take server: exec.Child, port: net.Port) {
   check(count_captions(at_home) == 25 and at_home.last() == "DONE", "a small service's home")
 
   slow_homes.clear()
-  check(exec.stop(server, :term, 10s) is :exited(0), "stopping")
+  server.stop(after: "ended services")
 }
 
 // The ways that a stranger can make the server keep something.
@@ -87,13 +76,13 @@ fn Hoard.commands(self) -> Text {
 }
 
 // The stranger goes on until it's refused, or has all but the connections that the checks need.
-fn check_hoard(take server: exec.Child, port: net.Port, hoard: Hoard, megabytes: Int) {
+fn check_hoard(server: Server, hoard: Hoard, megabytes: Int) {
   max_homes = megabytes * 2 - 10
   var homes = List<net.Conn>()
-  check(check_every_place(port) > 0 or megabytes < 80, "room on an empty server")
-  while homes.size < max_homes and try_to_start(port, "x") is some(stranger) {
+  check(check_every_place(server) > 0 or megabytes < 80, "room on an empty server")
+  while homes.size < max_homes and try_to_start(server, "x") is some(stranger) {
     for _ in 0..min(hoard.homes, max_homes - homes.size) {
-      home = begin(port, "WATCH x speed=1")
+      home = server.begin("WATCH x speed=1")
       if hoard is :stalled_homes { Net.shutdown(home) }
       homes.push(home)
     }
@@ -101,17 +90,17 @@ fn check_hoard(take server: exec.Child, port: net.Port, hoard: Hoard, megabytes:
     stranger.add(hoard.commands().bytes)
     Net.shutdown(stranger)
     _ = count_bytes(stranger)
-    if homes.size % 10 == 2 { _ = check_every_place(port) }
+    if homes.size % 10 == 2 { _ = check_every_place(server) }
   }
 
-  _ = check_every_place(port)
+  _ = check_every_place(server)
   homes.clear()
-  check(exec.stop(server, :term, 10s) is :exited(0), "stopping after {hoard}")
+  server.stop(after: "{hoard}")
 }
 
 // Returns none if the server is busy.
-fn try_to_start(port: net.Port, name: Str) -> net.Conn? {
-  typist = net.connect("127.0.0.1", port)
+fn try_to_start(server: Server, name: Str) -> net.Conn? {
+  typist = server.connect()
   typist.add("START name={name}\n".bytes)
   reply = typist.next() else panic("wrong: no answer to START")
   if reply == "ERR busy\n".bytes { return none }
@@ -120,11 +109,11 @@ fn try_to_start(port: net.Port, name: Str) -> net.Conn? {
 }
 
 // As many typists as get READY send the largest backlog at once. Returns how many that was.
-fn check_every_place(port: net.Port) -> Int {
+fn check_every_place(server: Server) -> Int {
   var services = List<(net.Conn, net.Conn)>()
   loop {
-    typist = try_to_start(port, "{services.size}") else break
-    services.push((typist, begin(port, "WATCH {services.size}")))
+    typist = try_to_start(server, "{services.size}") else break
+    services.push((typist, server.begin("WATCH {services.size}")))
   }
 
   tasks.each_index(services.size, index => {

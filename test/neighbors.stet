@@ -1,23 +1,17 @@
 // Checks that a service on the built server isn't harmed by the time that others take, which a
 // simulation can't show.
-import exec
 import net
-import settings
 import tasks
-import ./harness { begin, check, read_all, start_server }
+import ./harness { Server, check, read_all }
 
 fn main() {
-  program = Env.get("PROGRAM") else panic("PROGRAM isn't set")
-  port = settings.port("PORT") else panic("PORT isn't set")
-
-  check_hold_up(start_server(program, port), port)
-  check_sixteen_books(start_server(program, port), port, long_words_and_dashes, is_named: false)
+  check_hold_up(Server.start())
+  check_sixteen_books(Server.start(), long_words_and_dashes, is_named: false)
 
   // A named service is captioned to its end, even once its typist has gone.
   services = costly_services()
   tasks.each_index(services.size, max_tasks: 2, index => {
-    own_port = net.Port.of(Int(port) + index) else panic("there's no such port")
-    check_sixteen_books(start_server(program, own_port), own_port, services[index], is_named: true)
+    check_sixteen_books(Server.start(port_offset: index), services[index], is_named: true)
   })
 }
 
@@ -48,17 +42,17 @@ const correction = "BACK 1000 5\nTYPE 1000 tand.\n"
 // Stopping the process stands for anything that could hold the server up. That begins at a
 // different point of each typist's wait, and outlasts it. The corrections arrive meanwhile, and in
 // time.
-fn check_hold_up(take server: exec.Child, port: net.Port) {
+fn check_hold_up(server: Server) {
   typists = List.filled_by(
     24,
-    index => begin(port, if index % 2 == 0 { "START" } else { "START name={index} pin=2468" }),
+    index => server.begin(if index % 2 == 0 { "START" } else { "START name={index} pin=2468" }),
   )
   for typist in typists {
     typist.add(slip.bytes)
     _ = tasks.sleep(23ms)
   }
 
-  check(Exec.signal(server, :stop, group: false) is :done, "holding the server up")
+  check(Exec.signal(server.process, :stop, group: false) is :done, "holding the server up")
   for index, typist in typists {
     typist.add(correction.bytes)
     if index % 3 == 1 { typist.add("END\n".bytes) }
@@ -66,24 +60,19 @@ fn check_hold_up(take server: exec.Child, port: net.Port) {
   }
 
   _ = tasks.sleep(3s)
-  check(Exec.signal(server, :cont, group: false) is :done, "letting the server go on")
+  check(Exec.signal(server.process, :cont, group: false) is :done, "letting the server go on")
   _ = tasks.sleep(2s)
-  check(exec.stop(server, :term, 10s) is :exited(0), "stopping after a hold-up")
+  server.stop(after: "a hold-up")
   for typist in typists {
     lines = read_all(typist)
     check(lines is [caption, _] and caption.ends_with(" typed Please stand."), "held up: {lines}")
   }
 }
 
-fn check_sixteen_books(
-  take server: exec.Child,
-  port: net.Port,
-  book_and_typing: Str,
-  is_named: Bool,
-) {
-  typists = List.filled_by(5, _ => begin(port, "START"))
+fn check_sixteen_books(server: Server, book_and_typing: Str, is_named: Bool) {
+  typists = List.filled_by(5, _ => server.begin("START"))
   strangers = List.filled_by(16, index => {
-    begin(port, if is_named { "START wait=10000 name={index}" } else { "START wait=10000" })
+    server.begin(if is_named { "START wait=10000 name={index}" } else { "START wait=10000" })
   })
 
   for stranger in strangers { stranger.add("HYMN\n{book_and_typing}END\n".bytes) }
@@ -100,5 +89,5 @@ fn check_sixteen_books(
   })
 
   for stranger in strangers { Net.close(stranger) }
-  check(exec.stop(server, :term, 10s) is :exited(0), "stopping after costly books")
+  server.stop(after: "costly books")
 }

@@ -1,42 +1,38 @@
 // Checks replacing a service on the built server, for what a simulation can't show: real sockets,
 // the time that work takes, and memory.
-import exec
 import net
-import settings
 import tasks
-import ./harness { begin, check, count_captions, read_all, start_server }
+import ./harness { Server, check, count_captions, read_all }
 
 fn main() {
-  program = Env.get("PROGRAM") else panic("PROGRAM isn't set")
-  port = settings.port("PORT") else panic("PORT isn't set")
-  server = start_server(program, port, [exec.EnvVar { name: "STET_MEMORY", value: "256M" }])
+  server = Server.start(memory: "256M")
 
-  check_typist_who_keeps_sending(port)
-  check_largest_backlog(port)
-  check_service_too_large_to_keep(port)
+  check_typist_who_keeps_sending(server)
+  check_largest_backlog(server)
+  check_service_too_large_to_keep(server)
 
-  check(exec.stop(server, :term, 10s) is :exited(0), "stopping")
+  server.stop(after: "replacing services")
 }
 
 const start = "START name=grace pin=2468 width=10"
 
 // Replaces the service with one that ends straight away.
-fn replace_service(port: net.Port) {
-  successor = begin(port, start)
+fn replace_service(server: Server) {
+  successor = server.begin(start)
   successor.add("TYPE 0 Welcome.\n".bytes)
   Net.shutdown(successor)
   check(read_all(successor) == ["CAPTION 1 1500 typed Welcome.", "DONE"], "the new service")
 }
 
 // No quota counts a line that has no keys.
-fn check_typist_who_keeps_sending(port: net.Port) {
-  typist = begin(port, "{start}\nTYPE 0 Amen.")
-  home = begin(port, "WATCH grace")
+fn check_typist_who_keeps_sending(server: Server) {
+  typist = server.begin("{start}\nTYPE 0 Amen.")
+  home = server.begin("WATCH grace")
   filler = "TYPE 0 \n".repeat(10_000)
   lines = tasks.cancel_when(
     () => {
       _ = tasks.sleep(200ms)
-      replace_service(port)
+      replace_service(server)
       read_all(home)
     },
     () => {
@@ -48,9 +44,9 @@ fn check_typist_who_keeps_sending(port: net.Port) {
 
 // Replaces a service whose typist has stopped reading. Returns what its home gets, and then what
 // the typist gets when it reads again.
-fn replace_stalled(port: net.Port, commands: Str) -> (List<Text>, List<Text>) {
-  typist = begin(port, start)
-  (home, witness) = (begin(port, "WATCH grace"), begin(port, "WATCH grace"))
+fn replace_stalled(server: Server, commands: Str) -> (List<Text>, List<Text>) {
+  typist = server.begin(start)
+  (home, witness) = (server.begin("WATCH grace"), server.begin("WATCH grace"))
   typist.add("{commands}TYPE 10000000000 \n".bytes)
 
   // The captions only get so far once the server has taken the last line.
@@ -61,21 +57,21 @@ fn replace_stalled(port: net.Port, commands: Str) -> (List<Text>, List<Text>) {
 
   Net.close(witness)
   _ = tasks.sleep(1s)
-  replace_service(port)
+  replace_service(server)
   (read_all(home), read_all(typist))
 }
 
 // The quota of keystrokes allows no more captions of typed text than this.
-fn check_largest_backlog(port: net.Port) {
-  (at_home, lines) = replace_stalled(port, "TYPE 0 {". ".repeat(2000)}\n".repeat(125))
+fn check_largest_backlog(server: Server) {
+  (at_home, lines) = replace_stalled(server, "TYPE 0 {". ".repeat(2000)}\n".repeat(125))
   check(count_captions(lines) == 250_000 and lines.last() == "ERR replaced", "the largest backlog")
   check(at_home == lines, "the largest backlog's home")
 }
 
 // The feed stops while the typist is far behind it.
-fn check_service_too_large_to_keep(port: net.Port) {
+fn check_service_too_large_to_keep(server: Server) {
   commands = "HYMN\nLINE a {"-".repeat(100)}\n{"TYPE 0 a\nENTER 0\n".repeat(60_000)}"
-  (kept, lines) = replace_stalled(port, commands)
+  (kept, lines) = replace_stalled(server, commands)
   check(count_captions(lines) == 660_000 and lines.last() == "ERR replaced", "a huge service")
   check(count_captions(kept) > 250_000 and kept.last() == "ERR replaced", "a huge service's home")
   check(kept.size < lines.size and kept[..kept.size - 1] == lines[..kept.size - 1], "what was kept")

@@ -1,33 +1,29 @@
 // Checks the built server for what a simulation can't show: real sockets, the real clock, and
 // services as large as the quotas allow.
-import exec
 import net
-import settings
 import tasks
-import ./harness { check, read_all, start_server }
+import ./harness { Server, check, read_all }
 
 fn main() {
-  program = Env.get("PROGRAM") else panic("PROGRAM isn't set")
-  port = settings.port("PORT") else panic("PORT isn't set")
-  server = start_server(program, port)
+  server = Server.start()
 
-  check_pacing(port)
-  check_closing(port)
-  check_closing_with_large_stamps(port)
-  check_largest_backlog(port)
-  check_largest_book(port)
-  check_many_services(port)
-  check_costly_neighbor(port)
+  check_pacing(server)
+  check_closing(server)
+  check_closing_with_large_stamps(server)
+  check_largest_backlog(server)
+  check_largest_book(server)
+  check_many_services(server)
+  check_costly_neighbor(server)
 
-  if exec.stop(server, :term, 10s) is not :exited(0) { panic("the server didn't stop cleanly") }
+  server.stop(after: "whole services")
 
-  check_largest_shutdown(start_server(program, port), port)
-  check_costly_shutdown(start_server(program, port), port)
+  check_largest_shutdown(Server.start())
+  check_costly_shutdown(Server.start())
 }
 
-fn check_pacing(port: net.Port) {
+fn check_pacing(server: Server) {
   began = Clock.monotonic()
-  client = net.connect("127.0.0.1", port)
+  client = server.connect()
   client.add("START wait=200\nTYPE 0 Go. Amen.\nEND\n".bytes)
   check(
     read_all(client)[1..] == ["CAPTION 1 200 typed Go.", "CAPTION 2 1700 typed Amen.", "DONE"],
@@ -36,17 +32,17 @@ fn check_pacing(port: net.Port) {
   check(Clock.monotonic() - began >= 1700ms, "pacing")
 }
 
-fn check_closing(port: net.Port) {
-  check(replay(port, "TYPE 0 Amen\n") == ["CAPTION 1 3500 typed Amen", "DONE"], "a close")
+fn check_closing(server: Server) {
+  check(replay(server, "TYPE 0 Amen\n") == ["CAPTION 1 3500 typed Amen", "DONE"], "a close")
   check(
-    replay(port, "TYPE 0 Amen\nTYPE 9") == ["CAPTION 1 3500 typed Amen", "ERR bad-line"],
+    replay(server, "TYPE 0 Amen\nTYPE 9") == ["CAPTION 1 3500 typed Amen", "ERR bad-line"],
     "a close within a line",
   )
 }
 
-fn check_closing_with_large_stamps(port: net.Port) {
+fn check_closing_with_large_stamps(server: Server) {
   check(
-    replay(port, "TYPE 1800000000000 Go in peace. Amen.\nEND\n") == [
+    replay(server, "TYPE 1800000000000 Go in peace. Amen.\nEND\n") == [
       "CAPTION 1 1800000001500 typed Go in peace.",
       "CAPTION 2 1800000003000 typed Amen.",
       "DONE",
@@ -56,7 +52,7 @@ fn check_closing_with_large_stamps(port: net.Port) {
 
   hymn = "HYMN\nLINE Amazing grace, how sweet the sound\n"
   check(
-    replay(port, "{hymn}TYPE 1800000000000 amazing grace how sweet\nENTER 1800000000000\n") == [
+    replay(server, "{hymn}TYPE 1800000000000 amazing grace how sweet\nENTER 1800000000000\n") == [
       "CAPTION 1 1800000001500 1.1 Amazing grace,",
       "CAPTION 2 1800000003000 1.1 how sweet the sound",
       "DONE",
@@ -64,7 +60,7 @@ fn check_closing_with_large_stamps(port: net.Port) {
     "a close before a prepared line, in Unix time",
   )
   check(
-    replay(port, "TYPE 10000000000000 Go in peace. Amen.\n", "speed=1") == [
+    replay(server, "TYPE 10000000000000 Go in peace. Amen.\n", "speed=1") == [
       "CAPTION 1 10000000001500 typed Go in peace.",
       "BEHIND 13500",
       "CAPTION 2 10000000013500 typed Amen.",
@@ -74,32 +70,32 @@ fn check_closing_with_large_stamps(port: net.Port) {
   )
 }
 
-fn check_largest_backlog(port: net.Port) {
+fn check_largest_backlog(server: Server) {
   typing = "TYPE 0 {"a ".repeat(2000)}\n".repeat(125)
   for (more, ending) in [("", "DONE"), ("TYPE 0 a\n", "ERR over-quota")] {
-    lines = replay(port, typing + more)
+    lines = replay(server, typing + more)
     words = lines.filter(line => line.starts_with("CAPTION")).sum(line => line.count(" a"))
     check(words == 250_000 and lines.last() == ending, "the largest backlog")
     check(lines[lines.size - 3].starts_with("BEHIND "), "the delay")
   }
 }
 
-fn check_largest_book(port: net.Port) {
+fn check_largest_book(server: Server) {
   var book = "READING\n", typing = ""
   for number in 1..=5000 {
     book.add("LINE {verse(number)}\n")
     typing.add("TYPE {number * 20_000} and they were {number}\nENTER {number * 20_000}\n")
   }
 
-  captions = replay(port, book + typing, "width=100")
+  captions = replay(server, book + typing, "width=100")
   check(captions.size == 5001, "the largest book")
   for index, caption in captions[..5000] {
     check(caption.ends_with(" 1.{index + 1} {verse(index + 1)}"), "a line of the largest book")
   }
 
-  check(replay(port, "{book}LINE\n") == ["ERR over-quota"], "too many lines")
+  check(replay(server, "{book}LINE\n") == ["ERR over-quota"], "too many lines")
   check(
-    replay(port, "HYMN\n" + "LINE {"a".repeat(4001)}\n".repeat(125)) == ["ERR over-quota"],
+    replay(server, "HYMN\n" + "LINE {"a".repeat(4001)}\n".repeat(125)) == ["ERR over-quota"],
     "too much text",
   )
 }
@@ -107,8 +103,8 @@ fn check_largest_book(port: net.Port) {
 // 5,000 of these just fill the quota of bytes.
 fn verse(number: Int) -> Text { "And they were {number}, ".pad_end(100, 'x') }
 
-fn check_many_services(port: net.Port) {
-  replies = tasks.map_index(10, i => replay(port, "TYPE 0 Hymn {i}.\n"))
+fn check_many_services(server: Server) {
+  replies = tasks.map_index(10, i => replay(server, "TYPE 0 Hymn {i}.\n"))
   for i, reply in replies {
     check(reply == ["CAPTION 1 1500 typed Hymn {i}.", "DONE"], "many services")
   }
@@ -128,20 +124,20 @@ fn costly_service() -> Text {
 }
 
 // The limit goes by the costly service's own time, so it holds on a machine of any speed.
-fn check_costly_neighbor(port: net.Port) {
+fn check_costly_neighbor(server: Server) {
   began = Clock.monotonic()
   (lines, longest_wait) =
-    tasks.all(() => replay(port, costly_service(), "wait=10000"), () => longest_wait_at(port))
+    tasks.all(() => replay(server, costly_service(), "wait=10000"), () => longest_wait_at(server))
   check(lines.last() == "DONE", "a costly service")
   check(longest_wait < (Clock.monotonic() - began) / 3, "a service beside a costly one")
 }
 
-fn longest_wait_at(port: net.Port) -> Duration {
+fn longest_wait_at(server: Server) -> Duration {
   var longest = 0s
   for _ in 0..10 {
     asked_at = Clock.monotonic()
     _ = tasks.sleep(20ms)
-    _ = replay(port, "TYPE 0 Amen.\n")
+    _ = replay(server, "TYPE 0 Amen.\n")
     longest = max(longest, Clock.monotonic() - asked_at)
   }
 
@@ -149,22 +145,22 @@ fn longest_wait_at(port: net.Port) -> Duration {
 }
 
 // Each row of a long line takes a while, so the work outlasts the time for shutting down.
-fn check_costly_shutdown(take server: exec.Child, port: net.Port) {
-  client = net.connect("127.0.0.1", port)
+fn check_costly_shutdown(server: Server) {
+  client = server.connect()
   client.add("START width=10\n{costly_book}{"TYPE 0 a a a a\nENTER 0\n".repeat(120)}".bytes)
   _ = tasks.sleep(1s)
-  (lines, exit) = tasks.all(() => read_all(client), () => exec.stop(server, :term, 1m))
+  (lines, _) =
+    tasks.all(() => read_all(client), () => server.stop(after: "a costly service", time_limit: 1m))
   words = lines.filter(line => line.starts_with("CAPTION")).sum(line => line.count(" a"))
   check(words == 240_000 and lines.last() == "ERR shutting-down", "a costly service at a shutdown")
-  check(exit is :exited(0), "stopping after a costly service")
 }
 
 // These programs read so slowly that their captions outlast the listener's time for shutting down.
-fn check_largest_shutdown(take server: exec.Child, port: net.Port) {
+fn check_largest_shutdown(server: Server) {
   typing = "TYPE 10000000000000 {". ".repeat(2000)}\n".repeat(125)
-  (_, exit) = tasks.all(
+  _ = tasks.all(
     () => tasks.map([false, true], has_closed => {
-      client = net.connect("127.0.0.1", port)
+      client = server.connect()
       client.add("START\n{typing}".bytes)
       if has_closed { Net.shutdown(client) }
       lines = read_all(client, time_per_byte: 1us)
@@ -174,15 +170,14 @@ fn check_largest_shutdown(take server: exec.Child, port: net.Port) {
     }),
     () => {
       _ = tasks.sleep(3s)
-      exec.stop(server, :term, 1m)
+      server.stop(after: "the most captions", time_limit: 1m)
     },
   )
-  check(exit is :exited(0), "stopping after the most captions")
 }
 
 // Sends a whole service and closes the sending side. Returns the lines that come after READY.
-fn replay(port: net.Port, commands: Str, terms: Str = "") -> List<Text> {
-  client = net.connect("127.0.0.1", port)
+fn replay(server: Server, commands: Str, terms: Str = "") -> List<Text> {
+  client = server.connect()
   (_, lines) = tasks.all(
     () => {
       client.add("START {terms}\n{commands}".bytes)
