@@ -4,7 +4,7 @@
 //     stet build && PROGRAM=tmp/main PORT=7071 stet run slow/stalled_readers.stet
 import net
 import tasks
-import ../test/harness { Server, check, read_all }
+import ../test/harness { Server, check, count_captions, read_all }
 
 fn main() {
   server = Server.start()
@@ -17,8 +17,7 @@ fn main() {
   _ = tasks.sleep(8m)
 
   for (lines, last_line) in [(read_all(typist), "DONE"), (read_all(home), "ERR cut-off")] {
-    captions = lines.count(line => line.starts_with("CAPTION "))
-    check(captions == 8000 and lines.last() == last_line, "a reader that stalled")
+    check(count_captions(lines) == 8000 and lines.last() == last_line, "a reader that stalled")
   }
 
   server.stop(after: "readers that stalled")

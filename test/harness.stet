@@ -56,6 +56,12 @@ pub fn count_bytes(client: net.Conn) -> Int {
 
 pub fn count_captions(lines: [Text]) -> Int { lines.count(line => line.starts_with("CAPTION ")) }
 
+// How often a word comes in the captions.
+pub fn count_word(lines: [Text], word: Str) -> Int {
+  spaced = " {word}"
+  lines.sum(line => if line.starts_with("CAPTION ") { line.count(spaced) } else { 0 })
+}
+
 pub fn check(is_right: Bool, what: Str) {
   if not is_right { panic("wrong: {what}") }
 }

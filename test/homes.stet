@@ -3,10 +3,11 @@
 import net
 import tasks
 import ./harness { Server, check, count_bytes, count_captions, read_all }
+import ./loads { max_words }
 
 fn main() {
   // This is only enough for three services, which mustn't limit their homes.
-  server = Server.start(memory: "256M")
+  server = Server.start(memory: loads.memory_for_huge_service)
 
   check_departed_homes(server)
   check_busy_homes(server)
@@ -42,39 +43,35 @@ fn check_busy_homes(server: Server) {
   check(sizes.all(size => size == expected.sum(line => line.size + 1)), "busy homes")
 }
 
-// The quota of keystrokes allows no more captions of typed text than this.
 fn check_largest_backlog(server: Server) {
   typist = server.begin("START name=largest")
   home = server.begin("WATCH largest width=10 speed=1")
   Net.shutdown(home)
-  typist.add("{"TYPE 0 {". ".repeat(2000)}\n".repeat(125)}TYPE 1000000000 \n".bytes)
+  typist.add("{loads.most_captions()}TYPE 1000000000 \n".bytes)
   var latest = ""
-  while not latest.contains("CAPTION 250000 ") {
+  while not latest.contains("CAPTION {max_words} ") {
     piece = typist.next() else panic("wrong: the largest backlog's typist")
     latest = latest.last_bytes(20) + piece.utf8_lossy()
   }
 
-  latecomer = server.begin("WATCH largest after=250000")
+  latecomer = server.begin("WATCH largest after={max_words}")
   typist.add("END\n".bytes)
   check(read_all(latecomer) == ["DONE"], "coming back after the most captions")
   lines = read_all(home)
-  check(count_captions(lines) == 250_000 and lines.last() == "DONE", "the largest backlog")
+  check(count_captions(lines) == max_words and lines.last() == "DONE", "the largest backlog")
 }
 
-// Each time, two keys bring eleven captions.
 fn check_service_too_large_to_keep(server: Server) {
   (neighbor, neighbor_home) = (server.begin("START name=small"), server.begin("WATCH small"))
   typist = server.begin("START name=huge width=10")
   home = server.begin("WATCH huge")
   Net.shutdown(home)
-  typist.add("HYMN\nLINE a {"-".repeat(100)}\n{"TYPE 0 a\nENTER 0\n".repeat(60_000)}".bytes)
+  typist.add(loads.huge_service().bytes)
   Net.shutdown(typist)
   lines = read_all(typist)
-  check(count_captions(lines) == 660_000 and lines.last() == "DONE", "a huge service's typist")
+  loads.check_huge_typist(lines, ending: "DONE")
 
   neighbor.add("TYPE 0 Amen.\nEND\n".bytes)
   check(read_all(neighbor_home) == ["CAPTION 1 1500 typed Amen.", "DONE"], "beside a huge service")
-  kept = read_all(home)
-  check(count_captions(kept) > 250_000 and kept.last() == "ERR cut-off", "a huge service's home")
-  check(kept.size < lines.size and kept[..kept.size - 1] == lines[..kept.size - 1], "what was kept")
+  loads.check_huge_home(read_all(home), lines, ending: "ERR cut-off")
 }

@@ -1,7 +1,8 @@
 // Checks that what's kept for others on the built server costs a service none of its words.
 import net
 import tasks
-import ./harness { Server, check, count_bytes, count_captions, read_all }
+import ./harness { Server, check, count_bytes, count_captions, count_word, read_all }
+import ./loads
 
 fn main() {
   check_places(Server.start(memory: "48M"), count: 0)
@@ -49,7 +50,7 @@ fn check_ended_services(server: Server) {
   typist.add("TYPE 0 {"word ".repeat(200)}\n".repeat(499).bytes)
   Net.shutdown(typist)
   lines = read_all(typist)
-  check(lines.sum(line => line.count(" word")) == 99_800 and lines.last() == "DONE", "a typist")
+  check(count_word(lines, "word") == 99_800 and lines.last() == "DONE", "a typist")
 
   neighbor.add("END\n".bytes)
   at_home = read_all(neighbor_home)
@@ -118,10 +119,10 @@ fn check_every_place(server: Server) -> Int {
 
   tasks.each_index(services.size, index => {
     (typist, home) = services[index]
-    typist.add("TYPE 0 {"a ".repeat(2000)}\n".repeat(125).bytes)
+    typist.add(loads.most_words().bytes)
     Net.shutdown(typist)
     lines = read_all(typist)
-    check(lines.sum(line => line.count(" a")) == 250_000 and lines.last() == "DONE", "a backlog")
+    check(count_word(lines, "a") == loads.max_words and lines.last() == "DONE", "a backlog")
 
     Net.shutdown(home)
     check(count_captions(read_all(home)) >= 5000, "the captions that a home is promised")

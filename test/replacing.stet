@@ -3,9 +3,10 @@
 import net
 import tasks
 import ./harness { Server, check, count_captions, read_all }
+import ./loads
 
 fn main() {
-  server = Server.start(memory: "256M")
+  server = Server.start(memory: loads.memory_for_huge_service)
 
   check_typist_who_keeps_sending(server)
   check_largest_backlog(server)
@@ -61,18 +62,18 @@ fn replace_stalled(server: Server, commands: Str) -> (List<Text>, List<Text>) {
   (read_all(home), read_all(typist))
 }
 
-// The quota of keystrokes allows no more captions of typed text than this.
 fn check_largest_backlog(server: Server) {
-  (at_home, lines) = replace_stalled(server, "TYPE 0 {". ".repeat(2000)}\n".repeat(125))
-  check(count_captions(lines) == 250_000 and lines.last() == "ERR replaced", "the largest backlog")
+  (at_home, lines) = replace_stalled(server, loads.most_captions())
+  check(
+    count_captions(lines) == loads.max_words and lines.last() == "ERR replaced",
+    "the largest backlog",
+  )
   check(at_home == lines, "the largest backlog's home")
 }
 
 // The feed stops while the typist is far behind it.
 fn check_service_too_large_to_keep(server: Server) {
-  commands = "HYMN\nLINE a {"-".repeat(100)}\n{"TYPE 0 a\nENTER 0\n".repeat(60_000)}"
-  (kept, lines) = replace_stalled(server, commands)
-  check(count_captions(lines) == 660_000 and lines.last() == "ERR replaced", "a huge service")
-  check(count_captions(kept) > 250_000 and kept.last() == "ERR replaced", "a huge service's home")
-  check(kept.size < lines.size and kept[..kept.size - 1] == lines[..kept.size - 1], "what was kept")
+  (kept, lines) = replace_stalled(server, loads.huge_service())
+  loads.check_huge_typist(lines, ending: "ERR replaced")
+  loads.check_huge_home(kept, lines, ending: "ERR replaced")
 }

@@ -2,7 +2,8 @@
 // services as large as the quotas allow.
 import net
 import tasks
-import ./harness { Server, check, read_all }
+import ./harness { Server, check, count_captions, count_word, read_all }
+import ./loads { max_words }
 
 fn main() {
   server = Server.start()
@@ -71,11 +72,10 @@ fn check_closing_with_large_stamps(server: Server) {
 }
 
 fn check_largest_backlog(server: Server) {
-  typing = "TYPE 0 {"a ".repeat(2000)}\n".repeat(125)
   for (more, ending) in [("", "DONE"), ("TYPE 0 a\n", "ERR over-quota")] {
-    lines = replay(server, typing + more)
-    words = lines.filter(line => line.starts_with("CAPTION")).sum(line => line.count(" a"))
-    check(words == 250_000 and lines.last() == ending, "the largest backlog")
+    lines = replay(server, loads.most_words() + more)
+    words = count_word(lines, "a")
+    check(words == max_words and lines.last() == ending, "the largest backlog")
     check(lines[lines.size - 3].starts_with("BEHIND "), "the delay")
   }
 }
@@ -151,13 +151,13 @@ fn check_costly_shutdown(server: Server) {
   _ = tasks.sleep(1s)
   (lines, _) =
     tasks.all(() => read_all(client), () => server.stop(after: "a costly service", time_limit: 1m))
-  words = lines.filter(line => line.starts_with("CAPTION")).sum(line => line.count(" a"))
+  words = count_word(lines, "a")
   check(words == 240_000 and lines.last() == "ERR shutting-down", "a costly service at a shutdown")
 }
 
 // These programs read so slowly that their captions outlast the listener's time for shutting down.
 fn check_largest_shutdown(server: Server) {
-  typing = "TYPE 10000000000000 {". ".repeat(2000)}\n".repeat(125)
+  typing = loads.most_captions(stamp: 10_000_000_000_000)
   _ = tasks.all(
     () => tasks.map([false, true], has_closed => {
       client = server.connect()
@@ -165,8 +165,8 @@ fn check_largest_shutdown(server: Server) {
       if has_closed { Net.shutdown(client) }
       lines = read_all(client, time_per_byte: 1us)
       ending = if has_closed { "DONE" } else { "ERR shutting-down" }
-      captions = lines.count(line => line.starts_with("CAPTION"))
-      check(captions == 250_000 and lines.last() == ending, "the most captions at a shutdown")
+      captions = count_captions(lines)
+      check(captions == max_words and lines.last() == ending, "the most captions at a shutdown")
     }),
     () => {
       _ = tasks.sleep(3s)
