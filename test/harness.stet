@@ -38,6 +38,19 @@ pub fn Server.begin(self, first_line: Str) -> net.Conn {
   client
 }
 
+// Sends a whole service and closes the sending side. Returns the lines that come after READY.
+pub fn Server.replay(self, commands: Str, terms: Str = "") -> List<Text> {
+  client = @connect()
+  (_, lines) = tasks.all(
+    () => {
+      client.add("START {terms}\n{commands}".bytes)
+      Net.shutdown(client)
+    },
+    () => read_all(client),
+  )
+  copy lines[1..]
+}
+
 pub fn read_all(client: net.Conn, time_per_byte: Duration = 0s) -> List<Text> {
   var bytes = List<u8>()
   while client.next() is some(piece) {

@@ -17,8 +17,7 @@ fn whole_quota_of(word: Str, stamp: Int) -> Text {
 
 // ## A service that's too large to keep for its homes
 
-// That's so on a server with this much memory, though it has room for more than `max_words`
-// captions.
+// It doesn't fit in a server with this much memory, though `most_captions` does.
 pub const memory_for_huge_service: Setting = "256M"
 
 const cue_count = 60_000

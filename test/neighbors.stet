@@ -2,6 +2,7 @@
 // simulation can't show.
 import net
 import tasks
+import ./costly_books { costly_services, long_words_and_dashes }
 import ./harness { Server, check, read_all }
 
 fn main() {
@@ -13,27 +14,6 @@ fn main() {
   tasks.each_index(services.size, max_tasks: 2, index => {
     check_sixteen_books(Server.start(port_offset: index), services[index], is_named: true)
   })
-}
-
-// This note's wording is three times its size.
-const notes = "{"\u{1d160}".repeat(49)} ".repeat(20)
-const long_words = "LINE {notes}z\n".repeat(122) + "TYPE 0 {notes}\n"
-const long_words_and_dashes = long_words + "TYPE 0 {"- ".repeat(1950)}\n".repeat(6)
-
-// Each makes a different part of a look as costly as the quotas allow. Its last word is a slip that
-// has yet to settle, which keeps all the others waiting.
-fn costly_services() -> List<Text> {
-  many_words = "a ".repeat(2000)
-  long_tie = List.filled_by(122, index => "LINE {many_words}{index}\n").join("")
-  narrowing = "LINE {many_words}\n".repeat(60)
-    + List.filled_by(490, count => "LINE {"a ".repeat(count)}z\n").join("")
-  services: List<Text> = [
-    long_words + "TYPE 0 {"— ".repeat(975)}\n".repeat(12),
-    long_words + "TYPE 0 {"{")".repeat(199)} ".repeat(20)}\n".repeat(124),
-    long_tie + "TYPE 0 {many_words}\n",
-    narrowing + "TYPE 0 {many_words}\n",
-  ]
-  services.map(service => "{service}TYPE 9900 slip\n")
 }
 
 const slip = "TYPE 0 Please satnd.\n"
