@@ -25,6 +25,8 @@ pub fn Position.stop_following(edit self) { @is_following = false }
 
 // Typed text loses the place, unless it's only the marks that may open the next line's typing.
 pub fn Position.pass_typed_row(edit self, row: [Word]) {
+  if not @is_following { return }
+
   count = @shown_mark_count + row.size
   if count <= max_opening_marks and row.all(word => wording.is_dash_or_quote(word.text)) {
     @shown_mark_count = count
